@@ -1,0 +1,19 @@
+# Notes
+
+## Open questions about the spec
+- **Which files does the mill have?** The spec names no format. The command reads PBM bitmaps, which
+  most picture programs can write, and grids of text.
+- **Which way do the threads run?** A column is taken to be a lengthwise (warp) thread and a row a
+  crosswise (weft) one, as in a weaver's drawdown. A design that's stored sideways gets its number
+  of shafts and its number of lifts swapped.
+- **Does a thread that's never lifted need a shaft?** It's counted as needing one, so the number of
+  shafts is always the number of different columns.
+
+## Rules that must always hold
+1. I get back every crossing of my design exactly as it was.
+2. Two threads share a group only if they behave identically across the whole design.
+3. Identical threads always share a group, so I'm never told to set up more shafts than I need.
+4. An incomplete repeat at the fabric's edge stays incomplete: it's neither finished nor dropped.
+5. A design or a packed file that's damaged or cut short is refused, and isn't turned into some
+   other fabric.
+6. A run that fails leaves my files as they were.
