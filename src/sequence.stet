@@ -1,0 +1,92 @@
+// A sequence of threads, written as nested repeats and reversals. A thread is its group's number.
+
+pub type Part =
+  | listed(List<Size>)                      // these threads, one by one
+  | straight(first: Size, last: Size)       // each group from first to last, going up or down
+  | repeat(body: List<Part>, length: Size)  // the body over and over, for exactly this many threads
+  | reversal(body: List<Part>, turn: Turn)  // the body, and then the body backward
+
+// A mirror turns between two threads, as in 1 2 3 3 2 1, and a point on one, as in 1 2 3 2 1.
+pub table Turn | shared_threads: Size {
+  mirror       | 0
+  point        | 1
+}
+
+// Returns the number of threads that the parts stand for.
+pub fn length_of(parts: [Part]) -> Size {
+  parts.sum(part => match part {
+    :listed(threads) => threads.size
+    :straight(first, last) => (last - first).abs() + 1
+    :repeat(_, length) => length
+    :reversal(body, turn) => 2 * length_of(body) - turn.shared_threads
+  })
+}
+
+pub fn expand(parts: [Part]) -> List<Size> {
+  var threads = List<Size>()
+  threads.reserve_exact(length_of(parts))
+  add_parts(edit threads, parts)
+  threads
+}
+
+fn add_parts(edit threads: List<Size>, parts: [Part]) {
+  for part in parts {
+    start = threads.size
+    match part {
+      :listed(listed) => threads.extend(listed)
+      :straight(first, last) => {
+        for step in 0..=(last - first).abs() { threads.push(first + step * (last - first).sign()) }
+      }
+      :repeat(body, length) => {
+        add_parts(edit threads, body)
+        finish_repeat(edit threads, start, length)
+      }
+      :reversal(body, turn) => {
+        add_parts(edit threads, body)
+        finish_reversal(edit threads, start, turn)
+      }
+    }
+  }
+}
+
+// Repeats the threads from `start` on, until there are `length` of them.
+fn finish_repeat(edit threads: List<Size>, start: Size, length: Size) {
+  require start < threads.size <= start + length
+
+  // It stops at exactly that length, even in the middle of a repeat.
+  claim threads.size == start + length
+  claim threads[..old threads.size] == old threads
+  claim every i in old threads.size..threads.size {
+    threads[i] == threads[i - (old threads.size - start)]
+  }
+
+  period = threads.size - start
+  for i in threads.size..start + length { threads.push(threads[i - period]) }
+}
+
+// Adds the threads from `start` on again, backward.
+fn finish_reversal(edit threads: List<Size>, start: Size, turn: Turn) {
+  require start < threads.size
+
+  claim threads.size - start == 2 * (old threads.size - start) - turn.shared_threads
+  claim threads[..old threads.size] == old threads
+  claim every i in start..threads.size { threads[i] == threads[start + threads.size - 1 - i] }
+
+  for i in reverse start..threads.size - turn.shared_threads { threads.push(threads[i]) }
+}
+
+// Writes the parts as a planner would read them, with groups numbered from 1.
+pub fn notation(parts: [Part]) -> Text { parts.map(part => part.notation()).join(" ") }
+
+fn Part.notation(self) -> Text {
+  match self {
+    :listed(threads) => threads.map(thread => "{thread + 1}").join(" ")
+    :straight(first, last) => "{first + 1}-{last + 1}"
+    :repeat(body, length) => {
+      period = length_of(body)
+      left_over = if length % period == 0 { "" } else { "+{length % period}" }
+      "({notation(body)})x{length / period}{left_over}"
+    }
+    :reversal(body, turn) => "{turn.name}({notation(body)})"
+  }
+}
