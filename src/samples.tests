@@ -39,3 +39,27 @@ pub fn rebuild(factors: Factors) -> Matrix {
   factors.each_pick(row => design.push(row))
   design
 }
+
+// Calls `visit` with every sequence of this length over this many groups.
+pub fn each_sequence(length: Size, group_count: Size, visit: fn([Size])) {
+  for code in 0..group_count.pow(length) {
+    visit(List.filled_by(length, i => Size(code / group_count.pow(i) % group_count)))
+  }
+}
+
+// Grows a sequence by repeating and reflecting parts of itself, as a designer would.
+pub fn patterned(length: Size, group_count: Size, seed: u64) -> List<Size> {
+  var rng = random.new(seed), threads: List<Size> = [0]
+  while threads.size < length {
+    body = copy threads[rng.below(threads.size)..]
+    match rng.below(4) {
+      0 => for i in 0..rng.below(3 * body.size) { threads.push(body[i % body.size]) }
+      1 => threads.extend(body[..body.size - rng.below(2)].reversed())
+      2 => for group in rng.below(group_count)..group_count { threads.push(group) }
+      else => threads.push(rng.below(group_count))
+    }
+  }
+
+  threads.truncate(length)
+  threads
+}
