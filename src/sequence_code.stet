@@ -1,0 +1,137 @@
+// Writes a sequence's parts as bits, highest first, and reads them back.
+//
+// A list of parts is their count and then each part, which is a tag of two bits and its fields:
+//
+//   0  listed    a count, and that many threads
+//   1  straight  the first thread and the last
+//   2  repeat    a count of the threads that it stands for, and a list of parts
+//   3  reversal  a bit that's 1 for a point and 0 for a mirror, and a list of parts
+//
+// A thread has just enough bits for the highest group, and at least one. A count is never 0, and is
+// written in binary after one zero for each digit but the first (Elias's gamma code).
+must only panic explicitly
+
+import cursor/bits
+import ./sequence { Part, Turn }
+
+const tag_bits = 2
+
+type Tag = listed | straight | repeat | reversal
+
+// The most bits that a Size needs.
+pub type ThreadBits = Int where 1 <= it <= 57
+
+pub type Malformed {}
+
+pub fn thread_bits(group_count: Size) -> ThreadBits { u64(max(group_count - 1, 1)).bit_width() }
+
+pub fn write(edit out: bits.Writer, parts: [Part], group_count: Size) {
+  write_parts(edit out, parts, thread_bits(group_count))
+}
+
+// Reads parts that stand for exactly `length` threads, all of them in groups that exist.
+pub fn read_sequence(edit input: bits.Reader, length: Size, group_count: Size) -> List<Part> {
+  var room = length
+  parts = read_parts(edit input, edit room, group_count) catch _ { fail Malformed {} }
+  if room > 0 { fail Malformed {} }
+  parts
+}
+
+fn write_parts(edit out: bits.Writer, parts: [Part], width: ThreadBits) {
+  write_count(edit out, parts.size)
+  for part in parts {
+    match part {
+      :listed(threads) => {
+        out.put(Int(Tag.listed), tag_bits)
+        write_count(edit out, threads.size)
+        for thread in threads { write_number(edit out, thread, width) }
+      }
+      :straight(first, last) => {
+        out.put(Int(Tag.straight), tag_bits)
+        write_number(edit out, first, width)
+        write_number(edit out, last, width)
+      }
+      :repeat(body, length) => {
+        out.put(Int(Tag.repeat), tag_bits)
+        write_count(edit out, length)
+        write_parts(edit out, body, width)
+      }
+      :reversal(body, turn) => {
+        out.put(Int(Tag.reversal), tag_bits)
+        out.put(Int(turn is :point), 1)
+        write_parts(edit out, body, width)
+      }
+    }
+  }
+}
+
+fn write_count(edit out: bits.Writer, count: Size) {
+  if count == 0 { panic("no part or list of parts is empty") }
+  later_digits = u64(count).bit_width() - 1
+  out.unary(u32(later_digits))
+  write_number(edit out, count, later_digits)
+}
+
+// Writes the lowest bits of a number. The writer takes at most 32 at a time.
+fn write_number(edit out: bits.Writer, number: Size, width: Int) {
+  require 0 <= width <= 57
+
+  if width > 32 { out.put(number >> 32, width - 32) }
+  out.put(number, min(width, 32))
+}
+
+// Reads a list of parts, and takes the number of threads that they stand for out of `room`.
+fn read_parts(edit input: bits.Reader, edit room: Size, group_count: Size) -> List<Part> {
+  // The packer's bodies are at most 4/5 as long as their parts, so no Size needs this many levels.
+  max_depth 200
+
+  var parts = List<Part>()
+  for _ in 0..read_count(edit input) {
+    var length = 0
+    parts.push(match Tag.all[input.unsigned(tag_bits)] {
+      :listed => {
+        length = read_count(edit input)
+        var threads = List<Size>()
+        for _ in 0..length { threads.push(read_thread(edit input, group_count)) }
+        :listed(threads)
+      }
+      :straight => {
+        first = read_thread(edit input, group_count)
+        last = read_thread(edit input, group_count)
+        length = (last - first).abs() + 1
+        :straight(first, last)
+      }
+      :repeat => {
+        count = read_count(edit input)
+        length = count
+        var body_room = count
+        :repeat(read_parts(edit input, edit body_room, group_count), count)
+      }
+      :reversal => {
+        turn: Turn = if input.unsigned(1) == 1 { :point } else { :mirror }
+        var body_room = room
+        body = read_parts(edit input, edit body_room, group_count)
+        length = 2 * (room - body_room) - turn.shared_threads
+        :reversal(body, turn)
+      }
+    })
+
+    room = Size.of(room - length) else fail Malformed {}
+  }
+
+  parts
+}
+
+fn read_count(edit input: bits.Reader) -> Size {
+  later_digits = input.unary()
+  if later_digits > 56 { fail Malformed {} }
+  Size.of((1 << later_digits) + input.unsigned(later_digits)) else fail Malformed {}
+}
+
+fn read_thread(edit input: bits.Reader, group_count: Size) -> Size {
+  claim if succeeds { result < group_count }
+
+  thread = input.unsigned(thread_bits(group_count))
+  if thread >= group_count { fail Malformed {} }
+  thread
+}
