@@ -37,6 +37,24 @@ pub fn read_sequence(edit input: bits.Reader, length: Size, group_count: Size) -
   parts
 }
 
+// These return the number of bits that a part takes, so that the packer can weigh its choices.
+// A repeat's and a reversal's are for a body that's one listed part.
+pub fn listed_bits(length: Size, width: ThreadBits) -> Int {
+  tag_bits + count_bits(length) + length * width
+}
+
+pub fn straight_bits(width: ThreadBits) -> Int { tag_bits + 2 * width }
+
+pub fn repeat_bits(period: Size, length: Size, width: ThreadBits) -> Int {
+  tag_bits + count_bits(length) + count_bits(1) + listed_bits(period, width)
+}
+
+pub fn reversal_bits(body_length: Size, width: ThreadBits) -> Int {
+  tag_bits + 1 + count_bits(1) + listed_bits(body_length, width)
+}
+
+fn count_bits(count: Size) -> Int { 2 * u64(count).bit_width() - 1 }
+
 fn write_parts(edit out: bits.Writer, parts: [Part], width: ThreadBits) {
   write_count(edit out, parts.size)
   for part in parts {

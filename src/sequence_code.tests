@@ -58,3 +58,20 @@ test "whatever is accepted expands to its length, in groups that exist" (bytes: 
     expect threads.size == length and threads.all(thread => thread < 3)
   }
 }
+
+// Returns the bits that the reader takes for a part, without the one for its list's count.
+fn measured_bits(part: Part) -> Int {
+  bytes = encoded([part], 5)
+  var input = bits.reader(bytes)
+  _ = read_sequence(edit input, sequence.length_of([part]), 5)
+  input.position - 1
+}
+
+test "the sizes that the packer goes by are the real ones" (n: u8) {
+  length: Size = 1 + Int(n)
+  body: Part = :listed(List.filled(length, Size(4)))
+  expect measured_bits(body) == listed_bits(length, 3)
+  expect measured_bits(:straight(0, 4)) == straight_bits(3)
+  expect measured_bits(:repeat([body], 3 * length)) == repeat_bits(length, 3 * length, 3)
+  expect measured_bits(:reversal([body], :point)) == reversal_bits(length, 3)
+}
