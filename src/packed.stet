@@ -1,0 +1,115 @@
+// A packed design, and its file, which has:
+//
+//   5 bytes    "WEAV" and the version, 1
+//   4 numbers  how many ends, picks, shafts and lifts there are, in LEB128
+//   bits       the warp's sequence and then the weft's (sequence_code.stet), padded to a whole byte
+//   rows       the crossing table, with a row of whole bytes for each shaft (row_bytes.stet)
+//   4 bytes    the CRC-32C of all that, lowest byte first
+import crc
+import cursor
+import leb128
+import cursor/bits
+import ./factors { Factors }
+import ./matrix { Matrix }
+import ./packer
+import ./row_bytes
+import ./sequence { Part }
+import ./sequence_code
+
+const magic = "WEAV"
+const version: u8 = 1
+const checksum_size = 4
+
+// These are the fields of Factors, with the sequences packed.
+pub data Packed { crossings: Matrix, warp: List<Part>, weft: List<Part> }
+
+pub table Refusal | message: Str {
+  not_packed      | "it isn't a packed design"
+  other_version   | "it was packed by another version of this command"
+  damaged         | "it's damaged or cut short"
+}
+
+pub fn Packed.ends(self) -> Size { sequence.length_of(@warp) }
+pub fn Packed.picks(self) -> Size { sequence.length_of(@weft) }
+pub fn Packed.shafts(self) -> Size { @crossings.height }
+pub fn Packed.lifts(self) -> Size { @crossings.width }
+
+pub fn pack(take design: Factors) -> Packed {
+  claim sequence.expand(result.warp) == (old design).warp
+  claim sequence.expand(result.weft) == (old design).weft
+  claim result.crossings == (old design).crossings
+
+  Factors { crossings, warp, weft } = take design
+  warp_parts = packer.pack(warp, crossings.height)
+  weft_parts = packer.pack(weft, crossings.width)
+  Packed { crossings, warp: warp_parts, weft: weft_parts }
+}
+
+pub fn Packed.unpack(take self) -> Factors {
+  Packed { crossings, warp, weft } = take self
+  Factors { crossings, warp: sequence.expand(warp), weft: sequence.expand(weft) }
+}
+
+pub fn Packed.encode(self) -> List<u8> {
+  var header = concat([magic, [version]])
+  for count in [@ends(), @picks(), @shafts(), @lifts()] { leb128.put(edit header, u64(count)) }
+
+  var sequences = bits.Writer.append_to(header)
+  sequence_code.write(edit sequences, @warp, @shafts())
+  sequence_code.write(edit sequences, @weft, @lifts())
+
+  var file = sequences.finish()
+  for shaft in 0..@shafts() {
+    row_bytes.add_bytes(edit file, @crossings.row(shaft), @lifts())
+  }
+
+  file.put_le32(crc.crc32c(0, file))
+  file
+}
+
+pub fn decode(file: [u8]) -> Packed fails Refusal {
+  // Nothing is accepted unless its checksum is right.
+  claim if succeeds {
+    file.size >= 4 and file.le32(file.size - 4) == crc.crc32c(0, file[..file.size - 4])
+  }
+
+  if not file.starts_with(magic) { fail :not_packed }
+  end = file.size - checksum_size
+  if end <= magic.size { fail :damaged }
+  if file[magic.size] != version { fail :other_version }
+  if file.load_le32(end) != crc.crc32c(0, file[..end]) { fail :damaged }
+
+  decode_fields(file[magic.size + 1..end]) catch _ { fail :damaged }
+}
+
+fn decode_fields(fields: [u8]) -> Packed {
+  var header = cursor.new(fields)
+  ends = header.varint_size()
+  picks = header.varint_size()
+  shafts = header.varint_size()
+  lifts = header.varint_size()
+  if not (1 <= shafts <= ends and 1 <= lifts <= picks) { fail Refusal.damaged }
+
+  var sequences = bits.reader(header.rest)
+  warp = sequence_code.read_sequence(edit sequences, ends, shafts)
+  weft = sequence_code.read_sequence(edit sequences, picks, lifts)
+  crossings = decode_table(header.rest[sequences.bytes_read().size..], shafts, lifts)
+  Packed { crossings, warp, weft }
+}
+
+fn decode_table(bytes: [u8], shafts: Size, lifts: Size) -> Matrix {
+  require lifts > 0
+
+  row_size = row_bytes.size_for(lifts)
+  if shafts.checked_mul(row_size) != bytes.size { fail Refusal.damaged }
+
+  var crossings = Matrix.new(lifts), row = List<u64>()
+  for piece in bytes.chunks(row_size) {
+    row.clear()
+    row_bytes.add_words(edit row, piece)
+    if not matrix.is_row(row, lifts) { fail Refusal.damaged }
+    crossings.push(row)
+  }
+
+  crossings
+}

@@ -1,0 +1,67 @@
+import ./samples { factorize, grid_of, noise, patterned, rebuild }
+
+fn file_of(design: Matrix) -> List<u8> { pack(factorize(design)).encode() }
+
+fn with_checksum(contents: [u8]) -> List<u8> {
+  concat([contents, crc.crc32c(0, contents).le_bytes()])
+}
+
+fn woven(ends: Size, picks: Size, seed: u64) -> Matrix {
+  warp = patterned(ends, 9, seed)
+  weft = patterned(picks, 11, seed +% 1)
+  crossings = noise(9, 11, seed)
+  grid_of(ends, picks, (x, y) => crossings.bit(warp[x], weft[y]))
+}
+
+// A 2/2 twill of 10 ends and 4 picks. The warp is (1-4)x2+2 and the weft is 1-4.
+fn twill() -> List<u8> {
+  sequences: [u8; 3] = [0b1_10_00010, 0b10_1_01_00_1, 0b1_1_01_00_11]
+  crossings: [u8; 4] = [0b1100_0000, 0b0110_0000, 0b0011_0000, 0b1001_0000]
+  concat(["WEAV", [1, 10, 4, 4, 4], sequences, crossings])
+}
+
+test "the file, worked by hand" {
+  design = grid_of(10, 4, (x, y) => (y - x).floor_mod(4) < 2)
+  expect file_of(design) == with_checksum(twill())
+  expect rebuild(decode(with_checksum(twill())).unpack()) == design
+}
+
+test "a design comes back from its file" (ends: u8, picks: u8, seed: u64, is_noise: Bool) {
+  (width, height) = (1 + Int(ends), 1 + Int(picks))
+  design = if is_noise { noise(width, height, seed) } else { woven(width, height, seed) }
+  expect rebuild(decode(file_of(design)).unpack()) == design
+}
+
+test "a file that's cut short, has more added or has any bit flipped is refused" {
+  file = file_of(woven(100, 90, 1))
+  for size in 0..file.size { expect decode(file[..size]) fails _ }
+  expect decode(concat([file, [0]])) fails :damaged
+  for bit in 0..8 * file.size {
+    var flipped = copy file
+    flipped[bit / 8] ^= u8(1) << (bit % 8)
+    expect decode(flipped) fails _
+  }
+}
+
+test "a refusal says why" {
+  expect decode("P4 1 1 x") fails :not_packed
+  expect decode(with_checksum(concat(["WEAV", [2]]))) fails :other_version
+}
+
+test "a file with a good checksum and impossible contents is refused" {
+  // The places are those of the four counts and of the table's padding.
+  (at, byte) = each((5, 9), (6, 5), (7, 0), (7, 3), (8, 0), (8, 3), (15, 0b1001_1000))
+  var contents = twill()
+  contents[at] = u8(byte)
+  expect decode(with_checksum(contents)) fails :damaged
+}
+
+test "a forged file is refused or makes a whole design" (changes: List<(u8, u8)>, seed: u8) {
+  var contents = file_of(woven(60, 50, seed))
+  contents.truncate(contents.size - checksum_size)
+  for (at, byte) in changes.first_items(2) { contents[Int(at) % contents.size] = byte }
+
+  forged = decode(with_checksum(contents)) catch _ { return }
+  design = rebuild(forged.unpack())
+  expect design.width == forged.ends() and design.height == forged.picks()
+}
