@@ -1,0 +1,106 @@
+// Reads and writes a design as text, with a line for each pick and a character for each crossing.
+// It's # or 1 where the lengthwise thread is on top, and . or 0 where the crosswise one is.
+import io
+import ./factors { Factorizer, Factors }
+import ./matrix
+
+// Lines and columns are counted from 1.
+pub type BadGrid =
+  | empty
+  | not_a_crossing(line: Int, column: Int)
+  | ragged(line: Int, width: Size, first_width: Size)
+  | blank(line: Int)
+
+BadGrid is Shown {
+  fn text(self) -> Text {
+    match self {
+      :empty => "it has no crossings"
+      :not_a_crossing(line, column) => "line {line}, column {column}: expected #, ., 1 or 0"
+      :ragged(line, width, first_width) =>
+        "line {line} has {width.with_noun("crossing", "crossings")}, but line 1 has {first_width}"
+      :blank(line) => "line {line} is blank"
+    }
+  }
+}
+
+pub fn read_design(take input: io.Reader) -> Factors {
+  var factorizer: Factorizer? = none
+  var row = List<u64>(), ends: Size = 0, line_number = 0, picks = 0
+  input.each_line(f: line => {
+    line_number += 1
+    if line.is_empty() { return }
+
+    // Blank lines are only allowed at the end, since one between two picks may be a lost pick.
+    picks += 1
+    if picks < line_number { fail BadGrid.blank(picks) }
+
+    if not parse_row(line, edit row) {
+      column = line.find_where(c => not is_crossing(c)) else panic("parse_row saw a bad character")
+      fail BadGrid.not_a_crossing(line_number, column + 1)
+    }
+
+    if picks == 1 {
+      ends = line.size
+      factorizer = Factorizer.new(ends)
+    }
+
+    if line.size != ends { fail BadGrid.ragged(line_number, line.size, ends) }
+    if edit factorizer is some(started) { started.add_pick(row) }
+  })
+
+  (factorizer else fail BadGrid.empty).finish()
+}
+
+pub fn write_design<E>(design: Factors, add: fn([u8]) fails E) {
+  ends = design.warp.size
+  var line = List.filled(64 * matrix.words_for(ends) + 1, u8(0))
+  design.each_pick(row => {
+    format_row(row, edit line)
+    line[ends] = '\n'
+    add(line[..=ends])
+  })
+}
+
+inline fn is_on_top(c: u8) -> Bool { (c == '#') | (c == '1') }
+inline fn is_crossing(c: u8) -> Bool { is_on_top(c) | (c == '.') | (c == '0') }
+
+// Replaces the row with the line's crossings. Returns false if it has any other character.
+simd fn parse_row(line: [u8], edit row: List<u64>) -> Bool {
+  row.clear()
+  var last = [u8('.'); 64]
+  whole = line.size / 64 * 64
+  for at in 0..whole by 64 { row.push(parse_word(line[at..at + 64]) else return false) }
+  if whole < line.size {
+    last[..line.size - whole].copy_from(line[whole..])
+    row.push(parse_word(last) else return false)
+  }
+
+  true
+}
+
+inline fn parse_word(text: [u8]) -> u64? {
+  require text.size == 64
+
+  var on_top = u64(0), valid = u64(0)
+  for k in 0..64 {
+    on_top |= if is_on_top(text[k]) { u64(1) << k } else { 0 }
+  }
+
+  for k in 0..64 {
+    valid |= if is_crossing(text[k]) { u64(1) << k } else { 0 }
+  }
+
+  if valid == u64.max_value() { on_top.reverse_bits() } else { none }
+}
+
+// The eight characters for each byte of a row, with the first in the lowest byte.
+const byte_texts: List<u64> = List.filled_by(256, byte => {
+  List.filled_by(8, k => if ((byte >> (7 - k)) & 1) == 1 { u8('#') } else { u8('.') }).load_le64(0)
+})
+
+fn format_row(row: [u64], edit line: [u8]) {
+  for i, word in row {
+    edit text = line[64 * i..64 * i + 64]
+    for k, byte in word.be_bytes() { text.store_le64(8 * k, byte_texts[byte]) }
+  }
+}
