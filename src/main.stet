@@ -4,12 +4,13 @@ import io
 import system
 import ./factors { Factors }
 import ./packed { Packed }
+import ./pbm
 import ./text_grid
 
 // Packs a weaving design as its distinct threads, a crossing table and two sequences of repeats.
 // A file named - is standard input or output.
 type Command =
-  | pack(design: cli.FileOrDash, PackOptions)      // pack a design
+  | pack(design: cli.FileOrDash, PackOptions)      // pack a PBM picture or a text grid
   | unpack(packed: cli.FileOrDash, UnpackOptions)  // rebuild a design
 
 data PackOptions {
@@ -18,6 +19,7 @@ data PackOptions {
 
 data UnpackOptions {
   out: cli.FileOrDash,  // where to write the design
+  text: Bool,           // write a text grid instead of a PBM picture
 }
 
 Command is cli.Cli
@@ -44,7 +46,7 @@ fn main() -> u8 {
 fn run(command: Command) fails Failure {
   match command {
     :pack(design, options) => pack(design.path(), options.out.path())
-    :unpack(file, options) => unpack(file.path(), options.out.path())
+    :unpack(file, options) => unpack(file.path(), options.out.path(), options.text)
   }
 }
 
@@ -54,19 +56,28 @@ fn pack(input: Path?, out: Path?) fails Failure {
   io.save_or_print(out, add => add(file)) catch e { fail lost_output(e) }
 }
 
-fn unpack(input: Path?, out: Path?) fails Failure {
+fn unpack(input: Path?, out: Path?, as_text: Bool) fails Failure {
   refuse_to_overwrite(input, out)
   design = read_packed(input).unpack()
-  io.save_or_print(out, add => text_grid.write_design(design, add)) catch e { fail lost_output(e) }
+  io.save_or_print(out, add => {
+    if as_text { text_grid.write_design(design, add) } else { pbm.write_design(design, add) }
+  }) catch e {
+    fail lost_output(e)
+  }
 }
 
 fn read_design(input: Path?) -> Factors fails Failure {
-  text_grid.read_design(io.reader_or_stdin(input)) catch e {
+  read_either_format(io.reader_or_stdin(input)) catch e {
     fail match e {
       io.Error(error) => unreadable(error)
+      pbm.BadPicture(problem) => bad_input(input, problem.message)
       text_grid.BadGrid(problem) => bad_input(input, "{problem}")
     }
   }
+}
+
+fn read_either_format(take reader: io.Reader) -> Factors {
+  if pbm.is_picture(edit reader) { pbm.read_design(reader) } else { text_grid.read_design(reader) }
 }
 
 fn read_packed(input: Path?) -> Packed fails Failure {

@@ -19,7 +19,7 @@ fn refused(exit_code: Int, message: Str) -> CommandResult {
 // Packs a design from standard input, and returns it as unpack prints it.
 fn round_trip(input: [u8]) -> Text {
   expect run_command("pack - -o packed", input: input).exit_code == 0
-  result = run_command("unpack packed -o -")
+  result = run_command("unpack packed --text -o -")
   expect result.exit_code == 0 and result.stderr == ""
   result.stdout
 }
@@ -37,10 +37,22 @@ fn plain_text(design: Matrix, on_top: Str, below: Str) -> Text {
   text
 }
 
+fn plain_picture(design: Matrix) -> List<u8> {
+  var bytes = copy "P4\n{design.width} {design.height}\n".bytes
+  for y in 0..design.height {
+    for x in 0..design.width {
+      if x % 8 == 0 { bytes.push(0) }
+      if design.bit(x, y) { bytes[bytes.size - 1] += u8(128) >> (x % 8) }
+    }
+  }
+
+  bytes
+}
+
 test "a design is packed into a file and rebuilt from it" with scenarios {
   with_tool(() => {
     expect run_command("pack twill.txt -o twill.weave").exit_code == 0
-    expect run_command("unpack twill.weave -o again.txt") == CommandResult {}
+    expect run_command("unpack twill.weave --text -o again.txt") == CommandResult {}
     expect read_file("again.txt") == twill
   })
 }
@@ -68,6 +80,55 @@ test "a bad text grid is refused, and says where" with scenarios {
     ("##\n#\n", "line 2 has 1 crossing, but line 1 has 2"),
     ("##\n###\n", "line 2 has 3 crossings, but line 1 has 2"),
     ("##\n\n\n##\n", "line 2 is blank"),
+  )
+
+  with_tool(() => {
+    expect run_command("pack - -o dot.txt", input: input) == refused(1, "standard input: {message}")
+    expect read_file("dot.txt") == "#\n"
+  })
+}
+
+test "any picture comes back" (ends: u8, picks: u8, seed: u64) with scenarios {
+  design = noise(1 + Int(ends), 1 + picks % 9, seed)
+  digits = plain_text(design, "1 ", "0")
+  with_tool(() => {
+    expect round_trip("P1 {design.width} {design.height}\n{digits}") == plain_text(design, "#", ".")
+    expect round_trip(plain_picture(design)) == plain_text(design, "#", ".")
+    expect run_command("unpack packed -o again.pbm") == CommandResult {}
+    expect read_file_bytes("again.pbm") == plain_picture(design)
+  })
+}
+
+test "a picture may have comments, and pixels that look like spaces or comments" with scenarios {
+  with_tool(() => {
+    expect round_trip("P1\n# a sample\n2 # ends\r\n2\n10 # first\n01\n\n") == "#.\n.#\n"
+    expect round_trip("P4 # a sample\n8 3# picks\n\n #") == "....#.#.\n..#.....\n..#...##\n"
+  })
+}
+
+test "a picture's padding doesn't tell identical picks apart" with scenarios {
+  with_tool(() => {
+    _ = run_command("pack - -o clean", input: "P4 4 2 00")
+    _ = run_command("pack - -o padded", input: "P4 4 2 19")
+    expect read_file_bytes("padded") is some(file) and file == read_file_bytes("clean")
+  })
+}
+
+test "a bad picture is refused" with scenarios {
+  bad_header = "expected a PBM header: P1 or P4, a width and a height"
+  (input, message) = each(
+    ("P5 1 1 255 x", bad_header),
+    ("P4 -1 1 x", bad_header),
+    ("P4 99999999999999999999 1 x", bad_header),
+    ("P4 0 1 ", "it has no crossings"),
+    ("P1 1 0 ", "it has no crossings"),
+    ("P1 2 1 1 2", "a plain PBM picture can only have 0 and 1"),
+    ("P4 8", "the picture is cut short"),
+    ("P4 9 2 abc", "the picture is cut short"),
+    ("P1 2 2 101", "the picture is cut short"),
+    ("P4 9999999999999999 9999999999999999 x", "the picture is cut short"),
+    ("P4 8 1\r\nx", "there's more after the picture's last row"),
+    ("P1 1 1 1 P1 1 1 0", "there's more after the picture's last row"),
   )
 
   with_tool(() => {
@@ -112,7 +173,7 @@ test "whatever fails, an output is the old file or the new one" with scenarios {
 table Concurrent | arguments: Str {
   pack_twill     | "pack twill.txt -o packed"
   pack_dot       | "pack dot.txt -o packed"
-  unpack         | "unpack packed -o -"
+  unpack         | "unpack packed --text -o -"
 }
 
 test "two commands at once act as if one ran after the other" (

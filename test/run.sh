@@ -4,10 +4,10 @@ set -eu
 
 printf '##..##\n.##..#\n..##..\n#..##.\n' > twill.txt
 "$PROGRAM" pack twill.txt -o twill.weave
-"$PROGRAM" unpack twill.weave -o again.txt
+"$PROGRAM" unpack twill.weave --text -o again.txt
 cmp twill.txt again.txt
 
-cat twill.txt | "$PROGRAM" pack - -o - | "$PROGRAM" unpack - -o - | cmp twill.txt -
+"$PROGRAM" unpack twill.weave -o - | "$PROGRAM" pack - -o - | cmp twill.weave -
 
 # An output that can't be written is an error.
 code=0

@@ -1,0 +1,115 @@
+// Reads and writes a design as a PBM picture, in which a black pixel (a 1) is a crossing where the
+// lengthwise thread is on top. It reads the raw form, P4, and the plain one, P1, and writes P4.
+import io
+import ./factors { Factorizer, Factors }
+import ./matrix
+import ./row_bytes
+
+// A row is read in pieces of whole words, so a false width in the header can't use up the memory.
+const piece_size = 32 * 1024
+
+pub table BadPicture | message: Str {
+  bad_header         | "expected a PBM header: P1 or P4, a width and a height"
+  empty              | "it has no crossings"
+  not_a_crossing     | "a plain PBM picture can only have 0 and 1"
+  cut_short          | "the picture is cut short"
+  extra_data         | "there's more after the picture's last row"
+}
+
+// Every kind of Netpbm picture starts with a P, and no text grid does.
+pub fn is_picture(edit input: io.Reader) -> Bool { peek(edit input) == 'P' }
+
+pub fn read_design(take input: io.Reader) -> Factors {
+  _ = input.fill(2)
+  is_raw = input.buffered().starts_with("P4")
+  if not (is_raw or input.buffered().starts_with("P1")) { fail BadPicture.bad_header }
+  input.skip(2)
+
+  ends = read_number(edit input)
+  picks = read_number(edit input)
+  if ends == 0 or picks == 0 { fail BadPicture.empty }
+
+  var factorizer = Factorizer.new(ends), row = List<u64>()
+  for _ in 0..picks {
+    row.clear()
+    if is_raw {
+      read_raw_row(edit input, ends, edit row)
+    } else {
+      read_plain_row(edit input, ends, edit row)
+    }
+
+    factorizer.add_pick(row)
+  }
+
+  // A file may hold several pictures, and packing just the first would lose the others.
+  extra = if is_raw { peek(edit input) } else { next_visible(edit input) }
+  if extra is not none { fail BadPicture.extra_data }
+  factorizer.finish()
+}
+
+pub fn write_design<E>(design: Factors, add: fn([u8]) fails E) {
+  add("P4\n{design.warp.size} {design.weft.size}\n")
+  var bytes = List<u8>()
+  design.each_pick(row => {
+    bytes.clear()
+    row_bytes.add_bytes(edit bytes, row, design.warp.size)
+    add(bytes)
+  })
+}
+
+fn read_raw_row(edit input: io.Reader, ends: Size, edit row: List<u64>) {
+  row_size = row_bytes.size_for(ends)
+  for at in 0..row_size by piece_size {
+    size = min(piece_size, row_size - at)
+    if input.fill(size) < size { fail BadPicture.cut_short }
+    row_bytes.add_words(edit row, input.buffered()[..size])
+    input.skip(size)
+  }
+
+  row_bytes.clear_padding(edit row, ends)
+}
+
+fn read_plain_row(edit input: io.Reader, ends: Size, edit row: List<u64>) {
+  for x in 0..ends {
+    c = next_visible(edit input) else fail BadPicture.cut_short
+    if c is not '0' | '1' { fail BadPicture.not_a_crossing }
+    if x % 64 == 0 { row.push(0) }
+    row[x / 64] |= matrix.column_bit(x) * u64(c - '0')
+  }
+}
+
+// Reads a number and the one space after it. A raw picture's first byte may look like another.
+fn read_number(edit input: io.Reader) -> Size {
+  var number: Size = 0
+  var c = next_visible(edit input) else fail BadPicture.cut_short
+  while not c.is_space() {
+    digit = c.to_digit(10) else fail BadPicture.bad_header
+    number = Size.of(10 * number + digit) else fail BadPicture.bad_header
+    c = next_char(edit input) else fail BadPicture.cut_short
+  }
+
+  number
+}
+
+inline fn next_visible(edit input: io.Reader) -> u8? {
+  loop {
+    c = try next_char(edit input)
+    if not c.is_space() { return c }
+  }
+}
+
+// A comment, which starts with #, counts as the line ending that closes it.
+inline fn next_char(edit input: io.Reader) -> u8? {
+  var is_in_comment = false
+  loop {
+    c = try peek(edit input)
+    input.skip(1)
+    if c == '#' { is_in_comment = true }
+    if not is_in_comment or c is '\n' | '\r' { return c }
+  }
+}
+
+inline fn peek(edit input: io.Reader) -> u8? {
+  _ = input.fill(1)
+  input.buffered().first()
+}
