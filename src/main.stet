@@ -5,6 +5,7 @@ import system
 import ./factors { Factors }
 import ./packed { Packed }
 import ./pbm
+import ./report
 import ./text_grid
 
 // Packs a weaving design as its distinct threads, a crossing table and two sequences of repeats.
@@ -12,6 +13,7 @@ import ./text_grid
 type Command =
   | pack(design: cli.FileOrDash, PackOptions)      // pack a PBM picture or a text grid
   | unpack(packed: cli.FileOrDash, UnpackOptions)  // rebuild a design
+  | show(packed: cli.FileOrDash, ShowOptions)      // report a packed design's size and shafts
 
 data PackOptions {
   out: cli.FileOrDash,  // where to write the packed design
@@ -22,14 +24,19 @@ data UnpackOptions {
   text: Bool,           // write a text grid instead of a PBM picture
 }
 
+data ShowOptions {
+  draft: Bool,  // print the two sequences and the crossing table too
+}
+
 Command is cli.Cli
+ShowOptions is cli.Cli
 PackOptions is cli.Cli { out as "-o --out FILE" }
 UnpackOptions is cli.Cli { out as "-o --out FILE" }
 
-table Fault     | exit_code: u8 {
-  bad_input     | 1
-  bad_file_name | 2
-  lost_output   | 3
+table Fault   | exit_code: u8 {
+  bad_input   | 1
+  bad_file    | 2
+  lost_output | 3
 }
 
 type Failure { fault: Fault, message: Text }
@@ -47,20 +54,36 @@ fn run(command: Command) fails Failure {
   match command {
     :pack(design, options) => pack(design.path(), options.out.path())
     :unpack(file, options) => unpack(file.path(), options.out.path(), options.text)
+    :show(file, options) => show(file.path(), options.draft)
   }
 }
 
 fn pack(input: Path?, out: Path?) fails Failure {
   refuse_to_overwrite(input, out)
-  file = packed.pack(read_design(input)).encode()
+  design = packed.pack(read_design(input))
+  file = design.encode()
   io.save_or_print(out, add => add(file)) catch e { fail lost_output(e) }
+
+  // This goes to standard error, since the packed file may be on standard output.
+  io.print_error(report.summary(design, file.size))
 }
 
 fn unpack(input: Path?, out: Path?, as_text: Bool) fails Failure {
   refuse_to_overwrite(input, out)
-  design = read_packed(input).unpack()
+  (file, _) = read_packed(input)
+  design = file.unpack()
   io.save_or_print(out, add => {
     if as_text { text_grid.write_design(design, add) } else { pbm.write_design(design, add) }
+  }) catch e {
+    fail lost_output(e)
+  }
+}
+
+fn show(input: Path?, with_draft: Bool) fails Failure {
+  (design, file_size) = read_packed(input)
+  io.with_stdout(add => {
+    add("{report.summary(design, file_size)}\n")
+    if with_draft { report.write_draft(design, add) }
   }) catch e {
     fail lost_output(e)
   }
@@ -80,15 +103,17 @@ fn read_either_format(take reader: io.Reader) -> Factors {
   if pbm.is_picture(edit reader) { pbm.read_design(reader) } else { text_grid.read_design(reader) }
 }
 
-fn read_packed(input: Path?) -> Packed fails Failure {
+// Returns the design, and the size of its file.
+fn read_packed(input: Path?) -> (Packed, Size) fails Failure {
   file = io.reader_or_stdin(input).read_all() catch e { fail unreadable(e) }
-  packed.decode(file) catch refusal { fail bad_input(input, refusal.message) }
+  design = packed.decode(file) catch refusal { fail bad_input(input, refusal.message) }
+  (design, file.size)
 }
 
 fn refuse_to_overwrite(input: Path?, out: Path?) fails Failure {
   (some(from), some(to)) = (input, out) else return
   if (io.is_same_file(from, to) catch e { fail unreadable(e) }) {
-    fail Failure { fault: :bad_file_name, message: "{to} is both the input and the output" }
+    fail Failure { fault: :bad_file, message: "{to} is both the input and the output" }
   }
 }
 
@@ -98,7 +123,7 @@ fn bad_input(input: Path?, problem: Str) -> Failure {
 }
 
 fn unreadable(error: io.Error) -> Failure {
-  Failure { fault: :bad_file_name, message: error.unquoted() }
+  Failure { fault: :bad_file, message: error.unquoted() }
 }
 
 fn lost_output(error: io.Error) -> Failure {

@@ -4,7 +4,7 @@ import server/scenarios {
   write_file,
 }
 import ./matrix { Matrix }
-import ./samples { noise }
+import ./samples { grid_of, noise }
 
 const twill = "##..##..##\n.##..##..#\n..##..##..\n#..##..##.\n##..##..##\n"
 
@@ -54,6 +54,47 @@ test "a design is packed into a file and rebuilt from it" with scenarios {
     expect run_command("pack twill.txt -o twill.weave").exit_code == 0
     expect run_command("unpack twill.weave --text -o again.txt") == CommandResult {}
     expect read_file("again.txt") == twill
+  })
+}
+
+test "pack and show report the size and the shafts" with scenarios {
+  // Its four shafts are threaded to a point, and it has a fifth lift for the first pick.
+  design = grid_of(1001, 30, (x, y) => y > 0 and ([0, 1, 2, 3, 2, 1][x % 6] + y) % 4 == 1)
+  summary = """
+    ends:   1,001
+    picks:  30
+    shafts: 4
+    lifts:  5
+    grid:   3,754 bytes, at one bit for each crossing
+    packed: 27 bytes, 139.0 times smaller
+
+    """
+
+  draft = """
+    warp:   (1-4 3 2)x166+5
+    weft:   1 (2-5)x7+1
+    crossings, with a column for each shaft and a row for each lift:
+    ....
+    #...
+    ...#
+    ..#.
+    .#..
+
+    """
+
+  with_tool(() => {
+    expect run_command("pack - -o packed", input: plain_picture(design))
+      == CommandResult { stderr: summary }
+    expect read_file_bytes("packed")?.size == 27
+    expect run_command("show packed") == CommandResult { stdout: summary }
+    expect run_command("show packed --draft") == CommandResult { stdout: summary + draft }
+  })
+}
+
+test "no saving is reported where there's none" with scenarios {
+  with_tool(() => {
+    expect run_command("pack dot.txt -o packed").stderr
+      .ends_with("grid:   1 byte, at one bit for each crossing\npacked: 16 bytes\n")
   })
 }
 
@@ -144,6 +185,7 @@ test "a damaged packed file is refused, and the output is left alone" with scena
     write_file("packed", file[..file.size - 1])
     expect run_command("unpack packed -o dot.txt")
       == refused(1, "packed: it's damaged or cut short")
+    expect run_command("show packed") == refused(1, "packed: it's damaged or cut short")
     expect run_command("unpack twill.txt -o dot.txt")
       == refused(1, "twill.txt: it isn't a packed design")
     expect read_file("dot.txt") == "#\n"
