@@ -13,6 +13,14 @@ pub type Groups {
   links: List<Link>,              // a link for each group
   newest: List<Int>,              // a group for each bucket, of which there are a power of two
 }
+  // No two groups are identical.
+  claim every a in 0..@distinct.height {
+    every b in 0..a { @distinct.row(a) != @distinct.row(b) }
+  }
+
+  claim @links.size == @distinct.height and @newest.size > 0
+  claim every group, link in @links { link.hash == hash_of(@distinct.row(group)) }
+  claim is_chained(@links, @newest, @links.size)
 
 pub fn Groups.new(width: Size) -> Groups {
   Groups {
@@ -23,23 +31,49 @@ pub fn Groups.new(width: Size) -> Groups {
 }
 
 // Returns the group of a thread, which is a new one if no earlier thread had this row.
-pub fn Groups.add(edit self, row: [u64]) -> Size { @add_hashed(row, hash_of(row)) }
+pub fn Groups.add(edit self, row: [u64]) -> Size {
+  // The thread's group has exactly its row, and no earlier group changes.
+  claim result < @distinct.height and @distinct.row(result) == row
+  claim every group in 0..old @distinct.height {
+    @distinct.row(group) == (old @distinct).row(group)
+  }
 
-pub fn Groups.into_distinct(take self) -> Matrix { take @distinct }
+  // No group is made but the thread's own.
+  claim @distinct.height == max(old @distinct.height, result + 1) <= old @distinct.height + 1
 
-fn Groups.add_hashed(edit self, row: [u64], hash: u64) -> Size {
+  hash = hash_of(row)
   if @find(row, hash) is some(group) { return group }
 
   group = @links.size
   @distinct.push(row)
   @links.push(Link { hash, older: no_group })
-  if @links.size <= @newest.size / 2 { @link(group) } else { @double_buckets() }
+  if @links.size <= @newest.size / 2 {
+    chain(edit @links, edit @newest, group)
+  } else {
+    @newest = rechain(edit @links, 2 * @newest.size)
+  }
+
   group
 }
 
+pub fn Groups.into_distinct(take self) -> Matrix { take @distinct }
+
 fn Groups.find(self, row: [u64], hash: u64) -> Size? {
-  var group = @newest[@bucket(hash)]
+  claim if result is some(group) {
+    group < @links.size and @distinct.row(group) == row
+  } else {
+    every other, link in @links { link.hash != hash or @distinct.row(other) != row }
+  }
+
+  var group = @newest[bucket_of(hash, @newest.size)]
   while group != no_group {
+    invariant no_group <= group < @links.size
+    invariant group == no_group
+      or bucket_of(@links[group].hash, @newest.size) == bucket_of(hash, @newest.size)
+    invariant every later in group + 1..@links.size {
+      @links[later].hash != hash or @distinct.row(later) != row
+    }
+
     // Different rows can have one hash, so only the rows themselves can show a match.
     if @links[group].hash == hash and @distinct.row(group) == row { return group }
     group = @links[group].older
@@ -48,16 +82,65 @@ fn Groups.find(self, row: [u64], hash: u64) -> Size? {
   none
 }
 
-fn Groups.bucket(self, hash: u64) -> Size { Size(hash & u64(@newest.size - 1)) }
+fn bucket_of(hash: u64, bucket_count: Size) -> Size {
+  require bucket_count > 0
 
-fn Groups.link(edit self, group: Size) {
-  bucket = @bucket(@links[group].hash)
-  @links[group].older = replace(edit @newest[bucket], group)
+  claim result < bucket_count
+
+  Size(hash & u64(bucket_count - 1))
 }
 
-fn Groups.double_buckets(edit self) {
-  @newest = List.filled(2 * @newest.size, no_group)
-  for group in 0..@links.size { @link(group) }
+// Puts the next group at the front of its bucket's chain.
+fn chain(edit links: [Link], edit newest: [Int], group: Size) {
+  proved require group < links.size and is_chained(links, newest, group)
+
+  claim is_chained(links, newest, group + 1)
+  claim every i, link in links { link.hash == (old links)[i].hash }
+
+  bucket = bucket_of(links[group].hash, newest.size)
+  links[group].older = replace(edit newest[bucket], group)
+}
+
+// Chains all the groups again in this many buckets, and returns the newest group of each.
+fn rechain(edit links: [Link], bucket_count: Size) -> List<Int> {
+  require bucket_count > 0
+
+  claim is_chained(links, result, links.size)
+  claim every i, link in links { link.hash == (old links)[i].hash }
+
+  var newest = List.filled(bucket_count, no_group)
+  for group in 0..links.size {
+    invariant is_chained(links, newest, group)
+    invariant every i, link in links { link.hash == (old links)[i].hash }
+
+    chain(edit links, edit newest, group)
+  }
+
+  newest
+}
+
+// Whether each bucket's chain passes through all of its groups, among the first `count`.
+spec fn is_chained(links: [Link], newest: [Int], count: Int) -> Bool {
+  newest.size > 0
+    and 0 <= count <= links.size
+    and (every bucket, group in newest { is_last_in(bucket, group, count, links, newest.size) })
+    and every group in 0..count {
+      is_last_in(
+        bucket_of(links[group].hash, newest.size),
+        links[group].older,
+        group,
+        links,
+        newest.size,
+      )
+    }
+}
+
+// Whether `group` is a bucket's last one before `end`, or is no_group and there are none.
+spec fn is_last_in(bucket: Int, group: Int, end: Int, links: [Link], bucket_count: Int) -> Bool {
+  no_group <= group < end <= links.size
+    and 0 < bucket_count <= 1 << 56
+    and (group == no_group or bucket_of(links[group].hash, bucket_count) == bucket)
+    and every later in group + 1..end { bucket_of(links[later].hash, bucket_count) != bucket }
 }
 
 // Keeps four hashes side by side, so that the multiplications don't wait for each other.

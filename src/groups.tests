@@ -22,9 +22,13 @@ test "groups agree with a plain list" (threads: List<Thread>) {
 }
 
 test "different rows with one hash stay apart" {
-  var groups = Groups.new(64)
+  var groups = Groups.new(128)
   for _ in 0..2 {
-    for n in 0..100 { expect groups.add_hashed([u64(n)], 7) == n }
+    for n in 0..100 {
+      row = [u64(n), mix(u64(n))]  // The second word cancels the first one's hash.
+      expect hash_of(row) == 0
+      expect groups.add(row) == n
+    }
   }
 }
 

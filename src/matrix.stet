@@ -10,6 +10,7 @@ const tile_size = 64 * line_words
 type Squares = [[u64; line_words]; 64]
 
 pub type Matrix { pub readonly width: Size, pub readonly height: Size, words: List<u64> }
+  claim @words.size == @height * words_for(@width)
 
 // Returns the number of words in a row of this width.
 pub fn words_for(width: Size) -> Size { (width + 63) / 64 }
@@ -35,6 +36,10 @@ pub fn Matrix.bit(self, x: Size, y: Size) -> Bool {
 
 pub fn Matrix.push(edit self, row: [u64]) {
   require is_row(row, @width)
+
+  claim @width == old @width and @height == old @height + 1
+  claim @row(old @height) == row
+  claim every y in 0..old @height { @row(y) == (old self).row(y) }
 
   @words.extend(row)
   @height += 1
