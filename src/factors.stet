@@ -15,19 +15,63 @@ pub data Factors {
 
 // Takes a design one pick at a time, and keeps only the distinct ones.
 pub type Factorizer { lifts: Groups, weft: List<Size> }
+  claim every lift in @weft { lift < @lifts.distinct.height }
 
 pub fn Factorizer.new(ends: Size) -> Factorizer { Factorizer { lifts: Groups.new(ends), weft: [] } }
 
-pub fn Factorizer.add_pick(edit self, row: [u64]) { @weft.push(@lifts.add(row)) }
+pub fn Factorizer.add_pick(edit self, row: [u64]) {
+  // The new pick's lift has exactly its crossings, and the earlier picks keep theirs.
+  claim @weft.size == old @weft.size + 1 and @pick(old @weft.size) == row
+  claim every y in 0..old @weft.size { @pick(y) == (old self).pick(y) }
+
+  @weft.push(@lifts.add(row))
+}
+
+spec fn Factorizer.pick(self, y: Int) -> [u64] { @lifts.distinct.row(@weft[y]) }
+
+// Two picks share a lift exactly when they're identical.
+pub proof fn picks_are_grouped_exactly(factorizer: Factorizer, a: Size, b: Size) {
+  require a < factorizer.weft.size, b < factorizer.weft.size
+
+  claim (factorizer.weft[a] == factorizer.weft[b]) == (factorizer.pick(a) == factorizer.pick(b))
+}
 
 // Two ends that agree in every distinct pick agree in the whole design, so only those picks have to
 // be transposed.
 pub fn Factorizer.finish(take self) -> Factors {
   Factorizer { lifts, weft } = take self
-  ends = into_columns(lifts)
-  var shafts = Groups.new(ends.width)
-  warp = List.filled_by(ends.height, x => shafts.add(ends.row(x)))
-  Factors { crossings: shafts.into_distinct(), warp, weft }
+  (crossings, warp) = group_ends(into_columns(lifts))
+  Factors { crossings, warp, weft }
+}
+
+// Takes a row for each end, and returns the distinct rows and the shaft of each end.
+fn group_ends(ends: Matrix) -> (Matrix, List<Size>) {
+  // Each end's shaft has exactly its crossings.
+  claim result.1.size == ends.height
+  claim every x, shaft in result.1 {
+    shaft < result.0.height and result.0.row(shaft) == ends.row(x)
+  }
+
+  // Two ends share a shaft exactly when they're identical, and no shaft is left empty.
+  claim every a, shaft in result.1 {
+    every b, other in result.1 { (shaft == other) == (ends.row(a) == ends.row(b)) }
+  }
+
+  claim every shaft in 0..result.0.height { result.1.has(shaft) }
+
+  var shafts = Groups.new(ends.width), warp = List<Size>()
+  for x in 0..ends.height {
+    invariant warp.size == x
+    invariant every done, shaft in warp {
+      shaft < shafts.distinct.height and shafts.distinct.row(shaft) == ends.row(done)
+    }
+
+    invariant every shaft in 0..shafts.distinct.height { warp.has(shaft) }
+
+    warp.push(shafts.add(ends.row(x)))
+  }
+
+  (shafts.into_distinct(), warp)
 }
 
 // This owns the groups so that their rows are freed as soon as they've been transposed.
