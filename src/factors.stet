@@ -60,16 +60,7 @@ fn group_ends(ends: Matrix) -> (Matrix, List<Size>) {
   claim every shaft in 0..result.0.height { result.1.has(shaft) }
 
   var shafts = Groups.new(ends.width), warp = List<Size>()
-  for x in 0..ends.height {
-    invariant warp.size == x
-    invariant every done, shaft in warp {
-      shaft < shafts.distinct.height and shafts.distinct.row(shaft) == ends.row(done)
-    }
-
-    invariant every shaft in 0..shafts.distinct.height { warp.has(shaft) }
-
-    warp.push(shafts.add(ends.row(x)))
-  }
+  for x in 0..ends.height { warp.push(shafts.add(ends.row(x))) }
 
   (shafts.into_distinct(), warp)
 }

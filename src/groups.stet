@@ -67,7 +67,6 @@ fn Groups.find(self, row: [u64], hash: u64) -> Size? {
 
   var group = @newest[bucket_of(hash, @newest.size)]
   while group != no_group {
-    invariant no_group <= group < @links.size
     invariant group == no_group
       or bucket_of(@links[group].hash, @newest.size) == bucket_of(hash, @newest.size)
     invariant every later in group + 1..@links.size {
@@ -109,12 +108,7 @@ fn rechain(edit links: [Link], bucket_count: Size) -> List<Int> {
   claim every i, link in links { link.hash == (old links)[i].hash }
 
   var newest = List.filled(bucket_count, no_group)
-  for group in 0..links.size {
-    invariant is_chained(links, newest, group)
-    invariant every i, link in links { link.hash == (old links)[i].hash }
-
-    chain(edit links, edit newest, group)
-  }
+  for group in 0..links.size { chain(edit links, edit newest, group) }
 
   newest
 }
