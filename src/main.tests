@@ -164,6 +164,7 @@ test "a bad picture is refused" with scenarios {
     ("P4 0 1 ", "it has no crossings"),
     ("P1 1 0 ", "it has no crossings"),
     ("P1 2 1 1 2", "a plain PBM picture can only have 0 and 1"),
+    ("P4", "the picture is cut short"),
     ("P4 8", "the picture is cut short"),
     ("P4 9 2 abc", "the picture is cut short"),
     ("P1 2 2 101", "the picture is cut short"),
@@ -189,6 +190,16 @@ test "a damaged packed file is refused, and the output is left alone" with scena
     expect run_command("unpack twill.txt -o dot.txt")
       == refused(1, "twill.txt: it isn't a packed design")
     expect read_file("dot.txt") == "#\n"
+  })
+}
+
+test "a wrong command line is refused" with scenarios {
+  with_tool(() => {
+    for command in ["", "weave", "pack twill.txt", "show"] {
+      expect run_command(command).exit_code == 2
+    }
+
+    expect run_command("--help").stdout.starts_with("usage: weave COMMAND")
   })
 }
 

@@ -56,6 +56,12 @@ test "a file with a good checksum and impossible contents is refused" {
   expect decode(with_checksum(contents)) fails :damaged
 }
 
+test "a table of the wrong size is refused, even with a good checksum" {
+  contents = twill()
+  expect decode(with_checksum(contents[..contents.size - 1])) fails :damaged
+  expect decode(with_checksum(concat([contents, [0]]))) fails :damaged
+}
+
 test "a forged file is refused or makes a whole design" (changes: List<(u8, u8)>, seed: u8) {
   var contents = file_of(woven(60, 50, seed))
   contents.truncate(contents.size - checksum_size)

@@ -46,6 +46,13 @@ test "a repeat that's shorter than its body is refused" {
   expect decoded(encoded([:repeat([:straight(0, 3)], 3)], 4), 3, 4) fails Malformed {}
 }
 
+test "a count that's too large for a Size is refused" {
+  var out = bits.Writer.new()
+  out.unary(each(56, 57, 64))
+  for _ in 0..4 { out.put(-1, 32) }
+  expect decoded(out.finish(), 1, 1) fails Malformed {}
+}
+
 test "endless nesting is refused" {
   // Each four bits are a list whose one part is a point.
   expect decoded(List.filled(100_000, u8(0xff)), 1, 1) fails Malformed {}
