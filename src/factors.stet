@@ -5,6 +5,7 @@
 // group of identical picks is a *lift*.
 import ./groups { Groups }
 import ./matrix { Matrix }
+import ./transposition
 
 // The crossing of end x and pick y is in the table's row `warp[x]`, at column `weft[y]`.
 pub data Factors {
@@ -15,11 +16,11 @@ pub data Factors {
 
 // Takes a design one pick at a time, and keeps only the distinct ones.
 pub type Factorizer { lifts: Groups, weft: List<Size> }
-  claim every lift in @weft { lift < @lifts.distinct.height }
+  claim every lift in @weft { lift < @lifts.distinct.height() }
 
 pub fn Factorizer.new(ends: Size) -> Factorizer { Factorizer { lifts: Groups.new(ends), weft: [] } }
 
-pub fn Factorizer.add_pick(edit self, row: [u64]) {
+pub fn Factorizer.add_pick(edit self, row: [u8]) {
   // The new pick's lift has exactly its crossings, and the earlier picks keep theirs.
   claim @weft.size == old @weft.size + 1 and @pick(old @weft.size) == row
   claim every y in 0..old @weft.size { @pick(y) == (old self).pick(y) }
@@ -27,7 +28,7 @@ pub fn Factorizer.add_pick(edit self, row: [u64]) {
   @weft.push(@lifts.add(row))
 }
 
-spec fn Factorizer.pick(self, y: Int) -> [u64] { @lifts.distinct.row(@weft[y]) }
+spec fn Factorizer.pick(self, y: Int) -> [u8] { @lifts.distinct.row(@weft[y]) }
 
 // Two picks share a lift exactly when they're identical.
 pub proof fn picks_are_grouped_exactly(factorizer: Factorizer, a: Size, b: Size) {
@@ -47,9 +48,9 @@ pub fn Factorizer.finish(take self) -> Factors {
 // Takes a row for each end, and returns the distinct rows and the shaft of each end.
 fn group_ends(ends: Matrix) -> (Matrix, List<Size>) {
   // Each end's shaft has exactly its crossings.
-  claim result.1.size == ends.height
+  claim result.1.size == ends.height()
   claim every x, shaft in result.1 {
-    shaft < result.0.height and result.0.row(shaft) == ends.row(x)
+    shaft < result.0.height() and result.0.row(shaft) == ends.row(x)
   }
 
   // Two ends share a shaft exactly when they're identical, and no shaft is left empty.
@@ -57,19 +58,19 @@ fn group_ends(ends: Matrix) -> (Matrix, List<Size>) {
     every b, other in result.1 { (shaft == other) == (ends.row(a) == ends.row(b)) }
   }
 
-  claim every shaft in 0..result.0.height { result.1.has(shaft) }
+  claim every shaft in 0..result.0.height() { result.1.has(shaft) }
 
   var shafts = Groups.new(ends.width), warp = List<Size>()
-  for x in 0..ends.height { warp.push(shafts.add(ends.row(x))) }
+  for x in 0..ends.height() { warp.push(shafts.add(ends.row(x))) }
 
   (shafts.into_distinct(), warp)
 }
 
 // This owns the groups so that their rows are freed as soon as they've been transposed.
-fn into_columns(take groups: Groups) -> Matrix { groups.distinct.transposed() }
+fn into_columns(take groups: Groups) -> Matrix { transposition.transposed(groups.distinct) }
 
 // Calls `visit` with each row of the design, in order.
-pub fn Factors.each_pick<E>(self, visit: fn([u64]) fails E) {
-  lifts = @crossings.rows_as_columns(@warp)
+pub fn Factors.each_pick<E>(self, visit: fn([u8]) fails E) {
+  lifts = transposition.transposed(@crossings.with_rows(@warp))
   for lift in @weft { visit(lifts.row(lift)) }
 }

@@ -5,9 +5,9 @@ fn check_rules(design: Matrix) {
   found = factorize(design)
   expect rebuild(found) == design
 
-  ends = List.filled_by(design.width, x => List.filled_by(design.height, y => design.bit(x, y)))
-  picks = List.filled_by(design.height, y => List.filled_by(design.width, x => design.bit(x, y)))
-  check_groups(ends, found.warp, found.crossings.height)
+  ends = List.filled_by(design.width, x => List.filled_by(design.height(), y => design.bit(x, y)))
+  picks = List.filled_by(design.height(), y => List.filled_by(design.width, x => design.bit(x, y)))
+  check_groups(ends, found.warp, found.crossings.height())
   check_groups(picks, found.weft, found.crossings.width)
   for x, shaft in found.warp {
     for y, lift in found.weft { expect found.crossings.bit(lift, shaft) == design.bit(x, y) }
@@ -51,6 +51,6 @@ test "one wrong crossing in a plain weave gets a shaft and a lift of its own" {
   (flaw_x, flaw_y) = each((0, 0), (63, 5), (64, 64), (511, 1), (512, 68), (599, 69))
   design = grid_of(600, 70, (x, y) => ((x + y) % 2 == 0) != (x == flaw_x and y == flaw_y))
   found = factorize(design)
-  expect found.crossings.height == 3 and found.crossings.width == 3
+  expect found.crossings.height() == 3 and found.crossings.width == 3
   expect rebuild(found) == design
 }

@@ -14,11 +14,11 @@ pub type Groups {
   newest: List<Int>,              // a group for each bucket, of which there are a power of two
 }
   // No two groups are identical.
-  claim every a in 0..@distinct.height {
+  claim every a in 0..@distinct.height() {
     every b in 0..a { @distinct.row(a) != @distinct.row(b) }
   }
 
-  claim @links.size == @distinct.height and @newest.size > 0
+  claim @links.size == @distinct.height() and @newest.size > 0
   claim every group, link in @links { link.hash == hash_of(@distinct.row(group)) }
   claim is_chained(@links, @newest, @links.size)
 
@@ -31,15 +31,15 @@ pub fn Groups.new(width: Size) -> Groups {
 }
 
 // Returns the group of a thread, which is a new one if no earlier thread had this row.
-pub fn Groups.add(edit self, row: [u64]) -> Size {
+pub fn Groups.add(edit self, row: [u8]) -> Size {
   // The thread's group has exactly its row, and no earlier group changes.
-  claim result < @distinct.height and @distinct.row(result) == row
-  claim every group in 0..old @distinct.height {
+  claim result < @distinct.height() and @distinct.row(result) == row
+  claim every group in 0..old @distinct.height() {
     @distinct.row(group) == (old @distinct).row(group)
   }
 
   // No group is made but the thread's own.
-  claim @distinct.height == max(old @distinct.height, result + 1) <= old @distinct.height + 1
+  claim @distinct.height() == max(old @distinct.height(), result + 1) <= old @distinct.height() + 1
 
   hash = hash_of(row)
   if @find(row, hash) is some(group) { return group }
@@ -58,7 +58,7 @@ pub fn Groups.add(edit self, row: [u64]) -> Size {
 
 pub fn Groups.into_distinct(take self) -> Matrix { take @distinct }
 
-fn Groups.find(self, row: [u64], hash: u64) -> Size? {
+fn Groups.find(self, row: [u8], hash: u64) -> Size? {
   claim if result is some(group) {
     group < @links.size and @distinct.row(group) == row
   } else {
@@ -137,20 +137,41 @@ spec fn is_last_in(bucket: Int, group: Int, end: Int, links: [Link], bucket_coun
     and every later in group + 1..end { bucket_of(links[later].hash, bucket_count) != bucket }
 }
 
-// Keeps four hashes side by side, so that the multiplications don't wait for each other.
-fn hash_of(row: [u64]) -> u64 {
-  var lanes: [u64; 4] = [1, 2, 3, 4], at: Size = 0
-  while at + 4 <= row.size {
-    for k in 0..4 { lanes[k] = mix(lanes[k] ^ row[at + k]) }
-    at += 4
+const stripe_size = 64
+
+// These are the first digits of pi's fraction.
+const keys: [u64; 8] = [
+  0x243f_6a88_85a3_08d3, 0x1319_8a2e_0370_7344, 0xa409_3822_299f_31d0, 0x082e_fa98_ec4e_6c89,
+  0x4528_21e6_38d0_1377, 0xbe54_66cf_34e9_0c6c, 0xc0ac_29b7_c97c_50dd, 0x3f84_d5b5_b547_0917,
+]
+
+// Where a row doesn't divide into words or stripes, its last one overlaps the one before.
+inline fn hash_of(row: [u8]) -> u64 {
+  if row.size >= stripe_size { return hash_of_long(row) }
+  if row.size < 8 { return mix(mix(row.load_le64_padded())) }
+
+  var hash = row.load_le64(row.size - 8)
+  for word in 0..(row.size - 1) / 8 { hash = mix(hash) ^ row.load_le64(8 * word) }
+  mix(mix(hash))
+}
+
+// As in XXH3, each vector lane sums the products of its words' halves, after a key is mixed in.
+// The keys change at every stripe, so that the order of the stripes matters.
+simd fn hash_of_long(row: [u8]) -> u64 {
+  require row.size >= stripe_size
+
+  var sums = [u64(0); 8], stripe_keys = keys
+  for at in 0..row.size by stripe_size {
+    stripe = row[min(at, row.size - stripe_size)..][..stripe_size]
+    for k in 0..8 {
+      word = stripe.load_le64(8 * k) ^ stripe_keys[k]
+      sums[k] +%= (word & 0xffff_ffff) *% (word >> 32) +% word
+      stripe_keys[k] +%= keys[k]
+    }
   }
 
   var hash = u64(0)
-  if at > 0 {
-    for lane in lanes { hash = mix(hash ^ lane) }
-  }
-
-  for word in row[at..] { hash = mix(hash ^ word) }
+  for k in 0..8 { hash +%= mix(sums[k] ^ keys[k]) }
   mix(hash)
 }
 

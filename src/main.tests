@@ -26,7 +26,7 @@ fn round_trip(input: [u8]) -> Text {
 
 fn plain_text(design: Matrix, on_top: Str, below: Str) -> Text {
   var text = ""
-  for y in 0..design.height {
+  for y in 0..design.height() {
     for x in 0..design.width {
       text.add(if design.bit(x, y) { on_top } else { below })
     }
@@ -38,8 +38,8 @@ fn plain_text(design: Matrix, on_top: Str, below: Str) -> Text {
 }
 
 fn plain_picture(design: Matrix) -> List<u8> {
-  var bytes = copy "P4\n{design.width} {design.height}\n".bytes
-  for y in 0..design.height {
+  var bytes = copy "P4\n{design.width} {design.height()}\n".bytes
+  for y in 0..design.height() {
     for x in 0..design.width {
       if x % 8 == 0 { bytes.push(0) }
       if design.bit(x, y) { bytes[bytes.size - 1] += u8(128) >> (x % 8) }
@@ -133,7 +133,8 @@ test "any picture comes back" (ends: u8, picks: u8, seed: u64) with scenarios {
   design = noise(1 + Int(ends), 1 + picks % 9, seed)
   digits = plain_text(design, "1 ", "0")
   with_tool(() => {
-    expect round_trip("P1 {design.width} {design.height}\n{digits}") == plain_text(design, "#", ".")
+    expect round_trip("P1 {design.width} {design.height()}\n{digits}")
+      == plain_text(design, "#", ".")
     expect round_trip(plain_picture(design)) == plain_text(design, "#", ".")
     expect run_command("unpack packed -o again.pbm") == CommandResult {}
     expect read_file_bytes("again.pbm") == plain_picture(design)

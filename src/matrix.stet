@@ -1,122 +1,90 @@
-// A matrix of bits, and its transposition.
+// A matrix of bits.
 //
-// A row is a run of 64-bit words. Column 0 is the highest bit of the first word, and the bits after
-// the last column are zeros, so two rows are equal exactly when their words are.
+// A row is stored as in a PBM picture or a packed file: column 0 is the highest bit of the first
+// byte. The bits after the last column are zeros, so two rows are equal exactly when their bytes
+// are. The rows lie in blocks, so a matrix can grow, or take over another's, without moving any.
 
-const line_words = 8  // the words in a cache line
-const tile_size = 64 * line_words
+const block_size = 1 << 20
 
-// 64 rows of one cache line each, which is eight squares of 64 by 64 bits side by side.
-type Squares = [[u64; line_words]; 64]
+type Place { block: Size, at: Size }
 
-pub type Matrix { pub readonly width: Size, pub readonly height: Size, words: List<u64> }
-  claim @words.size == @height * words_for(@width)
+pub type Matrix { pub readonly width: Size, blocks: List<List<u8>>, places: List<Place> }
+  claim every place in @places {
+    place.block < @blocks.size and place.at + size_for(@width) <= @blocks[place.block].size
+  }
 
-// Returns the number of words in a row of this width.
-pub fn words_for(width: Size) -> Size { (width + 63) / 64 }
+Matrix is Equal {
+  fn equals(self, other: Matrix) -> Bool {
+    if @width != other.width or @height() != other.height() { return false }
+    for y in 0..@height() {
+      if @row(y) != other.row(y) { return false }
+    }
 
-// Returns a word in which only the bit of this column is set.
-pub fn column_bit(column: Size) -> u64 { u64(1) << (63 - column % 64) }
+    true
+  }
+}
 
-// Whether these words have the size of a row of this width, and nothing after its last column.
-pub fn is_row(words: [u64], width: Size) -> Bool {
-  words.size == words_for(width) and (width % 64 == 0 or words[width / 64] <<% (width % 64) == 0)
+// Returns the number of bytes in a row of this width.
+pub fn size_for(width: Size) -> Size { (width + 7) / 8 }
+
+// Returns a byte in which only the bit of this column is set.
+pub fn column_bit(column: Size) -> u8 { u8(128) >> (column % 8) }
+
+// Returns the bits of a row's last byte that come after its last column.
+fn padding_for(width: Size) -> u8 {
+  if width % 8 == 0 { 0 } else { u8(255) >> (width % 8) }
+}
+
+// Whether these bytes have the size of a row of this width, and nothing after its last column.
+pub fn is_row(bytes: [u8], width: Size) -> Bool {
+  bytes.size == size_for(width)
+    and (width == 0 or (bytes[bytes.size - 1] & padding_for(width)) == 0)
+}
+
+// Clears the bits after the last column, which aren't crossings and mustn't tell two rows apart.
+pub fn clear_padding(edit row: [u8], width: Size) {
+  require row.size == size_for(width)
+
+  claim is_row(row, width)
+
+  if width > 0 { row[row.size - 1] &= ~padding_for(width) }
 }
 
 // Returns a matrix with no rows.
-pub fn Matrix.new(width: Size) -> Matrix { Matrix { width, height: 0, words: [] } }
+pub fn Matrix.new(width: Size) -> Matrix { Matrix { width, blocks: [], places: [] } }
 
-pub fn Matrix.row(self, y: Size) -> [u64] { @words.chunk(y, words_for(@width)) }
+pub fn Matrix.height(self) -> Size { @places.size }
+
+pub inline fn Matrix.row(self, y: Size) -> [u8] {
+  place = @places[y]
+  @blocks[place.block][place.at..place.at + size_for(@width)]
+}
 
 pub fn Matrix.bit(self, x: Size, y: Size) -> Bool {
-  require x < @width, y < @height
+  require x < @width, y < @height()
 
-  (@row(y)[x / 64] & column_bit(x)) != 0
+  (@row(y)[x / 8] & column_bit(x)) != 0
 }
 
-pub fn Matrix.push(edit self, row: [u64]) {
+pub fn Matrix.push(edit self, row: [u8]) {
   require is_row(row, @width)
 
-  claim @width == old @width and @height == old @height + 1
-  claim @row(old @height) == row
-  claim every y in 0..old @height { @row(y) == (old self).row(y) }
+  tested claim @width == old @width and @height() == old @height() + 1
+  tested claim @row(old @height()) == row
+  tested claim every y in 0..old @height() { @row(y) == (old self).row(y) }
 
-  @words.extend(row)
-  @height += 1
+  if @blocks.is_empty() or @blocks[@blocks.size - 1].size + row.size > block_size {
+    @blocks.push([])
+  }
+
+  block = @blocks.size - 1
+  @places.push(Place { block, at: @blocks[block].size })
+  @blocks[block].extend(row)
 }
 
-// Returns the matrix whose column x is this one's row `rows[x]`. A row may be used any number of
+// Returns the matrix whose row y is this one's row `rows[y]`. A row may be used any number of
 // times.
-pub fn Matrix.rows_as_columns(self, rows: [Size]) -> Matrix {
-  stride = words_for(rows.size)
-  var words = List.filled(@width * stride, u64(0))
-  if stride > 0 {
-    words.parallel_chunks(tile_size * stride, (start, edit band) => {
-      @transpose_band(rows, start / stride / 64, edit band)
-    })
-  }
-
-  Matrix { width: rows.size, height: @width, words }
-}
-
-pub fn Matrix.transposed(self) -> Matrix { @rows_as_columns(List.filled_by(@height, y => y)) }
-
-// Fills a band of the transposed matrix from the columns that start at `first_word`. It works on a
-// tile of 512 by 512 bits at a time, so that it reads and writes whole cache lines.
-simd fn Matrix.transpose_band(self, rows: [Size], first_word: Size, edit band: [u64]) {
-  stride = words_for(rows.size)
-  var tile: [Squares; line_words] = [[[0; line_words]; 64]; line_words]
-  for left in 0..stride by line_words {
-    word_count = min(line_words, stride - left)
-    for word in 0..word_count {
-      @load_squares(rows[64 * (left + word)..].first_items(64), first_word, edit tile[word])
-      transpose_squares(edit tile[word])
-    }
-
-    for y in 0..band.size / stride {
-      edit line = band[y * stride + left..y * stride + left + word_count]
-      for word in 0..word_count { line[word] = tile[word][y % 64][y / 64] }
-    }
-  }
-}
-
-// Copies a cache line from each of the rows, with zeros for whatever is outside the matrix.
-inline fn Matrix.load_squares(self, rows: [Size], first_word: Size, edit squares: Squares) {
-  for i, y in rows {
-    words = @row(y)[first_word..]
-    if words.size >= line_words {
-      for k in 0..line_words { squares[i][k] = words[k] }
-    } else {
-      squares[i] = [0; line_words]
-      for k, word in words { squares[i][k] = word }
-    }
-  }
-
-  for i in rows.size..64 { squares[i] = [0; line_words] }
-}
-
-// Transposes each square in place, with one square in each vector lane.
-inline fn transpose_squares(edit squares: Squares) {
-  swap_corners(edit squares, 32, 0x0000_0000_ffff_ffff)
-  swap_corners(edit squares, 16, 0x0000_ffff_0000_ffff)
-  swap_corners(edit squares, 8, 0x00ff_00ff_00ff_00ff)
-  swap_corners(edit squares, 4, 0x0f0f_0f0f_0f0f_0f0f)
-  swap_corners(edit squares, 2, 0x3333_3333_3333_3333)
-  swap_corners(edit squares, 1, 0x5555_5555_5555_5555)
-}
-
-// Swaps the top right and bottom left quarters of every block whose side is twice `half`.
-inline fn swap_corners(edit squares: Squares, half: Int, right_halves: u64) {
-  for pair in 0..32 {
-    top = pair / half * 2 * half + pair % half
-    var upper = squares[top], lower = squares[top + half]
-    for k in 0..line_words {
-      difference = (upper[k] ^ (lower[k] >> half)) & right_halves
-      upper[k] ^= difference
-      lower[k] ^= difference <<% half
-    }
-
-    squares[top] = upper
-    squares[top + half] = lower
-  }
+pub fn Matrix.with_rows(take self, rows: [Size]) -> Matrix {
+  Matrix { width, blocks, places } = take self
+  Matrix { width, blocks, places: rows.map(y => places[y]) }
 }

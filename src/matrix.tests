@@ -1,35 +1,38 @@
 import ./samples { grid_of, noise }
 
-fn plain_rows_as_columns(grid: Matrix, rows: [Size]) -> Matrix {
-  grid_of(rows.size, grid.width, (x, y) => grid.bit(y, rows[x]))
+test "the first column is the first byte's highest bit" {
+  expect grid_of(10, 1, (x, _) => x == 0 or x == 9).row(0) == [0x80, 0x40]
 }
 
-test "a transposition, worked by hand" {
-  var grid = Matrix.new(3)
-  grid.push([u64(0b110) << 61])
-  grid.push([u64(0b011) << 61])
-  expect grid.transposed()
-    == Matrix { width: 2, height: 3, words: [u64(0b10) << 62, u64(0b11) << 62, u64(0b01) << 62] }
-}
-
-test "rows_as_columns matches a plain version" (width: u8, picks: List<u8>, seed: u64) {
+test "with_rows matches a plain version" (width: u8, picks: List<u8>, seed: u64) {
   grid = noise(width, 7, seed)
   rows: List<Size> = picks.map(pick => Size(pick % 7))
-  expect grid.rows_as_columns(rows) == plain_rows_as_columns(grid, rows)
+  expect grid.with_rows(rows) == grid_of(width, rows.size, (x, y) => grid.bit(x, rows[y]))
 }
 
-test "transposition at the edges of words and tiles" {
-  (width, height) =
-    each((0, 5), (5, 0), (1, 1), (63, 65), (64, 64), (1025, 3), (3, 1025), (513, 577))
-  grid = noise(width, height, 1)
-  expect grid.transposed() == grid_of(height, width, (x, y) => grid.bit(y, x))
+test "a row comes back from its bytes, whatever their padding" (seed: u64) {
+  for width in 1..=130 {
+    grid = noise(width, 1, seed)
+    var row = copy grid.row(0)
+    if width % 8 > 0 { row[width / 8] |= u8(0xff) >> (width % 8) }
+
+    clear_padding(edit row, width)
+    expect row == grid.row(0)
+  }
+}
+
+test "rows keep their bytes when they fill several blocks" {
+  size = each(block_size / 2, block_size + 1)
+  var grid = Matrix.new(8 * size)
+  for y in 0..3 { grid.push(List.filled(size, u8(y))) }
+  for y in 0..3 { expect grid.row(y) == List.filled(size, u8(y)) }
 }
 
 test is_row {
-  [], 0             => true
-  [u64(1) << 63], 1 => true
-  [u64(1) << 62], 1 => false
-  [1], 64           => true
-  [1], 65           => false
-  [0, 0], 64        => false
+  [], 0     => true
+  [0x80], 1 => true
+  [0x40], 1 => false
+  [1], 8    => true
+  [1], 9    => false
+  [0, 0], 8 => false
 }

@@ -3,7 +3,7 @@
 //   5 bytes    "WEAV" and the version, 1
 //   4 numbers  how many ends, picks, shafts and lifts there are, in LEB128
 //   bits       the warp's sequence and then the weft's (sequence_code.stet), padded to a whole byte
-//   rows       the crossing table, with a row of whole bytes for each shaft (row_bytes.stet)
+//   rows       the crossing table, with a row of whole bytes for each shaft (matrix.stet)
 //   4 bytes    the CRC-32C of all that, lowest byte first
 import crc
 import cursor
@@ -12,7 +12,6 @@ import cursor/bits
 import ./factors { Factors }
 import ./matrix { Matrix }
 import ./packer
-import ./row_bytes
 import ./sequence { Part }
 import ./sequence_code
 
@@ -31,7 +30,7 @@ pub table Refusal | message: Str {
 
 pub fn Packed.ends(self) -> Size { sequence.length_of(@warp) }
 pub fn Packed.picks(self) -> Size { sequence.length_of(@weft) }
-pub fn Packed.shafts(self) -> Size { @crossings.height }
+pub fn Packed.shafts(self) -> Size { @crossings.height() }
 pub fn Packed.lifts(self) -> Size { @crossings.width }
 
 pub fn pack(take design: Factors) -> Packed {
@@ -40,7 +39,7 @@ pub fn pack(take design: Factors) -> Packed {
   claim result.crossings == (old design).crossings
 
   Factors { crossings, warp, weft } = take design
-  warp_parts = packer.pack(warp, crossings.height)
+  warp_parts = packer.pack(warp, crossings.height())
   weft_parts = packer.pack(weft, crossings.width)
   Packed { crossings, warp: warp_parts, weft: weft_parts }
 }
@@ -59,9 +58,7 @@ pub fn Packed.encode(self) -> List<u8> {
   sequence_code.write(edit sequences, @weft, @lifts())
 
   var file = sequences.finish()
-  for shaft in 0..@shafts() {
-    row_bytes.add_bytes(edit file, @crossings.row(shaft), @lifts())
-  }
+  for shaft in 0..@shafts() { file.extend(@crossings.row(shaft)) }
 
   file.put_le32(crc.crc32c(0, file))
   file
@@ -100,13 +97,11 @@ fn decode_fields(fields: [u8]) -> Packed {
 fn decode_table(bytes: [u8], shafts: Size, lifts: Size) -> Matrix {
   require lifts > 0
 
-  row_size = row_bytes.size_for(lifts)
+  row_size = matrix.size_for(lifts)
   if shafts.checked_mul(row_size) != bytes.size { fail Refusal.damaged }
 
-  var crossings = Matrix.new(lifts), row = List<u64>()
-  for piece in bytes.chunks(row_size) {
-    row.clear()
-    row_bytes.add_words(edit row, piece)
+  var crossings = Matrix.new(lifts)
+  for row in bytes.chunks(row_size) {
     if not matrix.is_row(row, lifts) { fail Refusal.damaged }
     crossings.push(row)
   }

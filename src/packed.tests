@@ -69,5 +69,5 @@ test "a forged file is refused or makes a whole design" (changes: List<(u8, u8)>
 
   forged = decode(with_checksum(contents)) catch _ { return }
   design = rebuild(forged.unpack())
-  expect design.width == forged.ends() and design.height == forged.picks()
+  expect design.width == forged.ends() and design.height() == forged.picks()
 }

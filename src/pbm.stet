@@ -3,9 +3,8 @@
 import io
 import ./factors { Factorizer, Factors }
 import ./matrix
-import ./row_bytes
 
-// A row is read in pieces of whole words, so a false width in the header can't use up the memory.
+// A row is read in pieces, so a false width in the header can't use up the memory.
 const piece_size = 32 * 1024
 
 pub table BadPicture | message: Str {
@@ -29,7 +28,7 @@ pub fn read_design(take input: io.Reader) -> Factors {
   picks = read_number(edit input)
   if ends == 0 or picks == 0 { fail BadPicture.empty }
 
-  var factorizer = Factorizer.new(ends), row = List<u64>()
+  var factorizer = Factorizer.new(ends), row = List<u8>()
   for _ in 0..picks {
     row.clear()
     if is_raw {
@@ -49,32 +48,27 @@ pub fn read_design(take input: io.Reader) -> Factors {
 
 pub fn write_design<E>(design: Factors, add: fn([u8]) fails E) {
   add("P4\n{design.warp.size} {design.weft.size}\n")
-  var bytes = List<u8>()
-  design.each_pick(row => {
-    bytes.clear()
-    row_bytes.add_bytes(edit bytes, row, design.warp.size)
-    add(bytes)
-  })
+  design.each_pick(add)
 }
 
-fn read_raw_row(edit input: io.Reader, ends: Size, edit row: List<u64>) {
-  row_size = row_bytes.size_for(ends)
+fn read_raw_row(edit input: io.Reader, ends: Size, edit row: List<u8>) {
+  row_size = matrix.size_for(ends)
   for at in 0..row_size by piece_size {
     size = min(piece_size, row_size - at)
     if input.fill(size) < size { fail BadPicture.cut_short }
-    row_bytes.add_words(edit row, input.buffered()[..size])
+    row.extend(input.buffered()[..size])
     input.skip(size)
   }
 
-  row_bytes.clear_padding(edit row, ends)
+  matrix.clear_padding(edit row, ends)
 }
 
-fn read_plain_row(edit input: io.Reader, ends: Size, edit row: List<u64>) {
+fn read_plain_row(edit input: io.Reader, ends: Size, edit row: List<u8>) {
   for x in 0..ends {
     c = next_visible(edit input) else fail BadPicture.cut_short
     if c is not '0' | '1' { fail BadPicture.not_a_crossing }
-    if x % 64 == 0 { row.push(0) }
-    row[x / 64] |= matrix.column_bit(x) * u64(c - '0')
+    if x % 8 == 0 { row.push(0) }
+    row[x / 8] |= matrix.column_bit(x) * (c - '0')
   }
 }
 

@@ -7,9 +7,9 @@ import ./matrix { Matrix }
 pub fn grid_of(width: Size, height: Size, is_set: fn(Size, Size) -> Bool) -> Matrix {
   var grid = Matrix.new(width)
   for y in 0..height {
-    var row = List.filled((width + 63) / 64, u64(0))
+    var row = List.filled((width + 7) / 8, u8(0))
     for x in 0..width {
-      if is_set(x, y) { row[x / 64] |= u64(1) << (63 - x % 64) }
+      if is_set(x, y) { row[x / 8] |= u8(1) << (7 - x % 8) }
     }
 
     grid.push(row)
@@ -30,7 +30,7 @@ pub fn drawn(lines: [Str]) -> Matrix {
 
 pub fn factorize(design: Matrix) -> Factors {
   var factorizer = Factorizer.new(design.width)
-  for y in 0..design.height { factorizer.add_pick(design.row(y)) }
+  for y in 0..design.height() { factorizer.add_pick(design.row(y)) }
   factorizer.finish()
 }
 

@@ -25,7 +25,7 @@ BadGrid is Shown {
 
 pub fn read_design(take input: io.Reader) -> Factors {
   var factorizer: Factorizer? = none
-  var row = List<u64>(), ends: Size = 0, line_number = 0, picks = 0
+  var row = List<u8>(), ends: Size = 0, line_number = 0, picks = 0
   input.each_line(f: line => {
     line_number += 1
     if line.is_empty() { return }
@@ -34,7 +34,8 @@ pub fn read_design(take input: io.Reader) -> Factors {
     picks += 1
     if picks < line_number { fail BadGrid.blank(picks) }
 
-    if not parse_row(line, edit row) {
+    row.grow_to(matrix.size_for(line.size), 0)
+    if not parse_row(line, edit row[..matrix.size_for(line.size)]) {
       column = line.find_where(c => not is_crossing(c)) else panic("parse_row saw a bad character")
       fail BadGrid.not_a_crossing(line_number, column + 1)
     }
@@ -53,7 +54,7 @@ pub fn read_design(take input: io.Reader) -> Factors {
 
 pub fn write_design<E>(design: Factors, add: fn([u8]) fails E) {
   ends = design.warp.size
-  var line = List.filled(64 * matrix.words_for(ends) + 1, u8(0))
+  var line = List.filled(8 * matrix.size_for(ends) + 1, u8(0))
   design.each_pick(row => {
     format_row(row, edit line)
     line[ends] = '\n'
@@ -61,36 +62,47 @@ pub fn write_design<E>(design: Factors, add: fn([u8]) fails E) {
   })
 }
 
-inline fn is_on_top(c: u8) -> Bool { (c == '#') | (c == '1') }
-inline fn is_crossing(c: u8) -> Bool { is_on_top(c) | (c == '.') | (c == '0') }
+inline fn is_crossing(c: u8) -> Bool { (c == '#') | (c == '.') | ((c | 1) == '1') }
 
-// Replaces the row with the line's crossings. Returns false if it has any other character.
-simd fn parse_row(line: [u8], edit row: List<u64>) -> Bool {
-  row.clear()
-  var last = [u8('.'); 64]
-  whole = line.size / 64 * 64
-  for at in 0..whole by 64 { row.push(parse_word(line[at..at + 64]) else return false) }
-  if whole < line.size {
-    last[..line.size - whole].copy_from(line[whole..])
-    row.push(parse_word(last) else return false)
+// Fills the row with the line's crossings. Returns false if it has any other character.
+simd fn parse_row(line: [u8], edit row: [u8]) -> Bool {
+  require row.size == matrix.size_for(line.size)
+
+  var strays = u64(0)
+  whole = line.size / 64
+  for i in 0..whole {
+    row.store_le64(8 * i, parse_word(line.chunk(i, 64), edit strays))
   }
 
-  true
+  if 64 * whole < line.size {
+    var last = [u8('.'); 64]
+    last[..line.size - 64 * whole].copy_from(line[64 * whole..])
+    bytes = parse_word(last, edit strays).le_bytes()
+    row[8 * whole..].copy_from(bytes[..row.size - 8 * whole])
+  }
+
+  strays == 0
 }
 
-inline fn parse_word(text: [u8]) -> u64? {
+// Returns eight bytes of a row, and sets a bit of `strays` for each character that's no crossing.
+inline fn parse_word(text: [u8], edit strays: u64) -> u64 {
   require text.size == 64
 
-  var on_top = u64(0), valid = u64(0)
+  var chars = [u8(0); 64], turned = [u8(0); 64], on_top = u64(0), bad = u64(0)
+  for k in 0..64 { chars[k] = text[k] }
+  for k in 0..64 { turned[k] = chars[k ^ 7] }
+
+  // Of the four characters, # and 1 are the odd ones.
   for k in 0..64 {
-    on_top |= if is_on_top(text[k]) { u64(1) << k } else { 0 }
+    on_top |= if (turned[k] & 1) == 1 { u64(1) << k } else { 0 }
   }
 
   for k in 0..64 {
-    valid |= if is_crossing(text[k]) { u64(1) << k } else { 0 }
+    bad |= if is_crossing(chars[k]) { 0 } else { u64(1) << k }
   }
 
-  if valid == u64.max_value() { on_top.reverse_bits() } else { none }
+  strays |= bad
+  on_top
 }
 
 // The eight characters for each byte of a row, with the first in the lowest byte.
@@ -98,9 +110,6 @@ const byte_texts: List<u64> = List.filled_by(256, byte => {
   List.filled_by(8, k => if ((byte >> (7 - k)) & 1) == 1 { u8('#') } else { u8('.') }).load_le64(0)
 })
 
-fn format_row(row: [u64], edit line: [u8]) {
-  for i, word in row {
-    edit text = line[64 * i..64 * i + 64]
-    for k, byte in word.be_bytes() { text.store_le64(8 * k, byte_texts[byte]) }
-  }
+fn format_row(row: [u8], edit line: [u8]) {
+  for i, byte in row { line.store_le64(8 * i, byte_texts[byte]) }
 }

@@ -1,0 +1,113 @@
+// Transposes a matrix of bits, a tile at a time, so that it reads and writes whole cache lines.
+import ./matrix { Matrix }
+
+const line_size = 64  // the bytes in a cache line
+const line_words = line_size / 8
+pub const tile_size = 8 * line_size
+
+// 64 rows of one cache line each, which is eight squares of 64 by 64 bits side by side. The words
+// are little-endian, so column x is bit `x ^ 7`, and to match that, row y is at `y ^ 7`.
+type Squares = [[u64; line_words]; 64]
+
+// Columns from `left` up to `right`, of the rows from `top` up to `bottom`.
+pub data Area { left: Size, right: Size, top: Size, bottom: Size }
+  where left % 8 == 0 and left <= right and top <= bottom
+
+// Fills `out` with a row for each column of the area.
+pub simd fn transpose(source: Matrix, area: Area, edit out: [u8]) {
+  require area.right <= source.width, area.bottom <= source.height()
+  require out.size == (area.right - area.left) * matrix.size_for(area.bottom - area.top)
+
+  stride = matrix.size_for(area.bottom - area.top)
+  var tile: [Squares; line_words] = [[[0; line_words]; 64]; line_words]
+  for top in area.top..area.bottom by tile_size {
+    at = (top - area.top) / 8
+    size = min(line_size, stride - at)
+    for left in area.left..area.right by tile_size {
+      for word in 0..(size + 7) / 8 {
+        load_squares(source, left / 8, top + 64 * word, area.bottom, edit tile[word])
+        transpose_squares(edit tile[word])
+      }
+
+      for x in 0..min(tile_size, area.right - left) {
+        start = (left - area.left + x) * stride + at
+        store_line(tile, x, edit out[start..start + size])
+      }
+    }
+  }
+}
+
+pub fn transposed(source: Matrix) -> Matrix {
+  (width, height) = (source.height(), source.width)
+  size = matrix.size_for(width)
+  var bytes = List.filled(height * size, u8(0)), result = Matrix.new(width)
+  transpose(source, Area { left: 0, right: height, top: 0, bottom: width }, edit bytes)
+  for y in 0..height { result.push(bytes.chunk(y, size)) }
+  result
+}
+
+// Copies a cache line from each of 64 rows, with zeros for whatever is outside the area.
+inline fn load_squares(source: Matrix, at: Size, top: Size, bottom: Size, edit squares: Squares) {
+  for i in 0..64 {
+    bytes: [u8] = if top + i < bottom { source.row(top + i)[at..] } else { [] }
+    if bytes.size >= line_size {
+      for k in 0..line_words { squares[i ^ 7][k] = bytes.load_le64(8 * k) }
+    } else {
+      squares[i ^ 7] = [0; line_words]
+      for k in 0..(bytes.size + 7) / 8 { squares[i ^ 7][k] = bytes[8 * k..].load_le64_padded() }
+    }
+  }
+}
+
+// Copies what was column x of the tile, or as much of it as fits.
+inline fn store_line(tile: [Squares; line_words], x: Size, edit line: [u8]) {
+  require x < tile_size, line.size <= line_size
+
+  (bit, lane) = ((x % 64) ^ 7, x / 64)
+  if line.size == line_size {
+    for word in 0..line_words { line.store_le64(8 * word, tile[word][bit][lane]) }
+  } else {
+    for word in 0..line.size / 8 { line.store_le64(8 * word, tile[word][bit][lane]) }
+    for at in line.size / 8 * 8..line.size {
+      line[at] = u8.wrap(tile[at / 8][bit][lane] >> (8 * (at % 8)))
+    }
+  }
+}
+
+// Transposes each square in place, with one square in each vector lane. That takes six steps, and
+// eight rows at a time stay in registers for three of them.
+inline fn transpose_squares(edit squares: Squares) {
+  var rows: [[u64; line_words]; 8] = [[0; line_words]; 8]
+  for first in 0..8 {
+    for i in 0..8 { rows[i] = squares[first + 8 * i] }
+    swap_corners(edit rows, 4, 32, 0x0000_0000_ffff_ffff)
+    swap_corners(edit rows, 2, 16, 0x0000_ffff_0000_ffff)
+    swap_corners(edit rows, 1, 8, 0x00ff_00ff_00ff_00ff)
+    for i in 0..8 { squares[first + 8 * i] = rows[i] }
+  }
+
+  for group in 0..8 {
+    for i in 0..8 { rows[i] = squares[8 * group + i] }
+    swap_corners(edit rows, 4, 4, 0x0f0f_0f0f_0f0f_0f0f)
+    swap_corners(edit rows, 2, 2, 0x3333_3333_3333_3333)
+    swap_corners(edit rows, 1, 1, 0x5555_5555_5555_5555)
+    for i in 0..8 { squares[8 * group + i] = rows[i] }
+  }
+}
+
+// Swaps two opposite quarters of every block whose side is twice `half`. The rows that trade bits
+// are `gap` apart.
+inline fn swap_corners(edit rows: [[u64; line_words]; 8], gap: Int, half: Int, low_halves: u64) {
+  for pair in 0..4 {
+    top = pair / gap * 2 * gap + pair % gap
+    var upper = rows[top], lower = rows[top + gap]
+    for k in 0..line_words {
+      difference = ((upper[k] >> half) ^ lower[k]) & low_halves
+      upper[k] ^= difference <<% half
+      lower[k] ^= difference
+    }
+
+    rows[top] = upper
+    rows[top + gap] = lower
+  }
+}
