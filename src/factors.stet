@@ -5,36 +5,40 @@
 // group of identical picks is a *lift*.
 import ./groups { Groups }
 import ./matrix { Matrix }
+import ./threads { Threads }
 import ./transposition
 
 // The crossing of end x and pick y is in the table's row `warp[x]`, at column `weft[y]`.
 pub data Factors {
   crossings: Matrix,  // a row for each shaft, and a column for each lift
-  warp: List<Size>,   // the shaft of each end
-  weft: List<Size>,   // the lift of each pick
+  warp: Threads,      // the shaft of each end
+  weft: Threads,      // the lift of each pick
 }
 
 // Takes a design one pick at a time, and keeps only the distinct ones.
-pub type Factorizer { lifts: Groups, weft: List<Size> }
-  claim every lift in @weft { lift < @lifts.distinct.height() }
+pub type Factorizer { lifts: Groups, weft: Threads }
+  claim every y in 0..@weft.size() { @weft.get(y) < @lifts.distinct.height() }
 
-pub fn Factorizer.new(ends: Size) -> Factorizer { Factorizer { lifts: Groups.new(ends), weft: [] } }
+pub fn Factorizer.new(ends: Size) -> Factorizer {
+  Factorizer { lifts: Groups.new(ends), weft: Threads.new() }
+}
 
 pub fn Factorizer.add_pick(edit self, row: [u8]) {
   // The new pick's lift has exactly its crossings, and the earlier picks keep theirs.
-  claim @weft.size == old @weft.size + 1 and @pick(old @weft.size) == row
-  claim every y in 0..old @weft.size { @pick(y) == (old self).pick(y) }
+  claim @weft.size() == old @weft.size() + 1 and @pick(old @weft.size()) == row
+  claim every y in 0..old @weft.size() { @pick(y) == (old self).pick(y) }
 
   @weft.push(@lifts.add(row))
 }
 
-spec fn Factorizer.pick(self, y: Int) -> [u8] { @lifts.distinct.row(@weft[y]) }
+spec fn Factorizer.pick(self, y: Int) -> [u8] { @lifts.distinct.row(@weft.get(y)) }
 
 // Two picks share a lift exactly when they're identical.
 pub proof fn picks_are_grouped_exactly(factorizer: Factorizer, a: Size, b: Size) {
-  require a < factorizer.weft.size, b < factorizer.weft.size
+  require a < factorizer.weft.size(), b < factorizer.weft.size()
 
-  claim (factorizer.weft[a] == factorizer.weft[b]) == (factorizer.pick(a) == factorizer.pick(b))
+  claim (factorizer.weft.get(a) == factorizer.weft.get(b))
+    == (factorizer.pick(a) == factorizer.pick(b))
 }
 
 // Two ends that agree in every distinct pick agree in the whole design, so only those picks have to
@@ -42,7 +46,7 @@ pub proof fn picks_are_grouped_exactly(factorizer: Factorizer, a: Size, b: Size)
 pub fn Factorizer.finish(take self) -> Factors {
   Factorizer { lifts, weft } = take self
   (crossings, warp) = group_ends(into_columns(lifts))
-  Factors { crossings, warp, weft }
+  Factors { crossings, warp: Threads.of(warp), weft }
 }
 
 // Takes a row for each end, and returns the distinct rows and the shaft of each end.
@@ -71,6 +75,6 @@ fn into_columns(take groups: Groups) -> Matrix { transposition.transposed(groups
 
 // Calls `visit` with each row of the design, in order.
 pub fn Factors.each_pick<E>(self, visit: fn([u8]) fails E) {
-  lifts = transposition.transposed(@crossings.with_rows(@warp))
-  for lift in @weft { visit(lifts.row(lift)) }
+  lifts = transposition.transposed(@crossings.with_rows(@warp.list()))
+  for y in 0..@weft.size() { visit(lifts.row(@weft.get(y))) }
 }

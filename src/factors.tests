@@ -7,10 +7,10 @@ fn check_rules(design: Matrix) {
 
   ends = List.filled_by(design.width, x => List.filled_by(design.height(), y => design.bit(x, y)))
   picks = List.filled_by(design.height(), y => List.filled_by(design.width, x => design.bit(x, y)))
-  check_groups(ends, found.warp, found.crossings.height())
-  check_groups(picks, found.weft, found.crossings.width)
-  for x, shaft in found.warp {
-    for y, lift in found.weft { expect found.crossings.bit(lift, shaft) == design.bit(x, y) }
+  check_groups(ends, found.warp.list(), found.crossings.height())
+  check_groups(picks, found.weft.list(), found.crossings.width)
+  for x, shaft in found.warp.list() {
+    for y, lift in found.weft.list() { expect found.crossings.bit(lift, shaft) == design.bit(x, y) }
   }
 }
 
@@ -27,8 +27,8 @@ fn check_groups(threads: [List<Bool>], groups: [Size], group_count: Size) {
 test "a point twill, worked by hand" {
   expect factorize(drawn(["##..#", ".##.#", "##..#", "..##."])) == Factors {
     crossings: drawn(["#..", "##.", ".##", "..#"]),
-    warp: [0, 1, 2, 3, 1],
-    weft: [0, 1, 0, 2],
+    warp: Threads.of([0, 1, 2, 3, 1]),
+    weft: Threads.of([0, 1, 0, 2]),
   }
 }
 

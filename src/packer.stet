@@ -5,11 +5,12 @@
 import ./candidates { Candidate }
 import ./sequence { Part }
 import ./sequence_code { ThreadBits }
+import ./threads { Threads }
 
-pub fn pack(threads: [Size], group_count: Size) -> List<Part> {
+pub fn pack(threads: Threads, group_count: Size) -> List<Part> {
   claim sequence.expand(result) == threads
 
-  parts = pack_stretch(threads, sequence_code.thread_bits(group_count))
+  parts = pack_stretch(threads.list(), sequence_code.thread_bits(group_count))
   if sequence.expand(parts) != threads { panic("a packed sequence differs from the design's") }
   parts
 }

@@ -7,12 +7,12 @@ fn up(first: Size, last: Size) -> List<Size> { List.filled_by(last - first + 1, 
 fn down(first: Size, last: Size) -> List<Size> { up(last, first).reversed() }
 
 fn packed(threads: [Size]) -> Text {
-  sequence.notation(pack(threads.map(thread => Size(thread - 1)), threads.max() else 0))
+  sequence.notation(pack(Threads.of(threads.map(thread => Size(thread - 1))), threads.max() else 0))
 }
 
 fn packed_size(threads: [Size], group_count: Size) -> Size {
   var out = bits.Writer.new()
-  sequence_code.write(edit out, pack(threads, group_count), group_count)
+  sequence_code.write(edit out, pack(Threads.of(threads), group_count), group_count)
   out.finish().size
 }
 
@@ -50,7 +50,7 @@ test "a flaw breaks a repeat only where it is" {
 
 test "threads with no pattern are listed" {
   expect packed([1, 3, 2, 2, 4, 1]) == "1 3 2 2 4 1"
-  expect pack([], 0) == []
+  expect pack(Threads.new(), 0) == []
 }
 
 test "random threads take hardly more than their own bits" {
@@ -64,7 +64,7 @@ test "random threads take hardly more than their own bits" {
 test "every short sequence comes back" {
   for length in 1..=10 {
     each_sequence(length, 2, threads => {
-      expect sequence.expand(pack_stretch(threads, 40)) == threads
+      expect sequence.expand(pack_stretch(threads, 40)).list() == threads
     })
   }
 }
@@ -73,9 +73,9 @@ test "patterned sequences come back through their code" (length: u16, groups: u8
   group_count: Size = 2 + groups % 12
   threads = patterned(1 + length % 2000, group_count, seed)
   var out = bits.Writer.new()
-  sequence_code.write(edit out, pack(threads, group_count), group_count)
+  sequence_code.write(edit out, pack(Threads.of(threads), group_count), group_count)
   code = out.finish()
   var input = bits.reader(code)
   expect sequence.expand(sequence_code.read_sequence(edit input, threads.size, group_count))
-    == threads
+    == Threads.of(threads)
 }

@@ -47,7 +47,7 @@ pub fn read_design(take input: io.Reader) -> Factors {
 }
 
 pub fn write_design<E>(design: Factors, add: fn([u8]) fails E) {
-  add("P4\n{design.warp.size} {design.weft.size}\n")
+  add("P4\n{design.warp.size()} {design.weft.size()}\n")
   design.each_pick(add)
 }
 

@@ -3,6 +3,7 @@ import ./factors { Factors }
 import ./packed { Packed }
 import ./sequence
 import ./text_grid
+import ./threads { Threads }
 
 pub fn summary(design: Packed, file_size: Size) -> Text {
   require file_size > 0
@@ -28,8 +29,8 @@ pub fn write_draft<E>(design: Packed, add: fn([u8]) fails E) {
   add("crossings, with a column for each shaft and a row for each lift:\n")
   one_of_each = Factors {
     crossings: design.crossings,
-    warp: List.filled_by(design.shafts(), shaft => shaft),
-    weft: List.filled_by(design.lifts(), lift => lift),
+    warp: Threads.of(List.filled_by(design.shafts(), shaft => shaft)),
+    weft: Threads.of(List.filled_by(design.lifts(), lift => lift)),
   }
 
   text_grid.write_design(one_of_each, add)

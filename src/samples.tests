@@ -35,7 +35,7 @@ pub fn factorize(design: Matrix) -> Factors {
 }
 
 pub fn rebuild(factors: Factors) -> Matrix {
-  var design = Matrix.new(factors.warp.size)
+  var design = Matrix.new(factors.warp.size())
   factors.each_pick(row => design.push(row))
   design
 }

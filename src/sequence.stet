@@ -1,4 +1,5 @@
 // A sequence of threads, written as nested repeats and reversals. A thread is its group's number.
+import ./threads { Threads, add_plane, byte_of, planes_for }
 
 pub type Part =
   | listed(List<Size>)                      // these threads, one by one
@@ -22,27 +23,47 @@ pub fn length_of(parts: [Part]) -> Size {
   })
 }
 
-pub fn expand(parts: [Part]) -> List<Size> {
-  var threads = List<Size>()
-  threads.reserve_exact(length_of(parts))
-  add_parts(edit threads, parts)
-  threads
+pub fn expand(parts: [Part]) -> Threads {
+  length = length_of(parts)
+  Threads.of_planes(List.filled_by(planes_for(highest_in(parts)), plane => {
+    var threads = List<u8>()
+    threads.reserve_exact(length)
+    add_parts(edit threads, parts, plane)
+    threads
+  }))
 }
 
-fn add_parts(edit threads: List<Size>, parts: [Part]) {
+simd fn highest_in(parts: [Part]) -> Size {
+  var highest: Size = 0
+  for part in parts {
+    match part {
+      :listed(threads) => for thread in threads { highest = max(highest, thread) }
+      :straight(first, last) => highest = max(highest, max(first, last))
+      :repeat(body, _) | :reversal(body, _) => highest = max(highest, highest_in(body))
+    }
+  }
+
+  highest
+}
+
+// Adds the threads' bytes of one plane.
+fn add_parts(edit threads: List<u8>, parts: [Part], plane: Int) {
   for part in parts {
     start = threads.size
     match part {
-      :listed(listed) => threads.extend(listed)
+      :listed(listed) => add_plane(edit threads, listed, plane)
       :straight(first, last) => {
-        for step in 0..=(last - first).abs() { threads.push(first + step * (last - first).sign()) }
+        direction = (last - first).sign()
+        for step in 0..=(last - first).abs() {
+          threads.push(byte_of(first + step * direction, plane))
+        }
       }
       :repeat(body, length) => {
-        add_parts(edit threads, body)
+        add_parts(edit threads, body, plane)
         finish_repeat(edit threads, start, length)
       }
       :reversal(body, turn) => {
-        add_parts(edit threads, body)
+        add_parts(edit threads, body, plane)
         finish_reversal(edit threads, start, turn)
       }
     }
@@ -50,22 +71,28 @@ fn add_parts(edit threads: List<Size>, parts: [Part]) {
 }
 
 // Repeats the threads from `start` on, until there are `length` of them.
-fn finish_repeat(edit threads: List<Size>, start: Size, length: Size) {
+fn finish_repeat(edit threads: List<u8>, start: Size, length: Size) {
   require start < threads.size <= start + length
 
   // It stops at exactly that length, even in the middle of a repeat.
   claim threads.size == start + length
   claim threads[..old threads.size] == old threads
-  claim every i in old threads.size..threads.size {
+  tested claim every i in old threads.size..threads.size {
     threads[i] == threads[i - (old threads.size - start)]
   }
 
-  period = threads.size - start
-  for i in threads.size..start + length { threads.push(threads[i - period]) }
+  // Each copy doubles what's there.
+  var done = threads.size - start
+  threads.grow_to(start + length, 0)
+  while done < length {
+    size = min(done, length - done)
+    threads.copy_items(start, start + done, size)
+    done += size
+  }
 }
 
 // Adds the threads from `start` on again, backward.
-fn finish_reversal(edit threads: List<Size>, start: Size, turn: Turn) {
+fn finish_reversal(edit threads: List<u8>, start: Size, turn: Turn) {
   require start < threads.size
 
   claim threads.size - start == 2 * (old threads.size - start) - turn.shared_threads

@@ -1,6 +1,6 @@
 fn check(part: Part, text: Str, threads: [Size]) {
   expect notation([part]) == text
-  expect expand([part]) == threads
+  expect expand([part]) == Threads.of(threads)
   expect length_of([part]) == threads.size
 }
 
@@ -21,5 +21,11 @@ test "parts nest, and each reaches back only to its own start" {
   inner: Part = :repeat([:listed([0]), :reversal([:listed([1, 2])], :point)], 6)
   check(:reversal([:listed([7]), inner], :mirror), "mirror(8 (1 point(2 3))x1+2)", [
     7, 0, 1, 2, 1, 0, 1, 1, 0, 1, 2, 1, 0, 7,
+  ])
+}
+
+test "threads of more than a byte" {
+  check(:repeat([:reversal([:straight(255, 256)], :mirror)], 5), "(mirror(256-257))x1+1", [
+    255, 256, 256, 255, 255,
   ])
 }

@@ -61,7 +61,7 @@ test "endless nesting is refused" {
 test "whatever is accepted expands to its length, in groups that exist" (bytes: List<u8>) {
   for length in 1..40 {
     parts = decoded(bytes, length, 3) catch _ { continue }
-    threads = sequence.expand(parts)
+    threads = sequence.expand(parts).list()
     expect threads.size == length and threads.all(thread => thread < 3)
   }
 }

@@ -53,7 +53,7 @@ pub fn read_design(take input: io.Reader) -> Factors {
 }
 
 pub fn write_design<E>(design: Factors, add: fn([u8]) fails E) {
-  ends = design.warp.size
+  ends = design.warp.size()
   var line = List.filled(8 * matrix.size_for(ends) + 1, u8(0))
   design.each_pick(row => {
     format_row(row, edit line)
