@@ -1,4 +1,4 @@
-// Reduces a design to its distinct threads, and rebuilds it from them.
+// Reduces a design to its distinct threads.
 //
 // A design has a column for each lengthwise thread, or *end*, and a row for each crosswise one, or
 // *pick*. A bit is set where the end lies on top. A group of identical ends is a *shaft*, and a
@@ -72,9 +72,3 @@ fn group_ends(ends: Matrix) -> (Matrix, List<Size>) {
 
 // This owns the groups so that their rows are freed as soon as they've been transposed.
 fn into_columns(take groups: Groups) -> Matrix { transposition.transposed(groups.distinct) }
-
-// Calls `visit` with each row of the design, in order.
-pub fn Factors.each_pick<E>(self, visit: fn([u8]) fails E) {
-  lifts = transposition.transposed(@crossings.with_rows(@warp.list()))
-  for y in 0..@weft.size() { visit(lifts.row(@weft.get(y))) }
-}

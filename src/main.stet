@@ -2,6 +2,7 @@
 import cli
 import io
 import system
+import ./contents { Contents }
 import ./factors { Factors }
 import ./packed { Packed }
 import ./pbm
@@ -72,11 +73,8 @@ fn unpack(input: Path?, out: Path?, as_text: Bool) fails Failure {
   refuse_to_overwrite(input, out)
   (file, _) = read_packed(input)
   design = file.unpack()
-  io.save_or_print(out, add => {
-    if as_text { text_grid.write_design(design, add) } else { pbm.write_design(design, add) }
-  }) catch e {
-    fail lost_output(e)
-  }
+  output = if as_text { Contents { rows: design, form: :text } } else { pbm.contents_of(design) }
+  io.save_or_print(out, add => output.write(add)) catch e { fail lost_output(e) }
 }
 
 fn show(input: Path?, with_draft: Bool) fails Failure {

@@ -4,7 +4,7 @@ import server/scenarios {
   write_file,
 }
 import ./matrix { Matrix }
-import ./samples { grid_of, noise }
+import ./samples { grid_of, noise, plain_text }
 
 const twill = "##..##..##\n.##..##..#\n..##..##..\n#..##..##.\n##..##..##\n"
 
@@ -22,19 +22,6 @@ fn round_trip(input: [u8]) -> Text {
   result = run_command("unpack packed --text -o -")
   expect result.exit_code == 0 and result.stderr == ""
   result.stdout
-}
-
-fn plain_text(design: Matrix, on_top: Str, below: Str) -> Text {
-  var text = ""
-  for y in 0..design.height() {
-    for x in 0..design.width {
-      text.add(if design.bit(x, y) { on_top } else { below })
-    }
-
-    text.add("\n")
-  }
-
-  text
 }
 
 fn plain_picture(design: Matrix) -> List<u8> {

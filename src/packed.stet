@@ -9,6 +9,7 @@ import crc
 import cursor
 import leb128
 import cursor/bits
+import ./columns { Columns }
 import ./factors { Factors }
 import ./matrix { Matrix }
 import ./packer
@@ -44,9 +45,10 @@ pub fn pack(take design: Factors) -> Packed {
   Packed { crossings, warp: warp_parts, weft: weft_parts }
 }
 
-pub fn Packed.unpack(take self) -> Factors {
+// Returns the design, with a row for each pick.
+pub fn Packed.unpack(take self) -> Columns {
   Packed { crossings, warp, weft } = take self
-  Factors { crossings, warp: sequence.expand(warp), weft: sequence.expand(weft) }
+  Columns.new(crossings.with_rows(sequence.expand(warp).list()), sequence.expand(weft))
 }
 
 pub fn Packed.encode(self) -> List<u8> {

@@ -1,4 +1,4 @@
-import ./samples { factorize, grid_of, noise, patterned, rebuild }
+import ./samples { factorize, grid_of, matrix_of, noise, patterned }
 
 fn file_of(design: Matrix) -> List<u8> { pack(factorize(design)).encode() }
 
@@ -23,13 +23,13 @@ fn twill() -> List<u8> {
 test "the file, worked by hand" {
   design = grid_of(10, 4, (x, y) => (y - x).floor_mod(4) < 2)
   expect file_of(design) == with_checksum(twill())
-  expect rebuild(decode(with_checksum(twill())).unpack()) == design
+  expect matrix_of(decode(with_checksum(twill())).unpack()) == design
 }
 
 test "a design comes back from its file" (ends: u8, picks: u8, seed: u64, is_noise: Bool) {
   (width, height) = (1 + Int(ends), 1 + Int(picks))
   design = if is_noise { noise(width, height, seed) } else { woven(width, height, seed) }
-  expect rebuild(decode(file_of(design)).unpack()) == design
+  expect matrix_of(decode(file_of(design)).unpack()) == design
 }
 
 test "a file that's cut short, has more added or has any bit flipped is refused" {
@@ -68,6 +68,6 @@ test "a forged file is refused or makes a whole design" (changes: List<(u8, u8)>
   for (at, byte) in changes.first_items(2) { contents[Int(at) % contents.size] = byte }
 
   forged = decode(with_checksum(contents)) catch _ { return }
-  design = rebuild(forged.unpack())
+  design = matrix_of(forged.unpack())
   expect design.width == forged.ends() and design.height() == forged.picks()
 }

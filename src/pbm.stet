@@ -1,6 +1,8 @@
 // Reads and writes a design as a PBM picture, in which a black pixel (a 1) is a crossing where the
 // lengthwise thread is on top. It reads the raw form, P4, and the plain one, P1, and writes P4.
 import io
+import ./columns { Columns }
+import ./contents { Contents }
 import ./factors { Factorizer, Factors }
 import ./matrix
 
@@ -46,9 +48,12 @@ pub fn read_design(take input: io.Reader) -> Factors {
   factorizer.finish()
 }
 
-pub fn write_design<E>(design: Factors, add: fn([u8]) fails E) {
-  add("P4\n{design.warp.size()} {design.weft.size()}\n")
-  design.each_pick(add)
+pub fn contents_of(take design: Columns) -> Contents {
+  Contents {
+    head: "P4\n{design.width()} {design.height()}\n".into_bytes(),
+    rows: design,
+    form: :bits,
+  }
 }
 
 fn read_raw_row(edit input: io.Reader, ends: Size, edit row: List<u8>) {

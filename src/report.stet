@@ -1,8 +1,8 @@
 // Describes a packed design to a planner.
-import ./factors { Factors }
+import ./columns { Columns }
+import ./contents { Contents }
 import ./packed { Packed }
 import ./sequence
-import ./text_grid
 import ./threads { Threads }
 
 pub fn summary(design: Packed, file_size: Size) -> Text {
@@ -27,13 +27,8 @@ pub fn write_draft<E>(design: Packed, add: fn([u8]) fails E) {
   add("warp:   {sequence.notation(design.warp)}\n")
   add("weft:   {sequence.notation(design.weft)}\n")
   add("crossings, with a column for each shaft and a row for each lift:\n")
-  one_of_each = Factors {
-    crossings: design.crossings,
-    warp: Threads.of(List.filled_by(design.shafts(), shaft => shaft)),
-    weft: Threads.of(List.filled_by(design.lifts(), lift => lift)),
-  }
-
-  text_grid.write_design(one_of_each, add)
+  each_lift = Threads.of(List.filled_by(design.lifts(), lift => lift))
+  Contents { rows: Columns.new(design.crossings, each_lift), form: :text }.write(add)
 }
 
 fn bytes_text(size: i128) -> Text {

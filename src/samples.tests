@@ -1,7 +1,9 @@
 // Grids for the other tests.
 import random
+import ./columns { Band, Columns }
 import ./factors { Factorizer, Factors }
 import ./matrix { Matrix }
+import ./threads { Threads }
 
 // Builds a matrix one bit at a time.
 pub fn grid_of(width: Size, height: Size, is_set: fn(Size, Size) -> Bool) -> Matrix {
@@ -34,10 +36,32 @@ pub fn factorize(design: Matrix) -> Factors {
   factorizer.finish()
 }
 
+pub fn rows_of(grid: Matrix) -> Columns {
+  columns = grid_of(grid.height(), grid.width, (x, y) => grid.bit(y, x))
+  Columns.new(columns, Threads.of(List.filled_by(grid.height(), y => y)))
+}
+
+pub fn matrix_of(rows: Columns) -> Matrix {
+  var grid = Matrix.new(rows.width()), band = Band.new()
+  for y in 0..rows.height() { rows.with_row(y, edit band, row => grid.push(row)) }
+  grid
+}
+
 pub fn rebuild(factors: Factors) -> Matrix {
-  var design = Matrix.new(factors.warp.size())
-  factors.each_pick(row => design.push(row))
-  design
+  matrix_of(Columns.new(factors.crossings.with_rows(factors.warp.list()), factors.weft))
+}
+
+pub fn plain_text(design: Matrix, on_top: Str, below: Str) -> Text {
+  var text = ""
+  for y in 0..design.height() {
+    for x in 0..design.width {
+      text.add(if design.bit(x, y) { on_top } else { below })
+    }
+
+    text.add("\n")
+  }
+
+  text
 }
 
 // Calls `visit` with every sequence of this length over this many groups.

@@ -52,16 +52,6 @@ pub fn read_design(take input: io.Reader) -> Factors {
   (factorizer else fail BadGrid.empty).finish()
 }
 
-pub fn write_design<E>(design: Factors, add: fn([u8]) fails E) {
-  ends = design.warp.size()
-  var line = List.filled(8 * matrix.size_for(ends) + 1, u8(0))
-  design.each_pick(row => {
-    format_row(row, edit line)
-    line[ends] = '\n'
-    add(line[..=ends])
-  })
-}
-
 inline fn is_crossing(c: u8) -> Bool { (c == '#') | (c == '.') | ((c | 1) == '1') }
 
 // Fills the row with the line's crossings. Returns false if it has any other character.
@@ -105,11 +95,41 @@ inline fn parse_word(text: [u8], edit strays: u64) -> u64 {
   on_top
 }
 
-// The eight characters for each byte of a row, with the first in the lowest byte.
-const byte_texts: List<u64> = List.filled_by(256, byte => {
-  List.filled_by(8, k => if ((byte >> (7 - k)) & 1) == 1 { u8('#') } else { u8('.') }).load_le64(0)
-})
+// Fills `out` with a row's line, from column `start` on. The column after the last is the line's
+// end.
+pub simd fn format_line(row: [u8], width: Size, start: Size, edit out: [u8]) {
+  require row.size == matrix.size_for(width), start + out.size <= width + 1
 
-fn format_row(row: [u8], edit line: [u8]) {
-  for i, byte in row { line.store_le64(8 * i, byte_texts[byte]) }
+  end = min(start + out.size, width)
+  first_word = min(start.round_up(8), end)
+  word_count = (end - first_word) / 64
+  for i in 0..word_count {
+    format_word(row.load_le64(first_word / 8 + 8 * i), edit out[first_word - start..].chunk(i, 64))
+  }
+
+  for x in start..first_word { out[x - start] = char_at(row, x) }
+  rest = first_word + 64 * word_count
+  if rest < end {
+    var last = [u8(0); 64]
+    format_word(row[rest / 8..].first_items(8).load_le64_padded(), edit last)
+    out[rest - start..end - start].copy_from(last[..end - rest])
+  }
+
+  if end < start + out.size { out[end - start] = '\n' }
+}
+
+inline fn char_at(row: [u8], x: Size) -> u8 {
+  if (row[x / 8] & matrix.column_bit(x)) != 0 { '#' } else { '.' }
+}
+
+inline fn format_word(word: u64, edit text: [u8]) {
+  require text.size == 64
+
+  var turned = [u8(0); 64], chars = [u8(0); 64]
+  for k in 0..64 {
+    turned[k] = if ((word >> k) & 1) == 1 { '#' } else { '.' }
+  }
+
+  for k in 0..64 { chars[k] = turned[k ^ 7] }
+  for k in 0..64 { text[k] = chars[k] }
 }

@@ -1,4 +1,5 @@
 // Transposes a matrix of bits, a tile at a time, so that it reads and writes whole cache lines.
+import cpu/simd512
 import ./matrix { Matrix }
 
 const line_size = 64  // the bytes in a cache line
@@ -18,6 +19,7 @@ pub simd fn transpose(source: Matrix, area: Area, edit out: [u8]) {
   require area.right <= source.width, area.bottom <= source.height()
   require out.size == (area.right - area.left) * matrix.size_for(area.bottom - area.top)
 
+  simd512.enable()
   stride = matrix.size_for(area.bottom - area.top)
   var tile: [Squares; line_words] = [[[0; line_words]; 64]; line_words]
   for top in area.top..area.bottom by tile_size {
@@ -48,8 +50,16 @@ pub fn transposed(source: Matrix) -> Matrix {
 
 // Copies a cache line from each of 64 rows, with zeros for whatever is outside the area.
 inline fn load_squares(source: Matrix, at: Size, top: Size, bottom: Size, edit squares: Squares) {
-  for i in 0..64 {
-    bytes: [u8] = if top + i < bottom { source.row(top + i)[at..] } else { [] }
+  count = min(64, bottom - top)
+  for i in 0..count {
+    // The processor can't foresee these reads, which straddle two lines of another row each time.
+    if top + 64 + i < bottom {
+      later = source.row(top + 64 + i)
+      later.prefetch(at)
+      later.prefetch(at + line_size - 1)
+    }
+
+    bytes = source.row(top + i)[at..]
     if bytes.size >= line_size {
       for k in 0..line_words { squares[i ^ 7][k] = bytes.load_le64(8 * k) }
     } else {
@@ -57,6 +67,8 @@ inline fn load_squares(source: Matrix, at: Size, top: Size, bottom: Size, edit s
       for k in 0..(bytes.size + 7) / 8 { squares[i ^ 7][k] = bytes[8 * k..].load_le64_padded() }
     }
   }
+
+  for i in count..64 { squares[i ^ 7] = [0; line_words] }
 }
 
 // Copies what was column x of the tile, or as much of it as fits.

@@ -1,0 +1,60 @@
+// The bytes of a file that's to be written, which are made a piece at a time, in any order.
+import ./columns { Band, Columns }
+import ./matrix
+import ./text_grid
+
+// Pieces are this long unless a test says otherwise. One fits in a core's own cache.
+pub const piece_size = 1 << 20
+
+pub type Form = bits | text
+
+// The head, and then a line for each row.
+pub data Contents { head: List<u8> = [], rows: Columns, form: Form }
+
+pub fn Contents.size(self) -> Int { @head.size + @rows.height() * @line_size() }
+
+// Fills `out` with the bytes from `start` on.
+pub fn Contents.fill(self, start: Int, edit out: [u8], edit band: Band) {
+  require 0 <= start <= @size() - out.size
+
+  line_size = @line_size()
+  head = @head[min(start, @head.size)..].first_items(out.size)
+  out[..head.size].copy_from(head)
+
+  var done = head.size
+  while done < out.size {
+    at = start + done - @head.size
+    (y, x) = (at / line_size, at % line_size)
+    edit rest = out[done..]
+    if @form is :bits and x == 0 and rest.size >= line_size {
+      size = rest.size / line_size * line_size
+      @rows.copy_rows(y, edit rest[..size], edit band)
+      done += size
+    } else {
+      size = min(line_size - x, rest.size)
+      @rows.with_row(y, edit band, row => match @form {
+        :bits => rest[..size].copy_from(row[x..x + size])
+        :text => text_grid.format_line(row, @rows.width(), x, edit rest[..size])
+      })
+
+      done += size
+    }
+  }
+}
+
+// Calls `add` with all the bytes, in order.
+pub fn Contents.write<E>(self, add: fn([u8]) fails E, max_piece: Size = piece_size) {
+  var buffer = List.filled(min(max_piece, @size()), u8(0)), band = Band.new()
+  for start in 0..@size() by max_piece {
+    edit piece = buffer.first_items(@size() - start)
+    @fill(start, edit piece, edit band)
+    add(piece)
+  }
+}
+
+fn Contents.line_size(self) -> Int {
+  match @form {
+    :bits => matrix.size_for(@rows.width())
+    :text => @rows.width() + 1
+  }
+}
