@@ -42,6 +42,15 @@ pub fn Contents.fill(self, start: Int, edit out: [u8], edit band: Band) {
   }
 }
 
+// Returns the first offset from `at` on at which another writer could take over, without having to
+// transpose the same band again.
+pub fn Contents.next_break(self, at: Int) -> Int {
+  if at >= @size() { return @size() }
+  if at <= @head.size { return at }
+  end = @rows.end_of_band((at - 1 - @head.size) / @line_size()) else return at
+  @head.size + end * @line_size()
+}
+
 // Calls `add` with all the bytes, in order.
 pub fn Contents.write<E>(self, add: fn([u8]) fails E, max_piece: Size = piece_size) {
   var buffer = List.filled(min(max_piece, @size()), u8(0)), band = Band.new()

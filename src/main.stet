@@ -4,6 +4,7 @@ import io
 import system
 import ./contents { Contents }
 import ./factors { Factors }
+import ./output
 import ./packed { Packed }
 import ./pbm
 import ./report
@@ -71,10 +72,9 @@ fn pack(input: Path?, out: Path?) fails Failure {
 
 fn unpack(input: Path?, out: Path?, as_text: Bool) fails Failure {
   refuse_to_overwrite(input, out)
-  (file, _) = read_packed(input)
-  design = file.unpack()
-  output = if as_text { Contents { rows: design, form: :text } } else { pbm.contents_of(design) }
-  io.save_or_print(out, add => output.write(add)) catch e { fail lost_output(e) }
+  design = read_packed(input).0.unpack()
+  file = if as_text { Contents { rows: design, form: :text } } else { pbm.contents_of(design) }
+  output.save(out, file) catch e { fail lost_output(e) }
 }
 
 fn show(input: Path?, with_draft: Bool) fails Failure {

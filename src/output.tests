@@ -1,0 +1,44 @@
+// These tests save a small file in tiny pieces, so that it takes the path of a large one.
+import server/scenarios {
+  CommandResult, check_all_or_nothing, check_concurrent, read_file, run_command,
+}
+import ./samples { noise, plain_text, rows_of }
+
+// Saves as many rows of noise as its second argument says.
+fn save_noise() -> u8 {
+  [name, height] = Env.args() else return 2
+  design = noise(11, height.to_int() else return 2, 1)
+  save("{name}", Contents { rows: rows_of(design), form: :text }, piece_size: 8) catch e {
+    return io.report(3, "{e}")
+  }
+
+  0
+}
+
+fn with_tool(scene: fn()) {
+  scenarios.run(save_noise, autostart: false, files: [("old", "old"), ("folder/file", "")], scene)
+}
+
+test "a file that's written by several threads has all its bytes" with scenarios {
+  (name, height) = (each("new", "old"), each(1, 2, 20, 600))
+  with_tool(() => {
+    expect run_command("{name} {height}") == CommandResult {}
+    expect read_file(name) == plain_text(noise(11, height, 1), "#", ".")
+  })
+}
+
+test "a large file is refused where a small one is, in the same words" with scenarios {
+  name = each("folder", "missing/file", "old/file", "new/", "old/", "new/.")
+  with_tool(() => {
+    refusal = run_command("{name} 1")
+    expect refusal.exit_code == 3 and run_command("{name} 20") == refusal
+  })
+}
+
+test "whatever fails, a large file is the old one or the new one" with scenarios {
+  with_tool(() => check_all_or_nothing("old 7"))
+}
+
+test "two large saves at once act as if one ran after the other" with scenarios {
+  with_tool(() => check_concurrent("old 7", "old 3"))
+}
