@@ -1,4 +1,5 @@
 // The bytes of a file that's to be written, which are made a piece at a time, in any order.
+import ./checksum
 import ./columns { Band, Columns }
 import ./matrix
 import ./text_grid
@@ -8,14 +9,17 @@ pub const piece_size = 1 << 20
 
 pub type Form = bits | text
 
-// The head, and then a line for each row.
-pub data Contents { head: List<u8> = [], rows: Columns, form: Form }
+// The head, a line for each row, and perhaps the checksum of those.
+pub data Contents { head: List<u8> = [], rows: Columns, form: Form, has_checksum: Bool = false }
 
-pub fn Contents.size(self) -> Int { @head.size + @rows.height() * @line_size() }
+pub fn Contents.size(self) -> Int { @body_size() + Int(@has_checksum) * checksum.size }
 
-// Fills `out` with the bytes from `start` on.
-pub fn Contents.fill(self, start: Int, edit out: [u8], edit band: Band) {
-  require 0 <= start <= @size() - out.size
+// Returns the size without the checksum.
+pub fn Contents.body_size(self) -> Int { @head.size + @rows.height() * @line_size() }
+
+// Fills `out` with the body's bytes from `start` on. Returns their share of the checksum, if any.
+pub fn Contents.fill(self, start: Int, edit out: [u8], edit band: Band) -> u32 {
+  require 0 <= start <= @body_size() - out.size
 
   line_size = @line_size()
   head = @head[min(start, @head.size)..].first_items(out.size)
@@ -40,12 +44,14 @@ pub fn Contents.fill(self, start: Int, edit out: [u8], edit band: Band) {
       done += size
     }
   }
+
+  if @has_checksum { checksum.share(out, @body_size() - start - out.size) } else { 0 }
 }
 
 // Returns the first offset from `at` on at which another writer could take over, without having to
 // transpose the same band again.
 pub fn Contents.next_break(self, at: Int) -> Int {
-  if at >= @size() { return @size() }
+  if at >= @body_size() { return @body_size() }
   if at <= @head.size { return at }
   end = @rows.end_of_band((at - 1 - @head.size) / @line_size()) else return at
   @head.size + end * @line_size()
@@ -53,12 +59,14 @@ pub fn Contents.next_break(self, at: Int) -> Int {
 
 // Calls `add` with all the bytes, in order.
 pub fn Contents.write<E>(self, add: fn([u8]) fails E, max_piece: Size = piece_size) {
-  var buffer = List.filled(min(max_piece, @size()), u8(0)), band = Band.new()
-  for start in 0..@size() by max_piece {
-    edit piece = buffer.first_items(@size() - start)
-    @fill(start, edit piece, edit band)
+  var buffer = List.filled(min(max_piece, @body_size()), u8(0)), band = Band.new(), sum = u32(0)
+  for start in 0..@body_size() by max_piece {
+    edit piece = buffer.first_items(@body_size() - start)
+    sum ^= @fill(start, edit piece, edit band)
     add(piece)
   }
+
+  if @has_checksum { add(sum.le_bytes()) }
 }
 
 fn Contents.line_size(self) -> Int {

@@ -5,14 +5,15 @@
 // group of identical picks is a *lift*.
 import ./groups { Groups }
 import ./matrix { Matrix }
+import ./shafts
 import ./threads { Threads }
-import ./transposition
 
-// The crossing of end x and pick y is in the table's row `warp[x]`, at column `weft[y]`.
+// The crossing table has a row for each shaft, which is column `first_ends[shaft]` of `lifts`.
 pub data Factors {
-  crossings: Matrix,  // a row for each shaft, and a column for each lift
-  warp: Threads,      // the shaft of each end
-  weft: Threads,      // the lift of each pick
+  lifts: Matrix,        // the distinct picks
+  first_ends: Threads,  // the first end on each shaft
+  warp: Threads,        // the shaft of each end
+  weft: Threads,        // the lift of each pick
 }
 
 // Takes a design one pick at a time, and keeps only the distinct ones.
@@ -45,30 +46,11 @@ pub proof fn picks_are_grouped_exactly(factorizer: Factorizer, a: Size, b: Size)
 // be transposed.
 pub fn Factorizer.finish(take self) -> Factors {
   Factorizer { lifts, weft } = take self
-  (crossings, warp) = group_ends(into_columns(lifts))
-  Factors { crossings, warp: Threads.of(warp), weft }
-}
-
-// Takes a row for each end, and returns the distinct rows and the shaft of each end.
-fn group_ends(ends: Matrix) -> (Matrix, List<Size>) {
-  // Each end's shaft has exactly its crossings.
-  claim result.1.size == ends.height()
-  claim every x, shaft in result.1 {
-    shaft < result.0.height() and result.0.row(shaft) == ends.row(x)
+  var first_ends = Threads.new(), warp = Threads.new()
+  for x, first in shafts.first_alike(lifts.distinct) {
+    warp.push(if first == x { first_ends.size() } else { warp.get(first) })
+    if first == x { first_ends.push(x) }
   }
 
-  // Two ends share a shaft exactly when they're identical, and no shaft is left empty.
-  claim every a, shaft in result.1 {
-    every b, other in result.1 { (shaft == other) == (ends.row(a) == ends.row(b)) }
-  }
-
-  claim every shaft in 0..result.0.height() { result.1.has(shaft) }
-
-  var shafts = Groups.new(ends.width), warp = List<Size>()
-  for x in 0..ends.height() { warp.push(shafts.add(ends.row(x))) }
-
-  (shafts.into_distinct(), warp)
+  Factors { lifts: lifts.into_distinct(), first_ends, warp, weft }
 }
-
-// This owns the groups so that their rows are freed as soon as they've been transposed.
-fn into_columns(take groups: Groups) -> Matrix { transposition.transposed(groups.distinct) }

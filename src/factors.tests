@@ -1,16 +1,17 @@
-import ./samples { drawn, factorize, grid_of, noise, rebuild }
+import ./samples { drawn, factorize, grid_of, noise, rebuild, table_of }
 
 // Checks the spec's rules one crossing at a time.
 fn check_rules(design: Matrix) {
   found = factorize(design)
+  crossings = table_of(found)
   expect rebuild(found) == design
 
   ends = List.filled_by(design.width, x => List.filled_by(design.height(), y => design.bit(x, y)))
   picks = List.filled_by(design.height(), y => List.filled_by(design.width, x => design.bit(x, y)))
-  check_groups(ends, found.warp.list(), found.crossings.height())
-  check_groups(picks, found.weft.list(), found.crossings.width)
+  check_groups(ends, found.warp.list(), crossings.height())
+  check_groups(picks, found.weft.list(), crossings.width)
   for x, shaft in found.warp.list() {
-    for y, lift in found.weft.list() { expect found.crossings.bit(lift, shaft) == design.bit(x, y) }
+    for y, lift in found.weft.list() { expect crossings.bit(lift, shaft) == design.bit(x, y) }
   }
 }
 
@@ -25,8 +26,11 @@ fn check_groups(threads: [List<Bool>], groups: [Size], group_count: Size) {
 }
 
 test "a point twill, worked by hand" {
-  expect factorize(drawn(["##..#", ".##.#", "##..#", "..##."])) == Factors {
-    crossings: drawn(["#..", "##.", ".##", "..#"]),
+  found = factorize(drawn(["##..#", ".##.#", "##..#", "..##."]))
+  expect table_of(found) == drawn(["#..", "##.", ".##", "..#"])
+  expect found == Factors {
+    lifts: drawn(["##..#", ".##.#", "..##."]),
+    first_ends: Threads.of([0, 1, 2, 3]),
     warp: Threads.of([0, 1, 2, 3, 1]),
     weft: Threads.of([0, 1, 0, 2]),
   }
@@ -51,6 +55,6 @@ test "one wrong crossing in a plain weave gets a shaft and a lift of its own" {
   (flaw_x, flaw_y) = each((0, 0), (63, 5), (64, 64), (511, 1), (512, 68), (599, 69))
   design = grid_of(600, 70, (x, y) => ((x + y) % 2 == 0) != (x == flaw_x and y == flaw_y))
   found = factorize(design)
-  expect found.crossings.height() == 3 and found.crossings.width == 3
+  expect found.first_ends.size() == 3 and found.lifts.height() == 3
   expect rebuild(found) == design
 }

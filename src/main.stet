@@ -62,12 +62,13 @@ fn run(command: Command) fails Failure {
 
 fn pack(input: Path?, out: Path?) fails Failure {
   refuse_to_overwrite(input, out)
-  design = packed.pack(read_design(input))
-  file = design.encode()
-  io.save_or_print(out, add => add(file)) catch e { fail lost_output(e) }
+  design = read_design(input)
+  outline = packed.outline_of(design)
+  file = packed.encode(outline, design)
+  output.save(out, file) catch e { fail lost_output(e) }
 
   // This goes to standard error, since the packed file may be on standard output.
-  io.print_error(report.summary(design, file.size))
+  io.print_error(report.summary(outline, file.size()))
 }
 
 fn unpack(input: Path?, out: Path?, as_text: Bool) fails Failure {
@@ -80,7 +81,7 @@ fn unpack(input: Path?, out: Path?, as_text: Bool) fails Failure {
 fn show(input: Path?, with_draft: Bool) fails Failure {
   (design, file_size) = read_packed(input)
   io.with_stdout(add => {
-    add("{report.summary(design, file_size)}\n")
+    add("{report.summary(design.outline, file_size)}\n")
     if with_draft { report.write_draft(design, add) }
   }) catch e {
     fail lost_output(e)

@@ -50,6 +50,7 @@ fn write_and_publish(draft: OpenFile, file: Contents, piece_size: Size) fails Fs
 
   with Jobs = JobQueue { sync_size: pieces_per_sync * piece_size } {
     cores.each(thread_count, _ => work(draft, file, piece_size))
+    if file.has_checksum { draft.write_at(file.body_size(), Jobs.checksum().le_bytes()) }
   }
 
   draft.sync()
@@ -67,7 +68,7 @@ fn work(draft: OpenFile, file: Contents, piece_size: Size) fails FsError {
     match Jobs.next(file, piece_size) {
       :write(start, end) => for at in start..end by piece_size {
         edit piece = buffer.first_items(end - at)
-        file.fill(at, edit piece, edit band)
+        Jobs.add_share(file.fill(at, edit piece, edit band))
         draft.write_at(at, piece)
       }
       :sync => {
@@ -82,12 +83,18 @@ fn work(draft: OpenFile, file: Contents, piece_size: Size) fails FsError {
 type Job = write(start: Int, end: Int) | sync | stop
 
 // `given` and `synced` are how many bytes had been given out, now and when the last sync began.
-type JobQueue { sync_size: Int, given: Int = 0, synced: Int = 0, running_syncs: Int = 0 }
+type JobQueue {
+  sync_size: Int,
+  given: Int = 0,
+  synced: Int = 0,
+  running_syncs: Int = 0,
+  sum: u32 = 0,
+}
 
-locked port Jobs = JobQueue { next, end_sync }
+locked port Jobs = JobQueue { next, end_sync, add_share, checksum }
 
 fn JobQueue.next(edit self, file: Contents, piece_size: Size) -> Job {
-  if @given == file.size() { return :stop }
+  if @given == file.body_size() { return :stop }
   if @running_syncs < max_syncs and @given - @synced >= @sync_size {
     @running_syncs += 1
     @synced = @given
@@ -100,3 +107,5 @@ fn JobQueue.next(edit self, file: Contents, piece_size: Size) -> Job {
 }
 
 fn JobQueue.end_sync(edit self) { @running_syncs -= 1 }
+fn JobQueue.add_share(edit self, share: u32) { @sum ^= share }
+fn JobQueue.checksum(self) -> u32 { @sum }

@@ -1,6 +1,7 @@
 // These tests save a small file in tiny pieces, so that it takes the path of a large one.
+import crc
 import server/scenarios {
-  CommandResult, check_all_or_nothing, check_concurrent, read_file, run_command,
+  CommandResult, check_all_or_nothing, check_concurrent, read_file_bytes, run_command,
 }
 import ./samples { noise, plain_text, rows_of }
 
@@ -8,9 +9,8 @@ import ./samples { noise, plain_text, rows_of }
 fn save_noise() -> u8 {
   [name, height] = Env.args() else return 2
   design = noise(11, height.to_int() else return 2, 1)
-  save("{name}", Contents { rows: rows_of(design), form: :text }, piece_size: 8) catch e {
-    return io.report(3, "{e}")
-  }
+  file = Contents { rows: rows_of(design), form: :text, has_checksum: true }
+  save("{name}", file, piece_size: 8) catch e { return io.report(3, "{e}") }
 
   0
 }
@@ -23,7 +23,8 @@ test "a file that's written by several threads has all its bytes" with scenarios
   (name, height) = (each("new", "old"), each(1, 2, 20, 600))
   with_tool(() => {
     expect run_command("{name} {height}") == CommandResult {}
-    expect read_file(name) == plain_text(noise(11, height, 1), "#", ".")
+    text = plain_text(noise(11, height, 1), "#", ".")
+    expect read_file_bytes(name) == concat([text, crc.crc32c(0, text).le_bytes()])
   })
 }
 

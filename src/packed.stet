@@ -9,7 +9,9 @@ import crc
 import cursor
 import leb128
 import cursor/bits
+import ./checksum
 import ./columns { Columns }
+import ./contents { Contents }
 import ./factors { Factors }
 import ./matrix { Matrix }
 import ./packer
@@ -18,10 +20,12 @@ import ./sequence_code
 
 const magic = "WEAV"
 const version: u8 = 1
-const checksum_size = 4
 
-// These are the fields of Factors, with the sequences packed.
-pub data Packed { crossings: Matrix, warp: List<Part>, weft: List<Part> }
+// All of a packed design but its crossing table.
+pub data Outline { shafts: Size, lifts: Size, warp: List<Part>, weft: List<Part> }
+
+// The table has a row for each shaft, and a column for each lift.
+pub data Packed { outline: Outline, crossings: Matrix }
 
 pub table Refusal | message: Str {
   not_packed      | "it isn't a packed design"
@@ -29,41 +33,38 @@ pub table Refusal | message: Str {
   damaged         | "it's damaged or cut short"
 }
 
-pub fn Packed.ends(self) -> Size { sequence.length_of(@warp) }
-pub fn Packed.picks(self) -> Size { sequence.length_of(@weft) }
-pub fn Packed.shafts(self) -> Size { @crossings.height() }
-pub fn Packed.lifts(self) -> Size { @crossings.width }
+pub fn Outline.ends(self) -> Size { sequence.length_of(@warp) }
+pub fn Outline.picks(self) -> Size { sequence.length_of(@weft) }
 
-pub fn pack(take design: Factors) -> Packed {
-  claim sequence.expand(result.warp) == (old design).warp
-  claim sequence.expand(result.weft) == (old design).weft
-  claim result.crossings == (old design).crossings
+pub fn outline_of(design: Factors) -> Outline {
+  claim sequence.expand(result.warp) == design.warp
+  claim sequence.expand(result.weft) == design.weft
 
-  Factors { crossings, warp, weft } = take design
-  warp_parts = packer.pack(warp, crossings.height())
-  weft_parts = packer.pack(weft, crossings.width)
-  Packed { crossings, warp: warp_parts, weft: weft_parts }
+  (shafts, lifts) = (design.first_ends.size(), design.lifts.height())
+  warp = packer.pack(design.warp, shafts)
+  weft = packer.pack(design.weft, lifts)
+  Outline { shafts, lifts, warp, weft }
 }
 
 // Returns the design, with a row for each pick.
 pub fn Packed.unpack(take self) -> Columns {
-  Packed { crossings, warp, weft } = take self
-  Columns.new(crossings.with_rows(sequence.expand(warp).list()), sequence.expand(weft))
+  Packed { outline, crossings } = take self
+  ends = crossings.with_rows(sequence.expand(outline.warp).list())
+  Columns.new(ends, sequence.expand(outline.weft))
 }
 
-pub fn Packed.encode(self) -> List<u8> {
+pub fn encode(outline: Outline, take design: Factors) -> Contents {
   var header = concat([magic, [version]])
-  for count in [@ends(), @picks(), @shafts(), @lifts()] { leb128.put(edit header, u64(count)) }
+  for count in [outline.ends(), outline.picks(), outline.shafts, outline.lifts] {
+    leb128.put(edit header, u64(count))
+  }
 
   var sequences = bits.Writer.append_to(header)
-  sequence_code.write(edit sequences, @warp, @shafts())
-  sequence_code.write(edit sequences, @weft, @lifts())
+  sequence_code.write(edit sequences, outline.warp, outline.shafts)
+  sequence_code.write(edit sequences, outline.weft, outline.lifts)
 
-  var file = sequences.finish()
-  for shaft in 0..@shafts() { file.extend(@crossings.row(shaft)) }
-
-  file.put_le32(crc.crc32c(0, file))
-  file
+  crossings = Columns.new(take design.lifts, take design.first_ends)
+  Contents { head: sequences.finish(), rows: crossings, form: :bits, has_checksum: true }
 }
 
 pub fn decode(file: [u8]) -> Packed fails Refusal {
@@ -73,7 +74,7 @@ pub fn decode(file: [u8]) -> Packed fails Refusal {
   }
 
   if not file.starts_with(magic) { fail :not_packed }
-  end = file.size - checksum_size
+  end = file.size - checksum.size
   if end <= magic.size { fail :damaged }
   if file[magic.size] != version { fail :other_version }
   if file.load_le32(end) != crc.crc32c(0, file[..end]) { fail :damaged }
@@ -93,7 +94,7 @@ fn decode_fields(fields: [u8]) -> Packed {
   warp = sequence_code.read_sequence(edit sequences, ends, shafts)
   weft = sequence_code.read_sequence(edit sequences, picks, lifts)
   crossings = decode_table(header.rest[sequences.bytes_read().size..], shafts, lifts)
-  Packed { crossings, warp, weft }
+  Packed { outline: Outline { shafts, lifts, warp, weft }, crossings }
 }
 
 fn decode_table(bytes: [u8], shafts: Size, lifts: Size) -> Matrix {

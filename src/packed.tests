@@ -1,6 +1,11 @@
 import ./samples { factorize, grid_of, matrix_of, noise, patterned }
 
-fn file_of(design: Matrix) -> List<u8> { pack(factorize(design)).encode() }
+fn file_of(design: Matrix) -> List<u8> {
+  factors = factorize(design)
+  var file = List<u8>()
+  encode(outline_of(factors), factors).write(piece => file.extend(piece), 50)
+  file
+}
 
 fn with_checksum(contents: [u8]) -> List<u8> {
   concat([contents, crc.crc32c(0, contents).le_bytes()])
@@ -64,10 +69,10 @@ test "a table of the wrong size is refused, even with a good checksum" {
 
 test "a forged file is refused or makes a whole design" (changes: List<(u8, u8)>, seed: u8) {
   var contents = file_of(woven(60, 50, seed))
-  contents.truncate(contents.size - checksum_size)
+  contents.truncate(contents.size - checksum.size)
   for (at, byte) in changes.first_items(2) { contents[Int(at) % contents.size] = byte }
 
   forged = decode(with_checksum(contents)) catch _ { return }
   design = matrix_of(forged.unpack())
-  expect design.width == forged.ends() and design.height() == forged.picks()
+  expect design.width == forged.outline.ends() and design.height() == forged.outline.picks()
 }

@@ -1,11 +1,11 @@
 // Describes a packed design to a planner.
 import ./columns { Columns }
 import ./contents { Contents }
-import ./packed { Packed }
+import ./packed { Outline, Packed }
 import ./sequence
 import ./threads { Threads }
 
-pub fn summary(design: Packed, file_size: Size) -> Text {
+pub fn summary(design: Outline, file_size: Size) -> Text {
   require file_size > 0
 
   // A small file can describe a fabric with more crossings than an Int can count.
@@ -15,8 +15,8 @@ pub fn summary(design: Packed, file_size: Size) -> Text {
   [
     "ends:   {design.ends().with_commas()}",
     "picks:  {design.picks().with_commas()}",
-    "shafts: {design.shafts().with_commas()}",
-    "lifts:  {design.lifts().with_commas()}",
+    "shafts: {design.shafts.with_commas()}",
+    "lifts:  {design.lifts.with_commas()}",
     "grid:   {bytes_text(grid_size)}, at one bit for each crossing",
     "packed: {bytes_text(file_size)}{saving}",
   ].join("\n")
@@ -24,10 +24,10 @@ pub fn summary(design: Packed, file_size: Size) -> Text {
 
 // Writes both sequences, and the crossing table the same way up as the design.
 pub fn write_draft<E>(design: Packed, add: fn([u8]) fails E) {
-  add("warp:   {sequence.notation(design.warp)}\n")
-  add("weft:   {sequence.notation(design.weft)}\n")
+  add("warp:   {sequence.notation(design.outline.warp)}\n")
+  add("weft:   {sequence.notation(design.outline.weft)}\n")
   add("crossings, with a column for each shaft and a row for each lift:\n")
-  each_lift = Threads.of(List.filled_by(design.lifts(), lift => lift))
+  each_lift = Threads.of(List.filled_by(design.outline.lifts, lift => lift))
   Contents { rows: Columns.new(design.crossings, each_lift), form: :text }.write(add)
 }
 

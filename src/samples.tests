@@ -48,7 +48,11 @@ pub fn matrix_of(rows: Columns) -> Matrix {
 }
 
 pub fn rebuild(factors: Factors) -> Matrix {
-  matrix_of(Columns.new(factors.crossings.with_rows(factors.warp.list()), factors.weft))
+  matrix_of(Columns.new(table_of(factors).with_rows(factors.warp.list()), factors.weft))
+}
+
+pub fn table_of(factors: Factors) -> Matrix {
+  matrix_of(Columns.new(factors.lifts, factors.first_ends))
 }
 
 pub fn plain_text(design: Matrix, on_top: Str, below: Str) -> Text {

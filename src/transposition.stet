@@ -39,15 +39,6 @@ pub simd fn transpose(source: Matrix, area: Area, edit out: [u8]) {
   }
 }
 
-pub fn transposed(source: Matrix) -> Matrix {
-  (width, height) = (source.height(), source.width)
-  size = matrix.size_for(width)
-  var bytes = List.filled(height * size, u8(0)), result = Matrix.new(width)
-  transpose(source, Area { left: 0, right: height, top: 0, bottom: width }, edit bytes)
-  for y in 0..height { result.push(bytes.chunk(y, size)) }
-  result
-}
-
 // Copies a cache line from each of 64 rows, with zeros for whatever is outside the area.
 inline fn load_squares(source: Matrix, at: Size, top: Size, bottom: Size, edit squares: Squares) {
   count = min(64, bottom - top)

@@ -1,5 +1,14 @@
 import ./samples { drawn, grid_of, noise }
 
+fn transposed(source: Matrix) -> Matrix {
+  (width, height) = (source.height(), source.width)
+  size = matrix.size_for(width)
+  var bytes = List.filled(height * size, u8(0)), result = Matrix.new(width)
+  transpose(source, Area { left: 0, right: height, top: 0, bottom: width }, edit bytes)
+  for y in 0..height { result.push(bytes.chunk(y, size)) }
+  result
+}
+
 test "a transposition, worked by hand" {
   expect transposed(drawn(["##.", ".##"])) == drawn(["#.", "##", ".#"])
 }
