@@ -32,6 +32,55 @@ pub fn Factorizer.add_pick(edit self, row: [u8]) {
   @weft.push(@lifts.add(row))
 }
 
+pub fn Factorizer.ends(self) -> Size { @lifts.distinct.width }
+pub fn Factorizer.picks(self) -> Size { @weft.size() }
+
+// Picks that were looked up without changing a Factorizer, so that several cores can share it. The
+// lifts that it didn't have are `fresh`, and are numbered from `known_count`.
+pub type Batch { known_count: Size, max_size: Size, fresh: Groups, weft: Threads }
+
+pub fn Factorizer.new_batch(self, max_size: Size) -> Batch {
+  Batch {
+    known_count: @lifts.distinct.height(),
+    max_size,
+    fresh: Groups.new(@ends()),
+    weft: Threads.new(),
+  }
+}
+
+pub fn Batch.size(self) -> Size { @weft.size() }
+
+// Adds rows that lie one after another. `known` is the Factorizer that made the batch.
+pub simd fn Batch.add_picks(edit self, rows: [u8], known: Factorizer) {
+  size = matrix.size_for(known.ends())
+  var lifts = List.filled(rows.size / size, Size(0))
+  for y in 0..lifts.size {
+    row = rows.chunk(y, size)
+    hash = groups.hash_of(row)
+    lifts[y] = known.lifts.find(row, hash) else @add_fresh(row, hash, y)
+  }
+
+  @weft.extend(lifts)
+}
+
+fn Batch.add_fresh(edit self, row: [u8], hash: u64, y: Size) -> Size {
+  if @fresh.distinct.height() == 0 { @fresh.reserve(@max_size - @size() - y) }
+  @known_count + @fresh.add_hashed(row, hash)
+}
+
+pub fn Factorizer.add_batch(edit self, take batch: Batch) {
+  Batch { known_count, fresh, weft, .. } = take batch
+  fresh_lifts = @lifts.merge(fresh)
+  if fresh_lifts.is_empty() { return @weft.append(weft) }
+
+  var lifts = weft.list()
+  for edit lift in lifts {
+    if lift >= known_count { lift = fresh_lifts[lift - known_count] }
+  }
+
+  @weft.extend(lifts)
+}
+
 spec fn Factorizer.pick(self, y: Int) -> [u8] { @lifts.distinct.row(@weft.get(y)) }
 
 // Two picks share a lift exactly when they're identical.

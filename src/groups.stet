@@ -33,19 +33,54 @@ pub fn Groups.new(width: Size) -> Groups {
 // Returns the group of a thread, which is a new one if no earlier thread had this row.
 pub fn Groups.add(edit self, row: [u8]) -> Size {
   // The thread's group has exactly its row, and no earlier group changes.
-  claim result < @distinct.height() and @distinct.row(result) == row
-  claim every group in 0..old @distinct.height() {
+  tested claim result < @distinct.height() and @distinct.row(result) == row
+  tested claim every group in 0..old @distinct.height() {
     @distinct.row(group) == (old @distinct).row(group)
   }
 
   // No group is made but the thread's own.
-  claim @distinct.height() == max(old @distinct.height(), result + 1) <= old @distinct.height() + 1
+  tested claim @distinct.height()
+    == max(old @distinct.height(), result + 1)
+    <= old @distinct.height() + 1
 
-  hash = hash_of(row)
+  @add_hashed(row, hash_of(row))
+}
+
+// This is `add`, for a caller that has the row's hash.
+pub fn Groups.add_hashed(edit self, row: [u8], hash: u64) -> Size {
+  proved require hash == hash_of(row)
+
   if @find(row, hash) is some(group) { return group }
 
-  group = @links.size
   @distinct.push(row)
+  @link(hash)
+}
+
+// Adds another set's rows, and returns the group here for each of its groups.
+pub fn Groups.merge(edit self, take other: Groups) -> List<Size> {
+  tested claim result.size == old other.distinct.height()
+  tested claim every i, group in result { @distinct.row(group) == (old other).distinct.row(i) }
+  tested claim every group in 0..old @distinct.height() {
+    @distinct.row(group) == (old @distinct).row(group)
+  }
+
+  var groups = List<Size>(), fresh = List<Size>()
+  for i, link in other.links {
+    found = @find(other.distinct.row(i), link.hash)
+    groups.push(found else @links.size + fresh.size)
+    if found is none { fresh.push(i) }
+  }
+
+  @distinct.append(take other.distinct, fresh)
+  for i in fresh { _ = @link(other.links[i].hash) }
+  groups
+}
+
+pub fn Groups.reserve(edit self, rows: Size) { @distinct.reserve(rows) }
+
+// Enters the next row in the table, and returns its group.
+fn Groups.link(edit self, hash: u64) -> Size {
+  group = @links.size
   @links.push(Link { hash, older: no_group })
   if @links.size <= @newest.size / 2 {
     chain(edit @links, edit @newest, group)
@@ -58,7 +93,7 @@ pub fn Groups.add(edit self, row: [u8]) -> Size {
 
 pub fn Groups.into_distinct(take self) -> Matrix { take @distinct }
 
-fn Groups.find(self, row: [u8], hash: u64) -> Size? {
+pub inline fn Groups.find(self, row: [u8], hash: u64) -> Size? {
   claim if result is some(group) {
     group < @links.size and @distinct.row(group) == row
   } else {
@@ -146,7 +181,7 @@ const keys: [u64; 8] = [
 ]
 
 // Where a row doesn't divide into words or stripes, its last one overlaps the one before.
-inline fn hash_of(row: [u8]) -> u64 {
+pub inline fn hash_of(row: [u8]) -> u64 {
   if row.size >= stripe_size { return hash_of_long(row) }
   if row.size < 8 { return mix(mix(row.load_le64_padded())) }
 

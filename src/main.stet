@@ -4,6 +4,7 @@ import io
 import system
 import ./contents { Contents }
 import ./factors { Factors }
+import ./intake { Input }
 import ./output
 import ./packed { Packed }
 import ./pbm
@@ -89,7 +90,7 @@ fn show(input: Path?, with_draft: Bool) fails Failure {
 }
 
 fn read_design(input: Path?) -> Factors fails Failure {
-  read_either_format(io.reader_or_stdin(input)) catch e {
+  read_either_format(intake.open(input)) catch e {
     fail match e {
       io.Error(error) => unreadable(error)
       pbm.BadPicture(problem) => bad_input(input, problem.message)
@@ -98,8 +99,9 @@ fn read_design(input: Path?) -> Factors fails Failure {
   }
 }
 
-fn read_either_format(take reader: io.Reader) -> Factors {
-  if pbm.is_picture(edit reader) { pbm.read_design(reader) } else { text_grid.read_design(reader) }
+fn read_either_format(take input: Input) -> Factors {
+  if pbm.is_picture(edit input.reader) { return pbm.read_design(input) }
+  text_grid.read_design(input)
 }
 
 // Returns the design, and the size of its file.

@@ -3,8 +3,7 @@ import server/scenarios {
   CommandResult, check_all_or_nothing, check_concurrent, read_file, read_file_bytes, run_command,
   write_file,
 }
-import ./matrix { Matrix }
-import ./samples { grid_of, noise, plain_text }
+import ./samples { grid_of, noise, plain_picture, plain_text }
 
 const twill = "##..##..##\n.##..##..#\n..##..##..\n#..##..##.\n##..##..##\n"
 
@@ -22,18 +21,6 @@ fn round_trip(input: [u8]) -> Text {
   result = run_command("unpack packed --text -o -")
   expect result.exit_code == 0 and result.stderr == ""
   result.stdout
-}
-
-fn plain_picture(design: Matrix) -> List<u8> {
-  var bytes = copy "P4\n{design.width} {design.height()}\n".bytes
-  for y in 0..design.height() {
-    for x in 0..design.width {
-      if x % 8 == 0 { bytes.push(0) }
-      if design.bit(x, y) { bytes[bytes.size - 1] += u8(128) >> (x % 8) }
-    }
-  }
-
-  bytes
 }
 
 test "a design is packed into a file and rebuilt from it" with scenarios {

@@ -50,6 +50,13 @@ pub fn clear_padding(edit row: [u8], width: Size) {
   if width > 0 { row[row.size - 1] &= ~padding_for(width) }
 }
 
+// Clears the padding of rows that lie one after another.
+pub fn clear_paddings(edit rows: [u8], width: Size) {
+  if width % 8 == 0 { return }
+  size = size_for(width)
+  for y in 0..rows.size / size { clear_padding(edit rows.chunk(y, size), width) }
+}
+
 // Returns a matrix with no rows.
 pub fn Matrix.new(width: Size) -> Matrix { Matrix { width, blocks: [], places: [] } }
 
@@ -80,6 +87,34 @@ pub fn Matrix.push(edit self, row: [u8]) {
   block = @blocks.size - 1
   @places.push(Place { block, at: @blocks[block].size })
   @blocks[block].extend(row)
+}
+
+// Adds these rows of another matrix. If that's nearly all of them, it takes over their blocks.
+pub fn Matrix.append(edit self, take other: Matrix, rows: [Size]) {
+  require other.width == @width
+
+  tested claim @width == old @width and @height() == old @height() + rows.size
+  tested claim every y in 0..old @height() { @row(y) == (old self).row(y) }
+  tested claim every i, y in rows { @row(old @height() + i) == (old other).row(y) }
+
+  if 8 * rows.size <= 7 * other.height() {
+    for y in rows { @push(other.row(y)) }
+    return
+  }
+
+  for y in rows {
+    place = other.places[y]
+    @places.push(Place { block: @blocks.size + place.block, at: place.at })
+  }
+
+  @blocks.append(take other.blocks)
+}
+
+// Makes room for this many more rows in a block of their own.
+pub fn Matrix.reserve(edit self, rows: Size) {
+  var block = List<u8>()
+  block.reserve_exact(min(rows * size_for(@width), block_size))
+  @blocks.push(block)
 }
 
 // Returns the matrix whose row y is this one's row `rows[y]`. A row may be used any number of

@@ -4,6 +4,7 @@ import io
 import ./columns { Columns }
 import ./contents { Contents }
 import ./factors { Factorizer, Factors }
+import ./intake { Input }
 import ./matrix
 
 // A row is read in pieces, so a false width in the header can't use up the memory.
@@ -20,7 +21,30 @@ pub table BadPicture | message: Str {
 // Every kind of Netpbm picture starts with a P, and no text grid does.
 pub fn is_picture(edit input: io.Reader) -> Bool { peek(edit input) == 'P' }
 
-pub fn read_design(take input: io.Reader) -> Factors {
+pub fn read_design(take input: Input) -> Factors {
+  (is_raw, ends, picks) = read_header(edit input.reader)
+  var factorizer = Factorizer.new(ends), row = List<u8>()
+  done = if is_raw { input.read_rows(:bits, picks, edit factorizer) } else { 0 }
+  edit rest = input.reader
+  for _ in done..picks {
+    row.clear()
+    if is_raw {
+      read_raw_row(edit rest, ends, edit row)
+    } else {
+      read_plain_row(edit rest, ends, edit row)
+    }
+
+    factorizer.add_pick(row)
+  }
+
+  // A file may hold several pictures, and packing just the first would lose the others.
+  extra = if is_raw { peek(edit rest) } else { next_visible(edit rest) }
+  if extra is not none { fail BadPicture.extra_data }
+  factorizer.finish()
+}
+
+// Returns whether the picture is raw, its width and its height.
+fn read_header(edit input: io.Reader) -> (Bool, Size, Size) {
   _ = input.fill(2)
   is_raw = input.buffered().starts_with("P4")
   if not (is_raw or input.buffered().starts_with("P1")) { fail BadPicture.bad_header }
@@ -29,23 +53,7 @@ pub fn read_design(take input: io.Reader) -> Factors {
   ends = read_number(edit input)
   picks = read_number(edit input)
   if ends == 0 or picks == 0 { fail BadPicture.empty }
-
-  var factorizer = Factorizer.new(ends), row = List<u8>()
-  for _ in 0..picks {
-    row.clear()
-    if is_raw {
-      read_raw_row(edit input, ends, edit row)
-    } else {
-      read_plain_row(edit input, ends, edit row)
-    }
-
-    factorizer.add_pick(row)
-  }
-
-  // A file may hold several pictures, and packing just the first would lose the others.
-  extra = if is_raw { peek(edit input) } else { next_visible(edit input) }
-  if extra is not none { fail BadPicture.extra_data }
-  factorizer.finish()
+  (is_raw, ends, picks)
 }
 
 pub fn contents_of(take design: Columns) -> Contents {

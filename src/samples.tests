@@ -68,6 +68,18 @@ pub fn plain_text(design: Matrix, on_top: Str, below: Str) -> Text {
   text
 }
 
+pub fn plain_picture(design: Matrix) -> List<u8> {
+  var bytes = copy "P4\n{design.width} {design.height()}\n".bytes
+  for y in 0..design.height() {
+    for x in 0..design.width {
+      if x % 8 == 0 { bytes.push(0) }
+      if design.bit(x, y) { bytes[bytes.size - 1] += u8(128) >> (x % 8) }
+    }
+  }
+
+  bytes
+}
+
 // Calls `visit` with every sequence of this length over this many groups.
 pub fn each_sequence(length: Size, group_count: Size, visit: fn([Size])) {
   for code in 0..group_count.pow(length) {

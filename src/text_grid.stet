@@ -1,7 +1,8 @@
 // Reads and writes a design as text, with a line for each pick and a character for each crossing.
 // It's # or 1 where the lengthwise thread is on top, and . or 0 where the crosswise one is.
-import io
+import system
 import ./factors { Factorizer, Factors }
+import ./intake { Input }
 import ./matrix
 
 // Lines and columns are counted from 1.
@@ -23,10 +24,11 @@ BadGrid is Shown {
   }
 }
 
-pub fn read_design(take input: io.Reader) -> Factors {
-  var factorizer: Factorizer? = none
-  var row = List<u8>(), ends: Size = 0, line_number = 0, picks = 0
-  input.each_line(f: line => {
+pub fn read_design(take input: Input) -> Factors {
+  var factorizer = read_even_lines(edit input), row = List<u8>()
+  var ends = factorizer?.ends() else 0, picks = factorizer?.picks() else 0
+  var line_number = picks
+  (take input.reader).each_line(f: line => {
     line_number += 1
     if line.is_empty() { return }
 
@@ -50,6 +52,34 @@ pub fn read_design(take input: io.Reader) -> Factors {
   })
 
   (factorizer else fail BadGrid.empty).finish()
+}
+
+// Reads a large file's lines for as long as they have the first one's length and ending.
+fn read_even_lines(edit input: Input) -> Factorizer? {
+  first = try (try input.large_file()).reader().read_until('\n')
+  ending = if first.ends_with("\r") { "\r\n" } else { "\n" }
+  ends = first.size + 1 - ending.size
+  if ends == 0 { return none }
+
+  var factorizer = Factorizer.new(ends)
+  picks = input.read_rows(:line(ending), system.no_limit, edit factorizer)
+  if picks > 0 { factorizer } else { none }
+}
+
+// Replaces `rows` with the lines' crossings. Returns false unless each has this width and ending.
+pub simd fn parse_lines(text: [u8], width: Size, ending: [u8], edit rows: List<u8>) -> Bool {
+  (stride, size) = (width + ending.size, matrix.size_for(width))
+  count = text.size / stride
+  rows.truncate(count * size)
+  rows.grow_to(count * size, 0)
+  for y in 0..count {
+    line = text.chunk(y, stride)
+    if not (parse_row(line[..width], edit rows.chunk(y, size)) and line[width..] == ending) {
+      return false
+    }
+  }
+
+  true
 }
 
 inline fn is_crossing(c: u8) -> Bool { (c == '#') | (c == '.') | ((c | 1) == '1') }

@@ -54,6 +54,13 @@ pub fn Threads.extend(edit self, threads: [Size]) {
   for plane in 0..@planes.size { add_plane(edit @planes[plane], threads, plane) }
 }
 
+pub fn Threads.append(edit self, more: Threads) {
+  @widen(more.planes.size)
+  size = @size() + more.size()
+  for i, plane in more.planes { @planes[i].extend(plane) }
+  for edit plane in @planes { plane.grow_to(size, 0) }
+}
+
 // Adds each thread's byte of this plane.
 pub simd fn add_plane(edit bytes: List<u8>, threads: [Size], plane: Int) {
   require 0 <= plane < 8

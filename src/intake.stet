@@ -1,0 +1,112 @@
+// Reads the rows of a large file on all cores, for as long as they're evenly spaced and well
+// formed. Whatever is left, including any mistake, is for the format's own reader.
+//
+// It goes in rounds. Each core looks up a batch of rows among the lifts of the earlier rounds, and
+// then the batches are added in order, so lifts get the same numbers as from one reader.
+import cores
+import io
+import ./factors { Batch, Factorizer }
+import ./matrix
+import ./text_grid
+
+// How many bytes a core takes at once, unless a test says otherwise.
+pub const batch_size = 1 << 20
+
+// A read is small enough to stay in the core's own cache.
+const reads_per_batch = 8
+
+// Rounds start short, because every batch of a round has to keep its own copy of a new lift.
+const first_round_batches = 4
+const max_round_batches = 64
+
+// A design's input. The file is there if it can be read at any offset.
+pub data Input { reader: io.Reader, file: io.File?, batch_size: Size = batch_size }
+
+// Reads standard input if there's no path.
+pub fn open(path: Path?) -> Input {
+  file = io.open(path else return Input { reader: io.stdin(), file: none })
+  reader = file.reader()
+  Input { file: if reader.size() is none { none } else { file }, reader }
+}
+
+// Returns the file if it's large enough to be worth the cores.
+pub fn Input.large_file(self) -> read io.File? {
+  if (@reader.size() else 0) >= 2 * @batch_size { @file } else { none }
+}
+
+// How a row is stored: as bits, or as a line of text with this ending.
+pub type Encoding = bits | line(ending: Text)
+
+// Adds up to `max_rows` rows from the reader's position, moves past them, and returns their number.
+pub fn Input.read_rows(
+  edit self,
+  encoding: Encoding,
+  max_rows: Size,
+  edit factorizer: Factorizer,
+) -> Size {
+  file = @large_file() else return 0
+  stride = match encoding {
+    :bits => matrix.size_for(factorizer.ends())
+    :line(ending) => factorizer.ends() + ending.size
+  }
+
+  rows = Rows { encoding, start: @reader.position(), stride }
+  count = min(max_rows, ((@reader.size() else 0) - rows.start) / stride)
+  done = rows.read_rounds(file, count, max(1, @batch_size / stride), edit factorizer)
+  _ = @reader.seek(rows.start + done * stride)
+  done
+}
+
+type Rows { encoding: Encoding, start: Size, stride: Size }
+
+fn Rows.read_rounds(
+  self,
+  file: io.File,
+  count: Size,
+  batch_rows: Size,
+  edit factorizer: Factorizer,
+) -> Size {
+  var done: Size = 0, round_batches = first_round_batches
+  while done < count {
+    batch_count = min(round_batches, (count - done).ceil_div(batch_rows))
+    firsts = List.filled_by(batch_count, i => done + i * batch_rows)
+    batches = cores.map(firsts, first => {
+      @read_batch(file, first, min(first + batch_rows, count), factorizer)
+    })
+
+    for batch in take batches {
+      is_whole = batch.size() == min(batch_rows, count - done)
+      done += batch.size()
+      factorizer.add_batch(batch)
+      if not is_whole { return done }
+    }
+
+    round_batches = min(2 * round_batches, max_round_batches)
+  }
+
+  done
+}
+
+// Returns the rows from `first` up to `end`, or fewer if it meets a bad one or the file's end.
+fn Rows.read_batch(self, file: io.File, first: Size, end: Size, known: Factorizer) -> Batch {
+  read_rows = (end - first).ceil_div(reads_per_batch)
+  var buffer = List.filled(read_rows * @stride, u8(0)), parsed = List<u8>()
+  var batch = known.new_batch(end - first)
+  for y in first..end by read_rows {
+    edit bytes = buffer.first_items((end - y) * @stride)
+    if file.read_at(@start + y * @stride, edit bytes) < bytes.size { break }
+
+    match @encoding {
+      :bits => {
+        matrix.clear_paddings(edit bytes, known.ends())
+        batch.add_picks(bytes, known)
+      }
+      :line(ending) => {
+        if not text_grid.parse_lines(bytes, known.ends(), ending, edit parsed) { break }
+        batch.add_picks(parsed, known)
+      }
+    }
+  }
+
+  batch
+}

@@ -1,0 +1,71 @@
+// These tests read small files in tiny batches, and compare that with reading them in order.
+import random
+import system { FakeDisk }
+import ./factors { Factors }
+import ./matrix { Matrix }
+import ./pbm
+import ./samples { factorize, grid_of, noise, patterned, plain_picture, plain_text }
+
+with Fs, Disk, FileInfo, FileControl = FakeDisk.new()
+
+type Outcome = factors(Factors) | refused(Text)
+
+fn outcome(bytes: [u8], size: Size) -> Outcome {
+  io.save("design", bytes)
+  var input = open("design")
+  input.batch_size = size
+  is_picture = pbm.is_picture(edit input.reader)
+  :factors(if is_picture { pbm.read_design(input) } else { text_grid.read_design(input) }) catch e {
+    :refused(match e {
+      io.Error(error) => fail error
+      pbm.BadPicture(problem) => "{problem.message}"
+      text_grid.BadGrid(problem) => "{problem}"
+    })
+  }
+}
+
+fn woven(ends: Size, picks: Size, seed: u64) -> Matrix {
+  (weft, lifts) = (patterned(picks, 20, seed), noise(ends, 20, seed))
+  grid_of(ends, picks, (x, y) => lifts.bit(x, weft[y]))
+}
+
+test "a design is read in batches as it is in order" (ends: u8, picks: u8, size: u8, seed: u64) {
+  design = woven(1 + Int(ends), 1 + picks % 100, seed)
+  text = plain_text(design, "#", "0")
+  var padded = plain_picture(design)
+  if design.width % 8 > 0 { padded[padded.size - 1] |= 1 }
+
+  plain: Outcome = :factors(factorize(design))
+  expect outcome(padded, 1 + 4 * Int(size)) == plain
+  for bytes in [text, text.replace("\n", "\r\n"), "\u{feff}{text}", copy text.trim_end()] {
+    expect outcome(bytes, 1 + 4 * Int(size)) == plain
+  }
+}
+
+test "lifts keep their numbers when there come to be more than a byte can hold" {
+  size = each(16, 200)
+  var rng = random.new(1)
+  lifts = noise(40, 700, 1)
+  weft = List.filled_by(1000, y => if y % 9 == 0 { rng.below(1 + y / 2) } else { y * 7 / 10 })
+  design = grid_of(40, weft.size, (x, y) => lifts.bit(x, weft[y]))
+  expect outcome(plain_picture(design), size) == :factors(factorize(design))
+}
+
+test "an irregular file ends the same way in batches" (at: u16, size: u8, is_text: Bool) {
+  design = woven(10, 30, 1)
+  file = if is_text { plain_text(design, "1", ".").into_bytes() } else { plain_picture(design) }
+  cut = Int(at) % file.size
+  for added in ["", "x", "#", "\n", "\r", "\n\n", "\u{feff}"] {
+    for rest in [file[cut..], file[cut + 1..], []] {
+      bytes = concat([file[..cut], added, rest])
+      expect outcome(bytes, 1 + size % 30) == outcome(bytes, batch_size)
+    }
+  }
+}
+
+test "a byte-order mark is only dropped at the start of a file" {
+  for line in 1..12 {
+    text = "#.\n".repeat(line) + "\u{feff}#.\n"
+    expect outcome(text, 1) == :refused("line {line + 1}, column 1: expected #, ., 1 or 0")
+  }
+}
