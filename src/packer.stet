@@ -3,6 +3,7 @@
 // It takes the longest candidate first, since a shorter one inside it turns up again when its body
 // is packed. That finds the structure of a regular design, but not always the smallest code.
 import ./candidates { Candidate }
+import ./scan
 import ./sequence { Part }
 import ./sequence_code { ThreadBits }
 import ./threads { Threads }
@@ -39,7 +40,7 @@ fn part_for(chosen: Candidate, stretch: [Size], width: ThreadBits) -> Part {
 
 // Returns candidates that don't overlap, from left to right.
 fn choose(threads: [Size], width: ThreadBits) -> List<Candidate> {
-  var queue = Heap.of(candidates.find(threads, width), is_better)
+  var queue = Heap.of(candidates_in(threads, width), is_better)
   var chosen = List<Candidate>()
   var owners = List.filled(threads.size, no_owner)  // each thread's position in `chosen`
   while queue.pop(is_better) is some(best) {
@@ -62,6 +63,13 @@ fn choose(threads: [Size], width: ThreadBits) -> List<Candidate> {
   chosen.sorted_by(candidate => candidate.start)
 }
 
+fn candidates_in(threads: [Size], width: ThreadBits) -> List<Candidate> {
+  if threads.size < min_scanned_length { return candidates.find(threads, width) }
+  planes = Threads.of(threads)
+  scan.in_plain_order(planes, scan.find(planes, width)) catch _ { candidates.find(threads, width) }
+}
+
+const min_scanned_length = 128
 const no_owner = -1
 
 fn is_better(a: Candidate, b: Candidate) -> Bool {

@@ -103,3 +103,20 @@ pub fn patterned(length: Size, group_count: Size, seed: u64) -> List<Size> {
   threads.truncate(length)
   threads
 }
+
+// Stripes that each repeat a motif from a small stock: a straight, a point, a mirror or no pattern.
+pub fn striped(length: Size, group_count: Size, max_motif: Size, seed: u64) -> List<Size> {
+  var rng = random.new(seed), threads = List<Size>()
+  stock = List.filled_by(6, _ => {
+    (size, first, kind) = (1 + rng.below(max_motif), rng.below(group_count), rng.below(4))
+    List.filled_by(size, i => {
+      step = [i, min(i, size - i), min(i, size - 1 - i), rng.below(group_count)][kind]
+      Size((first + step) % group_count)
+    })
+  })
+
+  while threads.size < length { threads.extend(stock[rng.below(6)].repeat(1 + rng.below(4))) }
+
+  threads.truncate(length)
+  threads
+}
