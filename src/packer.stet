@@ -1,77 +1,59 @@
 // Packs a sequence as nested repeats and reversals.
-//
-// It takes the longest candidate first, since a shorter one inside it turns up again when its body
-// is packed. That finds the structure of a regular design, but not always the smallest code.
+import parallel
 import ./candidates { Candidate }
-import ./scan
+import ./choice
 import ./sequence { Part }
 import ./sequence_code { ThreadBits }
 import ./threads { Threads }
 
+// A shorter sequence's bodies aren't worth starting the other cores for.
+const min_parallel_length = 1 << 14
+
 pub fn pack(threads: Threads, group_count: Size) -> List<Part> {
   claim sequence.expand(result) == threads
 
-  parts = pack_stretch(threads.list(), sequence_code.thread_bits(group_count))
+  parts = pack_stretch(threads, sequence_code.thread_bits(group_count))
   if sequence.expand(parts) != threads { panic("a packed sequence differs from the design's") }
   parts
 }
 
-fn pack_stretch(threads: [Size], width: ThreadBits) -> List<Part> {
-  var parts = List<Part>(), done: Size = 0
-  for chosen in choose(threads, width) {
-    if done < chosen.start { parts.push(:listed(threads[done..chosen.start].list())) }
-    parts.push(part_for(chosen, threads[chosen.start..chosen.end], width))
-    done = chosen.end
+fn pack_stretch(threads: Threads, width: ThreadBits) -> List<Part> {
+  chosen = choice.choose(threads, width)
+
+  // Stripes use the same few bodies over and over, so each different one is only packed once.
+  var numbers = Map<Threads, Size>()
+  body_numbers = chosen.map(candidate => {
+    body = threads.part(candidate.start, candidate.start + candidate.body_length())
+    next_number = numbers.size
+    numbers.get_or_insert(body, next_number)
+  })
+
+  bodies = if threads.size() < min_parallel_length {
+    numbers.map((body, _) => pack_body(body, width))
+  } else {
+    parallel.map(numbers.keys(), body => pack_body(body, width))
   }
 
-  if done < threads.size { parts.push(:listed(threads[done..].list())) }
+  var parts = List<Part>(), done: Size = 0
+  for i, candidate in chosen {
+    if done < candidate.start { parts.push(:listed(threads.stretch(done, candidate.start))) }
+    parts.push(part_for(candidate, threads, bodies[body_numbers[i]]))
+    done = candidate.end
+  }
+
+  if done < threads.size() { parts.push(:listed(threads.stretch(done, threads.size()))) }
   parts
 }
 
-fn part_for(chosen: Candidate, stretch: [Size], width: ThreadBits) -> Part {
-  body = stretch[..chosen.body_length()]
+// A straight's body is empty.
+fn pack_body(body: Threads, width: ThreadBits) -> List<Part> {
+  if body.size() == 0 { [] } else { pack_stretch(body, width) }
+}
+
+fn part_for(chosen: Candidate, threads: Threads, body: [Part]) -> Part {
   match chosen.shape {
-    :straight => :straight(stretch[0], stretch[stretch.size - 1])
-    :repeat(_) => :repeat(pack_stretch(body, width), stretch.size)
-    :reversal =>
-      :reversal(pack_stretch(body, width), if stretch.size % 2 == 1 { :point } else { :mirror })
+    :straight => :straight(threads.get(chosen.start), threads.get(chosen.end - 1))
+    :repeat(_) => :repeat(body.list(), chosen.length())
+    :reversal => :reversal(body.list(), if chosen.length() % 2 == 1 { :point } else { :mirror })
   }
-}
-
-// Returns candidates that don't overlap, from left to right.
-fn choose(threads: [Size], width: ThreadBits) -> List<Candidate> {
-  var queue = Heap.of(candidates_in(threads, width), is_better)
-  var chosen = List<Candidate>()
-  var owners = List.filled(threads.size, no_owner)  // each thread's position in `chosen`
-  while queue.pop(is_better) is some(best) {
-    // What's been chosen is at least as long as this, so it can only overlap this at an end.
-    start = if owners[best.start] == no_owner { best.start } else { chosen[owners[best.start]].end }
-    end = if owners[best.end - 1] == no_owner {
-      best.end
-    } else {
-      chosen[owners[best.end - 1]].start
-    }
-
-    if start == best.start and end == best.end {
-      owners[start..end].fill(chosen.size)
-      chosen.push(best)
-    } else if best.within(start, end) is some(rest) and rest.is_worthwhile(threads.size, width) {
-      queue.push(rest, is_better)
-    }
-  }
-
-  chosen.sorted_by(candidate => candidate.start)
-}
-
-fn candidates_in(threads: [Size], width: ThreadBits) -> List<Candidate> {
-  if threads.size < min_scanned_length { return candidates.find(threads, width) }
-  planes = Threads.of(threads)
-  scan.in_plain_order(planes, scan.find(planes, width)) catch _ { candidates.find(threads, width) }
-}
-
-const min_scanned_length = 128
-const no_owner = -1
-
-fn is_better(a: Candidate, b: Candidate) -> Bool {
-  (-a.length(), a.body_length(), a.start) < (-b.length(), b.body_length(), b.start)
 }

@@ -1,6 +1,7 @@
 import random
 import cursor/bits
-import ./samples { each_sequence, patterned }
+import ./plain_packer
+import ./samples { each_sequence, patterned, striped }
 
 // These number the groups from 1, as the notation does.
 fn up(first: Size, last: Size) -> List<Size> { List.filled_by(last - first + 1, i => first + i) }
@@ -64,7 +65,7 @@ test "random threads take hardly more than their own bits" {
 test "every short sequence comes back" {
   for length in 1..=10 {
     each_sequence(length, 2, threads => {
-      expect sequence.expand(pack_stretch(threads, 40)).list() == threads
+      expect sequence.expand(pack_stretch(Threads.of(threads), 40)).list() == threads
     })
   }
 }
@@ -78,4 +79,21 @@ test "patterned sequences come back through their code" (length: u16, groups: u8
   var input = bits.reader(code)
   expect sequence.expand(sequence_code.read_sequence(edit input, threads.size, group_count))
     == Threads.of(threads)
+}
+
+test "the parts are the plain packer's" (length: u16, motif: u8, seed: u64, is_striped: Bool) {
+  (size, group_count) = (1 + length % 3000, [2, 5, 64, 300][Int(seed % 4)])
+  threads = if is_striped {
+    striped(size, group_count, 1 + Int(motif), seed)
+  } else {
+    patterned(size, group_count, seed)
+  }
+
+  width = sequence_code.thread_bits(group_count)
+  expect pack(Threads.of(threads), group_count) == plain_packer.pack_stretch(threads, width)
+}
+
+test "a long sequence's parts are the plain packer's" {
+  threads = striped(70_000, 64, 120, 1)
+  expect pack(Threads.of(threads), 64) == plain_packer.pack_stretch(threads, 6)
 }

@@ -41,6 +41,11 @@ pub fn Threads.stretch(self, start: Size, end: Size) -> List<Size> {
   List.filled_by(end - start, i => @get(start + i))
 }
 
+// Returns a stretch with as many planes as the whole has, even if it needs fewer.
+pub fn Threads.part(self, start: Size, end: Size) -> Threads {
+  Threads { planes: @planes.map(plane => plane[start..end].list()) }
+}
+
 pub fn Threads.push(edit self, thread: Size) {
   tested claim @size() == old @size() + 1 and @get(old @size()) == thread
   tested claim every i in 0..old @size() { @get(i) == (old self).get(i) }
