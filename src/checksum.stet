@@ -1,5 +1,6 @@
 // The CRC-32C of bytes that come in pieces, in any order. It's the XOR of the pieces' shares.
 import crc
+import parallel
 
 pub const size = 4
 
@@ -7,12 +8,23 @@ pub const size = 4
 const one: u32 = 1 << 31
 const modulus: u32 = 0x82f6_3b78
 
+pub fn of_pieces(pieces: [List<u8>]) -> u32 {
+  var sum = u32(0)
+  for i, own in parallel.map(pieces, piece => crc.crc32c(0, piece)) {
+    sum = shifted(sum, pieces[i].size) ^ own
+  }
+
+  sum
+}
+
 // Returns the share of a piece that has this many bytes after it.
-pub fn share(piece: [u8], bytes_after: Int) -> u32 {
+pub fn share(piece: [u8], bytes_after: Int) -> u32 { shifted(crc.crc32c(0, piece), bytes_after) }
+
+// Each later byte multiplies a checksum by x^8.
+fn shifted(sum: u32, bytes_after: Int) -> u32 {
   require bytes_after >= 0
 
-  // Each later byte multiplies it by x^8.
-  var product = crc.crc32c(0, piece), factor = one >> 8, rest = bytes_after
+  var product = sum, factor = one >> 8, rest = bytes_after
   while rest > 0 {
     if rest % 2 == 1 { product = times(product, factor) }
     factor = times(factor, factor)

@@ -7,4 +7,5 @@ test "the pieces' shares make up the checksum" (pieces: List<List<u8>>, zeros: u
   }
 
   expect sum == crc.crc32c(0, all.flatten())
+  expect of_pieces(all) == sum
 }

@@ -1,12 +1,14 @@
-// Reads the rows of a large file on all cores, for as long as they're evenly spaced and well
-// formed. Whatever is left, including any mistake, is for the format's own reader.
+// Reads a large file on all cores.
 //
-// It goes in rounds. Each core looks up a batch of rows among the lifts of the earlier rounds, and
-// then the batches are added in order, so lifts get the same numbers as from one reader.
+// A design's rows are read for as long as they're evenly spaced and well formed. Whatever is left,
+// including any mistake, is for the format's own reader. That goes in rounds. Each core looks up a
+// batch of rows among the lifts of the earlier rounds, and then the batches are added in order, so
+// lifts get the same numbers as from one reader.
 import cores
 import io
 import ./factors { Batch, Factorizer }
 import ./matrix
+import ./packed
 import ./text_grid
 
 // How many bytes a core takes at once, unless a test says otherwise.
@@ -15,11 +17,14 @@ pub const batch_size = 1 << 20
 // A read is small enough to stay in the core's own cache.
 const reads_per_batch = 8
 
+// A packed file's pieces are large enough to get huge pages.
+const batches_per_piece = 8
+
 // Rounds start short, because every batch of a round has to keep its own copy of a new lift.
 const first_round_batches = 4
 const max_round_batches = 64
 
-// A design's input. The file is there if it can be read at any offset.
+// The file is there if it can be read at any offset.
 pub data Input { reader: io.Reader, file: io.File?, batch_size: Size = batch_size }
 
 // Reads standard input if there's no path.
@@ -32,6 +37,21 @@ pub fn open(path: Path?) -> Input {
 // Returns the file if it's large enough to be worth the cores.
 pub fn Input.large_file(self) -> read io.File? {
   if (@reader.size() else 0) >= 2 * @batch_size { @file } else { none }
+}
+
+// Returns all of a packed file, in pieces for `packed.decode`.
+pub fn Input.read_packed(take self) -> List<List<u8>> {
+  if @large_file() is none { return [(take @reader).read_all()] }
+
+  _ = @reader.fill(packed.max_header_size)
+  size = @reader.size() else panic("a large file has a size")
+  first_bytes = @reader.buffered().first_items(packed.max_header_size)
+  bounds = packed.piece_bounds(first_bytes, size, batches_per_piece * @batch_size)
+  file = @large_file() else panic("it was just seen")
+  cores.map(List.filled_by(bounds.size - 1, i => i), i => {
+    // As with a Reader, a file that has become shorter is busy.
+    file.read_exact(bounds[i], bounds[i + 1] - bounds[i]) else fail file.error(:busy)
+  })
 }
 
 // How a row is stored: as bits, or as a line of text with this ending.

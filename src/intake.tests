@@ -69,3 +69,15 @@ test "a byte-order mark is only dropped at the start of a file" {
     expect outcome(text, 1) == :refused("line {line + 1}, column 1: expected #, ., 1 or 0")
   }
 }
+
+test "a large packed file is read in pieces that make up all of it" (size: u8) {
+  factors = factorize(noise(90, 100, 1))
+  var file = List<u8>()
+  packed.encode(packed.outline_of(factors), factors).write(piece => file.extend(piece))
+  io.save("packed", file)
+  var input = open("packed")
+  input.batch_size = 1 + size % 50
+  pieces = input.read_packed()
+  expect pieces.size > 2 and pieces.flatten() == file
+  expect packed.decode(pieces) == packed.decode([file])
+}

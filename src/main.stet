@@ -106,9 +106,10 @@ fn read_either_format(take input: Input) -> Factors {
 
 // Returns the design, and the size of its file.
 fn read_packed(input: Path?) -> (Packed, Size) fails Failure {
-  file = io.reader_or_stdin(input).read_all() catch e { fail unreadable(e) }
-  design = packed.decode(file) catch refusal { fail bad_input(input, refusal.message) }
-  (design, file.size)
+  pieces = intake.open(input).read_packed() catch e { fail unreadable(e) }
+  file_size = pieces.sum(piece => piece.size)
+  design = packed.decode(pieces) catch refusal { fail bad_input(input, refusal.message) }
+  (design, file_size)
 }
 
 fn refuse_to_overwrite(input: Path?, out: Path?) fails Failure {

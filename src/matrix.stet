@@ -60,6 +60,23 @@ pub fn clear_paddings(edit rows: [u8], width: Size) {
 // Returns a matrix with no rows.
 pub fn Matrix.new(width: Size) -> Matrix { Matrix { width, blocks: [], places: [] } }
 
+// Takes blocks that hold nothing but whole rows, from `start` in the first one on. Returns none if
+// they hold anything else.
+pub fn Matrix.of_blocks(take blocks: List<List<u8>>, start: Size, width: Size) -> Matrix? {
+  require width > 0
+
+  size = size_for(width)
+  var places = List<Place>()
+  for block, bytes in blocks {
+    for at in (if block == 0 { start } else { 0 })..bytes.size by size {
+      if not is_row(bytes[at..].first_items(size), width) { return none }
+      places.push(Place { block, at })
+    }
+  }
+
+  Matrix { width, blocks, places }
+}
+
 pub fn Matrix.height(self) -> Size { @places.size }
 
 pub inline fn Matrix.row(self, y: Size) -> [u8] {

@@ -21,6 +21,9 @@ import ./sequence_code
 const magic = "WEAV"
 const version: u8 = 1
 
+// This many bytes always hold the magic, the version and the four numbers.
+pub const max_header_size = 45
+
 // All of a packed design but its crossing table.
 pub data Outline { shafts: Size, lifts: Size, warp: List<Part>, weft: List<Part> }
 
@@ -67,47 +70,69 @@ pub fn encode(outline: Outline, take design: Factors) -> Contents {
   Contents { head: sequences.finish(), rows: crossings, form: :bits, has_checksum: true }
 }
 
-pub fn decode(file: [u8]) -> Packed fails Refusal {
-  // Nothing is accepted unless its checksum is right.
-  claim if succeeds {
-    file.size >= 4 and file.le32(file.size - 4) == crc.crc32c(0, file[..file.size - 4])
+// Returns the offsets at which to cut a file into pieces for `decode`, from 0 to its size. Each cut
+// comes before a row of the table, as far as the file's first bytes can be believed.
+pub fn piece_bounds(first_bytes: [u8], file_size: Size, piece_size: Size) -> List<Size> {
+  var header = cursor.new(first_bytes[min(magic.size + 1, first_bytes.size)..])
+  counts = read_counts(edit header) catch _ { return [0, file_size] }
+  row_size = matrix.size_for(counts.lifts)
+  end = file_size - checksum.size
+  if counts.shafts > end / row_size { return [0, file_size] }
+
+  var bounds: List<Size> = [0]
+  rows_per_piece = max(1, piece_size / row_size)
+  for shaft in rows_per_piece..counts.shafts by rows_per_piece {
+    cut = end - (counts.shafts - shaft) * row_size
+    if cut >= first_bytes.size { bounds.push(cut) }
   }
 
-  if not file.starts_with(magic) { fail :not_packed }
-  end = file.size - checksum.size
-  if end <= magic.size { fail :damaged }
-  if file[magic.size] != version { fail :other_version }
-  if file.load_le32(end) != crc.crc32c(0, file[..end]) { fail :damaged }
-
-  decode_fields(file[magic.size + 1..end]) catch _ { fail :damaged }
+  bounds + [file_size]
 }
 
-fn decode_fields(fields: [u8]) -> Packed {
-  var header = cursor.new(fields)
+// Takes a whole file as one piece, or cut at its `piece_bounds`. The table stays in those pieces.
+pub fn decode(take pieces: List<List<u8>>) -> Packed fails Refusal {
+  require not pieces.is_empty()
+
+  // Nothing is accepted unless its checksum is right.
+  tested claim if succeeds { has_right_checksum((old pieces).flatten()) }
+
+  if not pieces[0].starts_with(magic) { fail :not_packed }
+  edit last = pieces[pieces.size - 1]
+  stored = last.le32(last.size - checksum.size) else fail :damaged
+  last.truncate(last.size - checksum.size)
+
+  if pieces[0].size <= magic.size { fail :damaged }
+  if pieces[0][magic.size] != version { fail :other_version }
+  if stored != checksum.of_pieces(pieces) { fail :damaged }
+
+  decode_fields(pieces) catch _ { fail :damaged }
+}
+
+spec fn has_right_checksum(file: [u8]) -> Bool {
+  file.size >= 4 and file.le32(file.size - 4) == crc.crc32c(0, file[..file.size - 4])
+}
+
+type Counts { ends: Size, picks: Size, shafts: Size, lifts: Size }
+
+fn read_counts(edit header: cursor.Cursor) -> Counts {
   ends = header.varint_size()
   picks = header.varint_size()
   shafts = header.varint_size()
   lifts = header.varint_size()
   if not (1 <= shafts <= ends and 1 <= lifts <= picks) { fail Refusal.damaged }
+  Counts { ends, picks, shafts, lifts }
+}
+
+fn decode_fields(take pieces: List<List<u8>>) -> Packed {
+  var header = cursor.new(pieces[0][magic.size + 1..])
+  Counts { ends, picks, shafts, lifts } = read_counts(edit header)
 
   var sequences = bits.reader(header.rest)
   warp = sequence_code.read_sequence(edit sequences, ends, shafts)
   weft = sequence_code.read_sequence(edit sequences, picks, lifts)
-  crossings = decode_table(header.rest[sequences.bytes_read().size..], shafts, lifts)
+
+  table_start = pieces[0].size - header.rest.size + sequences.bytes_read().size
+  crossings = Matrix.of_blocks(pieces, table_start, lifts) else fail Refusal.damaged
+  if crossings.height() != shafts { fail Refusal.damaged }
   Packed { outline: Outline { shafts, lifts, warp, weft }, crossings }
-}
-
-fn decode_table(bytes: [u8], shafts: Size, lifts: Size) -> Matrix {
-  require lifts > 0
-
-  row_size = matrix.size_for(lifts)
-  if shafts.checked_mul(row_size) != bytes.size { fail Refusal.damaged }
-
-  var crossings = Matrix.new(lifts)
-  for row in bytes.chunks(row_size) {
-    if not matrix.is_row(row, lifts) { fail Refusal.damaged }
-    crossings.push(row)
-  }
-
-  crossings
 }

@@ -7,6 +7,24 @@ fn file_of(design: Matrix) -> List<u8> {
   file
 }
 
+// Decodes a file as one piece, and checks that smaller pieces would make no difference.
+fn decoded(file: [u8]) -> Packed {
+  bounds = piece_bounds(file.first_items(max_header_size), file.size, 5)
+  pieces = List.filled_by(bounds.size - 1, i => file[bounds[i]..bounds[i + 1]].list())
+  whole = decode([file.list()]) catch refusal {
+    expect refusal_of(pieces) == refusal
+    fail refusal
+  }
+
+  expect decode(pieces) == whole
+  whole
+}
+
+fn refusal_of(pieces: List<List<u8>>) -> Refusal? {
+  _ = decode(pieces) catch refusal { return refusal }
+  none
+}
+
 fn with_checksum(contents: [u8]) -> List<u8> {
   concat([contents, crc.crc32c(0, contents).le_bytes()])
 }
@@ -28,29 +46,29 @@ fn twill() -> List<u8> {
 test "the file, worked by hand" {
   design = grid_of(10, 4, (x, y) => (y - x).floor_mod(4) < 2)
   expect file_of(design) == with_checksum(twill())
-  expect matrix_of(decode(with_checksum(twill())).unpack()) == design
+  expect matrix_of(decoded(with_checksum(twill())).unpack()) == design
 }
 
 test "a design comes back from its file" (ends: u8, picks: u8, seed: u64, is_noise: Bool) {
   (width, height) = (1 + Int(ends), 1 + Int(picks))
   design = if is_noise { noise(width, height, seed) } else { woven(width, height, seed) }
-  expect matrix_of(decode(file_of(design)).unpack()) == design
+  expect matrix_of(decoded(file_of(design)).unpack()) == design
 }
 
 test "a file that's cut short, has more added or has any bit flipped is refused" {
   file = file_of(woven(100, 90, 1))
-  for size in 0..file.size { expect decode(file[..size]) fails _ }
-  expect decode(concat([file, [0]])) fails :damaged
+  for size in 0..file.size { expect decoded(file[..size]) fails _ }
+  expect decoded(concat([file, [0]])) fails :damaged
   for bit in 0..8 * file.size {
     var flipped = copy file
     flipped[bit / 8] ^= u8(1) << (bit % 8)
-    expect decode(flipped) fails _
+    expect decoded(flipped) fails _
   }
 }
 
 test "a refusal says why" {
-  expect decode("P4 1 1 x") fails :not_packed
-  expect decode(with_checksum(concat(["WEAV", [2]]))) fails :other_version
+  expect decoded("P4 1 1 x") fails :not_packed
+  expect decoded(with_checksum(concat(["WEAV", [2]]))) fails :other_version
 }
 
 test "a file with a good checksum and impossible contents is refused" {
@@ -58,13 +76,13 @@ test "a file with a good checksum and impossible contents is refused" {
   (at, byte) = each((5, 9), (6, 5), (7, 0), (7, 3), (8, 0), (8, 3), (15, 0b1001_1000))
   var contents = twill()
   contents[at] = u8(byte)
-  expect decode(with_checksum(contents)) fails :damaged
+  expect decoded(with_checksum(contents)) fails :damaged
 }
 
 test "a table of the wrong size is refused, even with a good checksum" {
   contents = twill()
-  expect decode(with_checksum(contents[..contents.size - 1])) fails :damaged
-  expect decode(with_checksum(concat([contents, [0]]))) fails :damaged
+  expect decoded(with_checksum(contents[..contents.size - 1])) fails :damaged
+  expect decoded(with_checksum(concat([contents, [0]]))) fails :damaged
 }
 
 test "a forged file is refused or makes a whole design" (changes: List<(u8, u8)>, seed: u8) {
@@ -72,7 +90,7 @@ test "a forged file is refused or makes a whole design" (changes: List<(u8, u8)>
   contents.truncate(contents.size - checksum.size)
   for (at, byte) in changes.first_items(2) { contents[Int(at) % contents.size] = byte }
 
-  forged = decode(with_checksum(contents)) catch _ { return }
+  forged = decoded(with_checksum(contents)) catch _ { return }
   design = matrix_of(forged.unpack())
   expect design.width == forged.outline.ends() and design.height() == forged.outline.picks()
 }
