@@ -33,6 +33,8 @@ pub fn Factorizer.add_pick(edit self, row: [u8]) {
 }
 
 pub fn Factorizer.ends(self) -> Size { @lifts.distinct.width }
+pub fn Factorizer.kept_size(self) -> Int { @lifts.distinct.height() * matrix.size_for(@ends()) }
+pub fn Factorizer.reserve(edit self, picks: Size) { @weft.reserve(picks) }
 pub fn Factorizer.picks(self) -> Size { @weft.size() }
 
 // Picks that were looked up without changing a Factorizer, so that several cores can share it. The
@@ -40,12 +42,9 @@ pub fn Factorizer.picks(self) -> Size { @weft.size() }
 pub type Batch { known_count: Size, max_size: Size, fresh: Groups, weft: Threads }
 
 pub fn Factorizer.new_batch(self, max_size: Size) -> Batch {
-  Batch {
-    known_count: @lifts.distinct.height(),
-    max_size,
-    fresh: Groups.new(@ends()),
-    weft: Threads.new(),
-  }
+  var weft = Threads.new()
+  weft.reserve(max_size)
+  Batch { known_count: @lifts.distinct.height(), max_size, fresh: Groups.new(@ends()), weft }
 }
 
 pub fn Batch.size(self) -> Size { @weft.size() }
@@ -53,11 +52,28 @@ pub fn Batch.size(self) -> Size { @weft.size() }
 // Adds rows that lie one after another. `known` is the Factorizer that made the batch.
 pub simd fn Batch.add_picks(edit self, rows: [u8], known: Factorizer) {
   size = matrix.size_for(known.ends())
-  var lifts = List.filled(rows.size / size, Size(0))
-  for y in 0..lifts.size {
+  var lifts = List.filled(rows.size / size, Size(0)), y: Size = 0
+  var last_seen = [0; 256]  // for each lift's lowest byte, the pick at which it was last looked up
+  while y < lifts.size {
     row = rows.chunk(y, size)
-    hash = groups.hash_of(row)
-    lifts[y] = known.lifts.find(row, hash) else @add_fresh(row, hash, y)
+    guess = if y < 2 { -1 } else { 2 * lifts[y - 1] - lifts[y - 2] }
+    lift = if 0 <= guess < @known_count and known.lifts.distinct.row(guess) == row {
+      guess  // Lifts often go up or down in steps, and this saves hashing the row.
+    } else {
+      hash = groups.hash_of(row)
+      known.lifts.find(row, hash) else @add_fresh(row, hash, y)
+    }
+
+    lifts[y] = lift
+    earlier = replace(edit last_seen[lift % 256], y)
+    y += 1
+
+    // In a repeat, the next rows are those that followed this one before.
+    if earlier < y - 1 and lifts[earlier] == lift {
+      count = rows[y * size..].common_prefix(rows[(earlier + 1) * size..]).size / size
+      for i in 0..count { lifts[y + i] = lifts[earlier + 1 + i] }
+      y += count
+    }
   }
 
   @weft.extend(lifts)

@@ -20,6 +20,9 @@ const reads_per_batch = 8
 // A packed file's pieces are large enough to get huge pages.
 const batches_per_piece = 8
 
+// Once this many bytes of rows are kept, huge pages save more time than they waste memory.
+const huge_page_threshold = 10 << 20
+
 // Rounds start short, because every batch of a round has to keep its own copy of a new lift.
 const first_round_batches = 4
 const max_round_batches = 64
@@ -72,6 +75,7 @@ pub fn Input.read_rows(
 
   rows = Rows { encoding, start: @reader.position(), stride }
   count = min(max_rows, ((@reader.size() else 0) - rows.start) / stride)
+  factorizer.reserve(count)
   done = rows.read_rounds(file, count, max(1, @batch_size / stride), edit factorizer)
   _ = @reader.seek(rows.start + done * stride)
   done
@@ -101,6 +105,7 @@ fn Rows.read_rounds(
       if not is_whole { return done }
     }
 
+    if factorizer.kept_size() >= huge_page_threshold { cores.use_huge_pages() }
     round_batches = min(2 * round_batches, max_round_batches)
   }
 

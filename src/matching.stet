@@ -35,14 +35,12 @@ pub inline fn matches(threads: Threads, a: Int, b: Int) -> u64 {
 }
 
 // Returns a mask of where this byte is.
-pub inline fn places_of(byte: u8, plane: [u8], at: Size) -> u64 {
+pub inline fn places_of(byte: u8, bytes: [u8]) -> u64 {
+  require bytes.size >= window
+
   var mask = u64(0)
-  if at > plane.size - window {
-    for k in 0..plane.size - at { mask |= u64(Int(plane[at + k] == byte)) << k }
-  } else {
-    for k in 0..window {
-      mask |= if plane[at + k] == byte { u64(1) << k } else { 0 }
-    }
+  for k in 0..window {
+    mask |= if bytes[k] == byte { u64(1) << k } else { 0 }
   }
 
   mask

@@ -4,8 +4,11 @@
 // full of them, such as a long plain weave with a flaw, that could take quadratic time. So it has a
 // budget, and gives up if that runs out.
 import parallel
+import cpu/simd512
 import ./candidates { Candidate, Shape }
-import ./matching { count_matches, each_bit, match_after, match_before, matches, steps, window }
+import ./matching {
+  count_matches, each_bit, match_after, match_before, matches, places_of, steps, window,
+}
 import ./sequence_code { ThreadBits }
 import ./threads { Threads }
 
@@ -147,6 +150,7 @@ simd fn Section.add_short_runs(edit self) {
 // A run has a period's worth of threads that come again one period later. So for periods from
 // `least` up, it's enough to look for copies of samples that lie less than `least` apart.
 simd fn Section.add_long_runs(edit self) {
+  simd512.enable()
   (threads, length) = (@threads, @threads.size())
   plane = threads.planes[0]
   var least = min_sampled_period
@@ -154,10 +158,19 @@ simd fn Section.add_long_runs(edit self) {
     sample_size = least / 4
     spacing = least - sample_size
     most = least + least.round_up(window)
+
+    // Most hits are in a run that's been measured. These are such periods of the first window.
+    var known = u64(0), known_until = 0
     for sample in @start.round_up(spacing)..@end by spacing {
+      if sample > known_until { (known, known_until) = (0, length) }
       for at in sample + least..min(sample + most, length - sample_size + 1) by window {
-        each_bit(likely_copies(plane, sample, sample_size, at), k => {
-          @measure_run(sample, at + k - sample, spacing)
+        is_first = at == sample + least
+        hits = likely_copies(plane, sample, sample_size, at)
+        each_bit(if is_first { hits & ~known } else { hits }, k => {
+          matched_until = sample + @measure_run(sample, at + k - sample, spacing)
+          if is_first and matched_until >= sample + spacing {
+            (known, known_until) = (known | (u64(1) << k), min(known_until, matched_until))
+          }
         })
       }
     }
@@ -167,23 +180,36 @@ simd fn Section.add_long_runs(edit self) {
 }
 
 // Adds the run of this period that goes through a sample, unless it does so through the last one.
-inline fn Section.measure_run(edit self, sample: Size, period: Size, spacing: Size) {
+// Returns how many threads it found to match from the sample on.
+inline fn Section.measure_run(edit self, sample: Size, period: Size, spacing: Size) -> Size {
   before = match_before(@threads, sample, sample + period, spacing)
   after = if before < spacing { match_after(@threads, sample, sample + period) } else { 0 }
   @spend(before + after)
   if before < spacing and before + after >= period {
     @offer(sample - before, sample + period + after, :repeat(period))
   }
+
+  after
 }
 
 // Returns a mask of where four bytes from across a sample come again.
 inline fn likely_copies(plane: [u8], sample: Size, sample_size: Size, at: Size) -> u64 {
-  var mask = u64.max_value()
-  for offset in [0, sample_size / 3, 2 * sample_size / 3, sample_size - 1] {
-    mask &= matching.places_of(plane[sample + offset], plane, at + offset)
+  last = sample_size - 1
+  (second, third) = (last / 3, last - last / 3)
+  (copied, copies) = (plane[sample..], plane[at..])
+  if last + window > copies.size {
+    var mask = u64(0)
+    for k in 0..copies.size - last {
+      mask |= u64(Int((copies[k] == copied[0]) & (copies[k + last] == copied[last]))) << k
+    }
+
+    return mask
   }
 
-  mask
+  places_of(copied[0], copies)
+    & places_of(copied[second], copies[second..])
+    & places_of(copied[third], copies[third..])
+    & places_of(copied[last], copies[last..])
 }
 
 // A run is also found with multiples of its period. This sorts the runs by their starts too.

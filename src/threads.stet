@@ -59,6 +59,10 @@ pub fn Threads.extend(edit self, threads: [Size]) {
   for plane in 0..@planes.size { add_plane(edit @planes[plane], threads, plane) }
 }
 
+pub fn Threads.reserve(edit self, more: Size) {
+  for edit plane in @planes { plane.reserve_exact(more) }
+}
+
 pub fn Threads.append(edit self, more: Threads) {
   @widen(more.planes.size)
   size = @size() + more.size()
