@@ -2,7 +2,7 @@
 import parallel
 import ./candidates { Candidate }
 import ./choice
-import ./sequence { Part }
+import ./sequence { Body, Part }
 import ./sequence_code { ThreadBits }
 import ./threads { Threads }
 
@@ -36,24 +36,24 @@ fn pack_stretch(threads: Threads, width: ThreadBits) -> List<Part> {
 
   var parts = List<Part>(), done: Size = 0
   for i, candidate in chosen {
-    if done < candidate.start { parts.push(:listed(threads.stretch(done, candidate.start))) }
+    if done < candidate.start { parts.push(:listed(threads.part(done, candidate.start))) }
     parts.push(part_for(candidate, threads, bodies[body_numbers[i]]))
     done = candidate.end
   }
 
-  if done < threads.size() { parts.push(:listed(threads.stretch(done, threads.size()))) }
+  if done < threads.size() { parts.push(:listed(threads.part(done, threads.size()))) }
   parts
 }
 
 // A straight's body is empty.
-fn pack_body(body: Threads, width: ThreadBits) -> List<Part> {
-  if body.size() == 0 { [] } else { pack_stretch(body, width) }
+fn pack_body(body: Threads, width: ThreadBits) -> Body {
+  Frozen.of(if body.size() == 0 { [] } else { pack_stretch(body, width) })
 }
 
-fn part_for(chosen: Candidate, threads: Threads, body: [Part]) -> Part {
+fn part_for(chosen: Candidate, threads: Threads, body: Body) -> Part {
   match chosen.shape {
     :straight => :straight(threads.get(chosen.start), threads.get(chosen.end - 1))
-    :repeat(_) => :repeat(body.list(), chosen.length())
-    :reversal => :reversal(body.list(), if chosen.length() % 2 == 1 { :point } else { :mirror })
+    :repeat(_) => :repeat(body, chosen.length())
+    :reversal => :reversal(body, if chosen.length() % 2 == 1 { :point } else { :mirror })
   }
 }

@@ -1,17 +1,18 @@
 // The plain packer, whose parts the fast one has to match exactly.
 import ./candidates { Candidate }
+import ./samples { listed, repeat, reversal }
 import ./sequence { Part }
 import ./sequence_code { ThreadBits }
 
 pub fn pack_stretch(threads: [Size], width: ThreadBits) -> List<Part> {
   var parts = List<Part>(), done: Size = 0
   for chosen in choose(threads, width) {
-    if done < chosen.start { parts.push(:listed(threads[done..chosen.start].list())) }
+    if done < chosen.start { parts.push(listed(threads[done..chosen.start])) }
     parts.push(part_for(chosen, threads[chosen.start..chosen.end], width))
     done = chosen.end
   }
 
-  if done < threads.size { parts.push(:listed(threads[done..].list())) }
+  if done < threads.size { parts.push(listed(threads[done..])) }
   parts
 }
 
@@ -19,9 +20,9 @@ fn part_for(chosen: Candidate, stretch: [Size], width: ThreadBits) -> Part {
   body = stretch[..chosen.body_length()]
   match chosen.shape {
     :straight => :straight(stretch[0], stretch[stretch.size - 1])
-    :repeat(_) => :repeat(pack_stretch(body, width), stretch.size)
+    :repeat(_) => repeat(pack_stretch(body, width), stretch.size)
     :reversal =>
-      :reversal(pack_stretch(body, width), if stretch.size % 2 == 1 { :point } else { :mirror })
+      reversal(pack_stretch(body, width), if stretch.size % 2 == 1 { :point } else { :mirror })
   }
 }
 

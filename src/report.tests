@@ -1,5 +1,7 @@
+import ./samples { listed, repeat }
+
 test "the largest fabric that a file can describe is reported without being rebuilt" {
-  longest: List<sequence.Part> = [:repeat([:listed([0])], 1 << 56)]
+  longest: List<sequence.Part> = [repeat([listed([0])], 1 << 56)]
   design = Outline { shafts: 1, lifts: 1, warp: longest, weft: longest }
   expect summary(design, 60).contains("grid:   649,037,107,316,853,453,566,312,041,152,512 bytes")
 }

@@ -3,6 +3,7 @@ import random
 import ./columns { Band, Columns }
 import ./factors { Factorizer, Factors }
 import ./matrix { Matrix }
+import ./sequence { Part, Turn }
 import ./threads { Threads }
 
 // Builds a matrix one bit at a time.
@@ -120,3 +121,8 @@ pub fn striped(length: Size, group_count: Size, max_motif: Size, seed: u64) -> L
   threads.truncate(length)
   threads
 }
+
+// These build parts from plain lists.
+pub fn listed(threads: [Size]) -> Part { :listed(Threads.of(threads)) }
+pub fn repeat(body: List<Part>, length: Size) -> Part { :repeat(Frozen.of(body), length) }
+pub fn reversal(body: List<Part>, turn: Turn) -> Part { :reversal(Frozen.of(body), turn) }

@@ -1,11 +1,14 @@
 // A sequence of threads, written as nested repeats and reversals. A thread is its group's number.
-import ./threads { Threads, add_plane, byte_of, planes_for }
+import ./threads { Threads, byte_of, planes_for }
 
 pub type Part =
-  | listed(List<Size>)                      // these threads, one by one
-  | straight(first: Size, last: Size)       // each group from first to last, going up or down
-  | repeat(body: List<Part>, length: Size)  // the body over and over, for exactly this many threads
-  | reversal(body: List<Part>, turn: Turn)  // the body, and then the body backward
+  | listed(Threads)                    // these threads, one by one
+  | straight(first: Size, last: Size)  // each group from first to last, going up or down
+  | repeat(body: Body, length: Size)   // the body over and over, for exactly this many threads
+  | reversal(body: Body, turn: Turn)   // the body, and then the body backward
+
+// Many parts may share one.
+pub type Body = Frozen<List<Part>>
 
 // A mirror turns between two threads, as in 1 2 3 3 2 1, and a point on one, as in 1 2 3 2 1.
 pub table Turn | shared_threads: Size {
@@ -16,7 +19,7 @@ pub table Turn | shared_threads: Size {
 // Returns the number of threads that the parts stand for.
 pub fn length_of(parts: [Part]) -> Size {
   parts.sum(part => match part {
-    :listed(threads) => threads.size
+    :listed(threads) => threads.size()
     :straight(first, last) => (last - first).abs() + 1
     :repeat(_, length) => length
     :reversal(body, turn) => 2 * length_of(body) - turn.shared_threads
@@ -25,7 +28,7 @@ pub fn length_of(parts: [Part]) -> Size {
 
 pub fn expand(parts: [Part]) -> Threads {
   length = length_of(parts)
-  Threads.of_planes(List.filled_by(planes_for(highest_in(parts)), plane => {
+  Threads.of_planes(List.filled_by(planes_in(parts), plane => {
     var threads = List<u8>()
     threads.reserve_exact(length)
     add_parts(edit threads, parts, plane)
@@ -33,17 +36,17 @@ pub fn expand(parts: [Part]) -> Threads {
   }))
 }
 
-simd fn highest_in(parts: [Part]) -> Size {
-  var highest: Size = 0
+fn planes_in(parts: [Part]) -> Int {
+  var count = 1
   for part in parts {
-    match part {
-      :listed(threads) => for thread in threads { highest = max(highest, thread) }
-      :straight(first, last) => highest = max(highest, max(first, last))
-      :repeat(body, _) | :reversal(body, _) => highest = max(highest, highest_in(body))
-    }
+    count = max(count, match part {
+      :listed(threads) => threads.planes.size
+      :straight(first, last) => planes_for(max(first, last))
+      :repeat(body, _) | :reversal(body, _) => planes_in(body)
+    })
   }
 
-  highest
+  count
 }
 
 // Adds the threads' bytes of one plane.
@@ -51,7 +54,8 @@ fn add_parts(edit threads: List<u8>, parts: [Part], plane: Int) {
   for part in parts {
     start = threads.size
     match part {
-      :listed(listed) => add_plane(edit threads, listed, plane)
+      :listed(listed) if plane < listed.planes.size => threads.extend(listed.planes[plane])
+      :listed(listed) => threads.grow_by(listed.size(), 0)
       :straight(first, last) => {
         direction = (last - first).sign()
         for step in 0..=(last - first).abs() {
@@ -107,7 +111,7 @@ pub fn notation(parts: [Part]) -> Text { parts.map(part => part.notation()).join
 
 fn Part.notation(self) -> Text {
   match self {
-    :listed(threads) => threads.map(thread => "{thread + 1}").join(" ")
+    :listed(threads) => threads.list().map(thread => "{thread + 1}").join(" ")
     :straight(first, last) => "{first + 1}-{last + 1}"
     :repeat(body, length) => {
       period = length_of(body)

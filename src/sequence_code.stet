@@ -13,6 +13,7 @@ must only panic explicitly
 
 import cursor/bits
 import ./sequence { Part, Turn }
+import ./threads { Threads }
 
 const tag_bits = 2
 
@@ -61,8 +62,8 @@ fn write_parts(edit out: bits.Writer, parts: [Part], width: ThreadBits) {
     match part {
       :listed(threads) => {
         out.put(Int(Tag.listed), tag_bits)
-        write_count(edit out, threads.size)
-        for thread in threads { write_number(edit out, thread, width) }
+        write_count(edit out, threads.size())
+        write_threads(edit out, threads, width)
       }
       :straight(first, last) => {
         out.put(Int(Tag.straight), tag_bits)
@@ -81,6 +82,21 @@ fn write_parts(edit out: bits.Writer, parts: [Part], width: ThreadBits) {
       }
     }
   }
+}
+
+fn write_threads(edit out: bits.Writer, threads: Threads, width: ThreadBits) {
+  var done = 0
+  if width <= 8 {
+    bytes = threads.planes[0]
+    while done + 4 <= bytes.size {
+      var four = 0
+      for byte in bytes[done..done + 4] { four = (four << width) | byte }
+      out.put(four, 4 * width)
+      done += 4
+    }
+  }
+
+  for i in done..threads.size() { write_number(edit out, threads.get(i), width) }
 }
 
 fn write_count(edit out: bits.Writer, count: Size) {
@@ -109,9 +125,7 @@ fn read_parts(edit input: bits.Reader, edit room: Size, group_count: Size) -> Li
     parts.push(match Tag.all[input.unsigned(tag_bits)] {
       :listed => {
         length = read_count(edit input)
-        var threads = List<Size>()
-        for _ in 0..length { threads.push(read_thread(edit input, group_count)) }
-        :listed(threads)
+        :listed(read_threads(edit input, length, group_count))
       }
       :straight => {
         first = read_thread(edit input, group_count)
@@ -123,14 +137,14 @@ fn read_parts(edit input: bits.Reader, edit room: Size, group_count: Size) -> Li
         count = read_count(edit input)
         length = count
         var body_room = count
-        :repeat(read_parts(edit input, edit body_room, group_count), count)
+        :repeat(Frozen.of(read_parts(edit input, edit body_room, group_count)), count)
       }
       :reversal => {
         turn: Turn = if input.unsigned(1) == 1 { :point } else { :mirror }
         var body_room = room
         body = read_parts(edit input, edit body_room, group_count)
         length = 2 * (room - body_room) - turn.shared_threads
-        :reversal(body, turn)
+        :reversal(Frozen.of(body), turn)
       }
     })
 
@@ -140,13 +154,23 @@ fn read_parts(edit input: bits.Reader, edit room: Size, group_count: Size) -> Li
   parts
 }
 
+fn read_threads(edit input: bits.Reader, count: Size, group_count: Size) -> Threads {
+  // Each takes at least a bit, so a false count can't use up the memory.
+  if count > input.remaining() { fail Malformed {} }
+  if group_count > 256 {
+    return Threads.of(List.filled_by(count, _ => read_thread(edit input, group_count)))
+  }
+
+  Threads.of_planes([List.filled_by(count, _ => u8(read_thread(edit input, group_count)))])
+}
+
 fn read_count(edit input: bits.Reader) -> Size {
   later_digits = input.unary()
   if later_digits > 56 { fail Malformed {} }
   Size.of((1 << later_digits) + input.unsigned(later_digits)) else fail Malformed {}
 }
 
-fn read_thread(edit input: bits.Reader, group_count: Size) -> Size {
+inline fn read_thread(edit input: bits.Reader, group_count: Size) -> Size {
   claim if succeeds { result < group_count }
 
   thread = input.unsigned(thread_bits(group_count))

@@ -1,3 +1,5 @@
+import ./samples { listed, repeat, reversal }
+
 fn encoded(parts: [Part], group_count: Size) -> List<u8> {
   var out = bits.Writer.new()
   write(edit out, parts, group_count)
@@ -11,12 +13,12 @@ fn decoded(bytes: [u8], length: Size, group_count: Size) -> List<Part> {
 
 // It stands for 3 + 2 * 10 threads, in 5 groups.
 fn every_kind() -> List<Part> {
-  [:listed([4, 0, 2]), :reversal([:repeat([:reversal([:straight(3, 1)], :point)], 10)], :mirror)]
+  [listed([4, 0, 2]), reversal([repeat([reversal([:straight(3, 1)], :point)], 10)], :mirror)]
 }
 
 test "the code, worked by hand" {
   // One part, a repeat, of 6 threads. Its body is one part, a straight, from 0 to 3.
-  expect encoded([:repeat([:straight(0, 3)], 6)], 4) == [0b1_10_00110, 0b1_01_00_11_0]
+  expect encoded([repeat([:straight(0, 3)], 6)], 4) == [0b1_10_00110, 0b1_01_00_11_0]
 }
 
 test "reading undoes writing" {
@@ -26,7 +28,7 @@ test "reading undoes writing" {
 test "counts and threads of every width come back" {
   for width in 1..=56 {
     largest: Size = (1 << width) - 1
-    parts: List<Part> = [:listed([largest]), :repeat([:listed([0])], largest)]
+    parts: List<Part> = [listed([largest]), repeat([listed([0])], largest)]
     expect decoded(encoded(parts, largest + 1), largest + 1, largest + 1) == parts
   }
 }
@@ -38,12 +40,12 @@ test "parts that are too long, too short or cut off are refused" {
 }
 
 test "a group that doesn't exist is refused" {
-  expect decoded(encoded([:listed([3])], 4), 1, 3) fails Malformed {}
+  expect decoded(encoded([listed([3])], 4), 1, 3) fails Malformed {}
   expect decoded(encoded([:straight(0, 3)], 4), 4, 3) fails Malformed {}
 }
 
 test "a repeat that's shorter than its body is refused" {
-  expect decoded(encoded([:repeat([:straight(0, 3)], 3)], 4), 3, 4) fails Malformed {}
+  expect decoded(encoded([repeat([:straight(0, 3)], 3)], 4), 3, 4) fails Malformed {}
 }
 
 test "a count that's too large for a Size is refused" {
@@ -76,9 +78,9 @@ fn measured_bits(part: Part) -> Int {
 
 test "the sizes that the packer goes by are the real ones" (n: u8) {
   length: Size = 1 + Int(n)
-  body: Part = :listed(List.filled(length, Size(4)))
+  body: Part = listed(List.filled(length, Size(4)))
   expect measured_bits(body) == listed_bits(length, 3)
   expect measured_bits(:straight(0, 4)) == straight_bits(3)
-  expect measured_bits(:repeat([body], 3 * length)) == repeat_bits(length, 3 * length, 3)
-  expect measured_bits(:reversal([body], :point)) == reversal_bits(length, 3)
+  expect measured_bits(repeat([body], 3 * length)) == repeat_bits(length, 3 * length, 3)
+  expect measured_bits(reversal([body], :point)) == reversal_bits(length, 3)
 }

@@ -35,15 +35,12 @@ pub inline fn Threads.get(self, i: Size) -> Size {
   thread
 }
 
-pub fn Threads.list(self) -> List<Size> { @stretch(0, @size()) }
+pub fn Threads.list(self) -> List<Size> { List.filled_by(@size(), i => @get(i)) }
 
-pub fn Threads.stretch(self, start: Size, end: Size) -> List<Size> {
-  List.filled_by(end - start, i => @get(start + i))
-}
-
-// Returns a stretch with as many planes as the whole has, even if it needs fewer.
 pub fn Threads.part(self, start: Size, end: Size) -> Threads {
-  Threads { planes: @planes.map(plane => plane[start..end].list()) }
+  var count = @planes.size
+  while count > 1 and @planes[count - 1][start..end].all(byte => byte == 0) { count -= 1 }
+  Threads { planes: List.filled_by(count, plane => @planes[plane][start..end].list()) }
 }
 
 pub fn Threads.push(edit self, thread: Size) {
@@ -71,7 +68,7 @@ pub fn Threads.append(edit self, more: Threads) {
 }
 
 // Adds each thread's byte of this plane.
-pub simd fn add_plane(edit bytes: List<u8>, threads: [Size], plane: Int) {
+simd fn add_plane(edit bytes: List<u8>, threads: [Size], plane: Int) {
   require 0 <= plane < 8
 
   for thread in threads { bytes.push(byte_of(thread, plane)) }

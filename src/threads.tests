@@ -5,6 +5,11 @@ test "threads come back, whatever their sizes" (numbers: List<(u32, u8)>) {
 
   expect pushed.list() == threads
   expect pushed == Threads.of(threads)
+
+  var joined = pushed.part(0, threads.size / 2)
+  expect joined == Threads.of(threads[..threads.size / 2])
+  joined.append(pushed.part(threads.size / 2, threads.size))
+  expect joined == pushed
 }
 
 test "there are only as many planes as the highest thread needs" {
