@@ -5,7 +5,7 @@ import ./matrix
 import ./text_grid
 
 // Pieces are this long unless a test says otherwise. One fits in a core's own cache.
-pub const piece_size = 1 << 20
+pub const piece_size = 1 << 19
 
 pub type Form = bits | text
 

@@ -1,7 +1,7 @@
 // Saves a file, all or nothing, or prints it.
 //
 // A large file takes as long to reach the disk as to be copied to the system. So its space is
-// reserved first, and then some threads write its pieces while others sync those that are written.
+// reserved first, and then two threads write its pieces while a third syncs those that are written.
 import cores
 import io
 import system { Disk, FsError, OpenFile }
@@ -9,9 +9,8 @@ import ./columns { Band }
 import ./contents { Contents }
 
 // The system takes one write of a file at a time, so a second writer makes its piece meanwhile, and
-// a second sync keeps the disk busy while the first one ends. More of either is no faster.
-const thread_count = 4
-const max_syncs = 2
+// a third thread syncs. More of either is no faster.
+const thread_count = 3
 const pieces_per_sync = 8
 
 // Writes to standard output if there's no path.
@@ -87,7 +86,7 @@ type JobQueue {
   sync_size: Int,
   given: Int = 0,
   synced: Int = 0,
-  running_syncs: Int = 0,
+  is_syncing: Bool = false,
   sum: u32 = 0,
 }
 
@@ -95,8 +94,8 @@ locked port Jobs = JobQueue { next, end_sync, add_share, checksum }
 
 fn JobQueue.next(edit self, file: Contents, piece_size: Size) -> Job {
   if @given == file.body_size() { return :stop }
-  if @running_syncs < max_syncs and @given - @synced >= @sync_size {
-    @running_syncs += 1
+  if not @is_syncing and @given - @synced >= @sync_size {
+    @is_syncing = true
     @synced = @given
     return :sync
   }
@@ -106,6 +105,6 @@ fn JobQueue.next(edit self, file: Contents, piece_size: Size) -> Job {
   :write(start, @given)
 }
 
-fn JobQueue.end_sync(edit self) { @running_syncs -= 1 }
+fn JobQueue.end_sync(edit self) { @is_syncing = false }
 fn JobQueue.add_share(edit self, share: u32) { @sum ^= share }
 fn JobQueue.checksum(self) -> u32 { @sum }
