@@ -16,21 +16,20 @@ pub fn choose(threads: Threads, width: ThreadBits) -> List<Candidate> {
   if length < min_scanned_length { return choose_plainly(threads, width) }
   found = scan.find(threads, width) catch _ { return choose_plainly(threads, width) }
   chooser = choose_by_class(found, length, width)
-  if not chooser.has_tie { return chooser.finish() }
+  tie_length = chooser.shortest_tie else return chooser.finish()
 
   // Which of two equal candidates leaves the queue first depends on all that has been in it. So
-  // that a design is always packed the same way, this goes through the plain search's very steps.
-  choose_among(scan.in_plain_order(threads, found), length, width)
+  // that a design is always packed the same way, this takes the plain search's very steps, as far
+  // as the last tie.
+  var replay = Chooser.new(scan.in_plain_order(threads, found), length, width)
+  replay.choose_down_to(tie_length)
+  rest = replace(edit replay.queue, Heap<Candidate>())
+  for candidate in rest.unordered() { replay.offer(candidate) }
+  replay.finish()
 }
 
 fn choose_plainly(threads: Threads, width: ThreadBits) -> List<Candidate> {
-  choose_among(candidates.find(threads.list(), width), threads.size(), width)
-}
-
-fn choose_among(take found: List<Candidate>, length: Size, width: ThreadBits) -> List<Candidate> {
-  var chooser = Chooser.new(Heap.of(found, is_better), length, width)
-  chooser.choose_down_to(0)
-  chooser.finish()
+  Chooser.new(candidates.find(threads.list(), width), threads.size(), width).finish()
 }
 
 // Queues the candidates one class of lengths at a time. Most are inside a longer one that has been
@@ -41,12 +40,9 @@ fn choose_by_class(found: [List<Candidate>], length: Size, width: ThreadBits) ->
     for candidate in list { classes[class_of(candidate.length())].push(candidate) }
   }
 
-  var chooser = Chooser.new(Heap<Candidate>(), length, width)
+  var chooser = Chooser.new([], length, width)
   for class, members in reverse classes {
-    for candidate in members {
-      if chooser.first_free(candidate) < candidate.end { chooser.queue.push(candidate, is_better) }
-    }
-
+    for candidate in members { chooser.offer(candidate) }
     chooser.choose_down_to((1 << class) / 2)
   }
 
@@ -61,18 +57,24 @@ type Chooser {
   queue: Heap<Candidate>,
   taken: List<u64>,  // a bit for each thread that's in a chosen candidate
   chosen: List<Candidate> = [],
-  has_tie: Bool = false,  // whether one was chosen over an equal candidate of another shape
+  shortest_tie: Size? = none,  // the least length at which one was chosen over another shape
 }
 
-fn Chooser.new(take queue: Heap<Candidate>, length: Size, width: ThreadBits) -> Chooser {
+fn Chooser.new(take found: List<Candidate>, length: Size, width: ThreadBits) -> Chooser {
+  queue = Heap.of(found, is_better)
   Chooser { length, width, queue, taken: List.filled(length / 64 + 1, u64(0)) }
+}
+
+// Queues a candidate, unless all of it is taken.
+inline fn Chooser.offer(edit self, candidate: Candidate) {
+  if @first_free(candidate) < candidate.end { @queue.push(candidate, is_better) }
 }
 
 fn Chooser.choose_down_to(edit self, min_length: Size) {
   while (@queue.peek()?.length() else -1) >= min_length {
     best = @queue.pop(is_better) else panic("it was just seen")
     if @chosen.last() is some(last) and not is_better(last, best) and last.shape != best.shape {
-      @has_tie = true
+      @shortest_tie = best.length()
     }
 
     // What's been chosen is at least as long as this, so it can only overlap this at an end.
@@ -126,6 +128,7 @@ fn Chooser.choose(edit self, candidate: Candidate) {
 }
 
 fn Chooser.finish(take self) -> List<Candidate> {
+  @choose_down_to(0)
   var chosen = take @chosen
   chosen.sort_by_int(candidate => candidate.start)
   chosen
@@ -134,6 +137,10 @@ fn Chooser.finish(take self) -> List<Candidate> {
 // Returns the bits of a position's word for it and the later ones.
 inline fn bits_from(position: Size) -> u64 { u64.max_value() <<% (position % 64) }
 
+// The longer is better, then the one with the shorter body, and then the earlier. The queue's
+// comparisons are hard to predict, so this has no branches.
 inline fn is_better(a: Candidate, b: Candidate) -> Bool {
-  (-a.length(), a.body_length(), a.start) < (-b.length(), b.body_length(), b.start)
+  (a_body, b_body) = (a.body_length(), b.body_length())
+  wins_tie = (a_body < b_body) | ((a_body == b_body) & (a.start < b.start))
+  (a.length() > b.length()) | ((a.length() == b.length()) & wins_tie)
 }

@@ -17,7 +17,7 @@ test "a tie between a repeat and a reversal goes the plain way" {
     stripe: List<Size> = [20, 22, 24, 26, 26, 24, 22, 20]
     lead = striped(min_scanned_length + 30 * seed, 9, 6, u64(seed))
     threads = lead + [Size(30)].repeat(40) + stripe.repeat(2) + [30, 32]
-    expect choose_by_class(scan.find(Threads.of(threads), 6), threads.size, 6).has_tie
+    expect choose_by_class(scan.find(Threads.of(threads), 6), threads.size, 6).shortest_tie == 16
     check(threads, 6)
     winners.add("{choose(Threads.of(threads), 6).last()?.shape else :straight}")
   }

@@ -23,7 +23,7 @@ const min_sampled_period = 16
 
 pub data Effort {
   section_size: Size where it > 0 = 1 << 15,  // the fewest threads that are worth a core
-  budget_per_thread: Size = 512,              // how many threads may be compared for each
+  budget_per_thread: Size = 192,              // how many threads may be compared for each
 }
 
 // Each place that's measured costs as much as comparing this many threads.
@@ -43,6 +43,7 @@ pub fn find(
 
   length = threads.size()
   var all = Section.new(threads, width, 0, length, effort)
+  all.budget /= 8  // This has only one core, and needs to compare each thread just once.
   all.add_whole()
   if all.found.first() is some(whole) and 2 * whole.body_length() <= length { return [[whole]] }
 
@@ -323,13 +324,11 @@ inline fn low_bits(count: Size) -> u64 {
 
 // Returns the candidates in the order in which `candidates.find` lists them.
 pub fn in_plain_order(threads: Threads, found: [List<Candidate>]) -> List<Candidate> {
-  var ranked = List<(Int, Candidate)>()
-  for list in found {
-    for candidate in list { ranked.push((rank_of(threads, candidate), candidate)) }
-  }
-
-  ranked.sort_by_int(((rank, _)) => rank)
-  ranked.map(((_, candidate)) => candidate)
+  listed = found.flatten()
+  ranks = parallel.map(listed, candidate => rank_of(threads, candidate))
+  var order = List.filled_by(listed.size, i => i)
+  order.sort_by_int(i => ranks[i])
+  order.map(i => listed[i])
 }
 
 // First comes the whole, then the runs for each way of ranking the threads, then the reversals and

@@ -70,16 +70,11 @@ fn is_each_alone(firsts: [Size]) -> Bool {
 
 // Splits the groups, so that two ends only stay together if they have the same key.
 fn split(edit firsts: [Size], keys: [u8], key_size: Size) {
-  var strays = Groups.new(8 * (8 + key_size)), stray_firsts = List<Size>()
-  var label = List.filled(8 + key_size, u8(0))  // an end's old group and its key
+  var stray_keys = Groups.new(8 * key_size)
+  var splinters = Map<(Size, Size), Size>()  // the first stray with each old group and key
   for x in 0..firsts.size {
-    first = firsts[x]
-    if first == x or keys.chunk(x, key_size) == keys.chunk(first, key_size) { continue }
-
-    label.store_le64(0, u64(first))
-    label[8..].copy_from(keys.chunk(x, key_size))
-    group = strays.add(label)
-    if group == stray_firsts.size { stray_firsts.push(x) }
-    firsts[x] = stray_firsts[group]
+    (first, key) = (firsts[x], keys.chunk(x, key_size))
+    if first == x or key == keys.chunk(first, key_size) { continue }
+    firsts[x] = splinters.get_or_insert((first, stray_keys.add(key)), x)
   }
 }

@@ -44,7 +44,7 @@ inline fn load_squares(source: Matrix, at: Size, top: Size, bottom: Size, edit s
   count = min(64, bottom - top)
   for i in 0..count {
     // The processor can't foresee these reads, which straddle two lines of another row each time.
-    if top + 64 + i < bottom {
+    if source.width > tile_size and top + 64 + i < bottom {
       later = source.row(top + 64 + i)
       later.prefetch(at)
       later.prefetch(at + line_size - 1)
