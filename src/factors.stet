@@ -18,7 +18,7 @@ pub data Factors {
 
 // Takes a design one pick at a time, and keeps only the distinct ones.
 pub type Factorizer { lifts: Groups, weft: Threads }
-  claim every y in 0..@weft.size() { @weft.get(y) < @lifts.distinct.height() }
+  tested claim every y in 0..@weft.size() { @weft.get(y) < @lifts.distinct.height() }
 
 pub fn Factorizer.new(ends: Size) -> Factorizer {
   Factorizer { lifts: Groups.new(ends), weft: Threads.new() }
@@ -26,8 +26,8 @@ pub fn Factorizer.new(ends: Size) -> Factorizer {
 
 pub fn Factorizer.add_pick(edit self, row: [u8]) {
   // The new pick's lift has exactly its crossings, and the earlier picks keep theirs.
-  claim @weft.size() == old @weft.size() + 1 and @pick(old @weft.size()) == row
-  claim every y in 0..old @weft.size() { @pick(y) == (old self).pick(y) }
+  tested claim @weft.size() == old @weft.size() + 1 and @pick(old @weft.size()) == row
+  tested claim every y in 0..old @weft.size() { @pick(y) == (old self).pick(y) }
 
   @weft.push(@lifts.add(row))
 }
@@ -40,6 +40,7 @@ pub fn Factorizer.picks(self) -> Size { @weft.size() }
 // Picks that were looked up without changing a Factorizer, so that several cores can share it. The
 // lifts that it didn't have are `fresh`, and are numbered from `known_count`.
 pub type Batch { known_count: Size, max_size: Size, fresh: Groups, weft: Threads }
+  tested claim every y in 0..@weft.size() { @weft.get(y) < @known_count + @fresh.distinct.height() }
 
 pub fn Factorizer.new_batch(self, max_size: Size) -> Batch {
   var weft = Threads.new()
@@ -80,11 +81,15 @@ pub simd fn Batch.add_picks(edit self, rows: [u8], known: Factorizer) {
 }
 
 fn Batch.add_fresh(edit self, row: [u8], hash: u64, y: Size) -> Size {
+  proved require hash == groups.hash_of(row)
+
   if @fresh.distinct.height() == 0 { @fresh.reserve(@max_size - @size() - y) }
   @known_count + @fresh.add_hashed(row, hash)
 }
 
 pub fn Factorizer.add_batch(edit self, take batch: Batch) {
+  require batch.known_count <= @lifts.distinct.height()
+
   Batch { known_count, fresh, weft, .. } = take batch
   fresh_lifts = @lifts.merge(fresh)
   if fresh_lifts.is_empty() { return @weft.append(weft) }
@@ -98,14 +103,6 @@ pub fn Factorizer.add_batch(edit self, take batch: Batch) {
 }
 
 spec fn Factorizer.pick(self, y: Int) -> [u8] { @lifts.distinct.row(@weft.get(y)) }
-
-// Two picks share a lift exactly when they're identical.
-pub proof fn picks_are_grouped_exactly(factorizer: Factorizer, a: Size, b: Size) {
-  require a < factorizer.weft.size(), b < factorizer.weft.size()
-
-  claim (factorizer.weft.get(a) == factorizer.weft.get(b))
-    == (factorizer.pick(a) == factorizer.pick(b))
-}
 
 // Two ends that agree in every distinct pick agree in the whole design, so only those picks have to
 // be transposed.

@@ -31,65 +31,78 @@ pub fn Groups.new(width: Size) -> Groups {
 }
 
 // Returns the group of a thread, which is a new one if no earlier thread had this row.
-pub fn Groups.add(edit self, row: [u8]) -> Size {
+pub inline fn Groups.add(edit self, row: [u8]) -> Size { @add_hashed(row, hash_of(row)) }
+
+pub fn Groups.add_hashed(edit self, row: [u8], hash: u64) -> Size {
+  proved require hash == hash_of(row)
+
   // The thread's group has exactly its row, and no earlier group changes.
-  tested claim result < @distinct.height() and @distinct.row(result) == row
-  tested claim every group in 0..old @distinct.height() {
+  claim result < @distinct.height() and @distinct.row(result) == row
+  claim every group in 0..old @distinct.height() {
     @distinct.row(group) == (old @distinct).row(group)
   }
 
   // No group is made but the thread's own.
-  tested claim @distinct.height()
-    == max(old @distinct.height(), result + 1)
-    <= old @distinct.height() + 1
-
-  @add_hashed(row, hash_of(row))
-}
-
-// This is `add`, for a caller that has the row's hash.
-pub fn Groups.add_hashed(edit self, row: [u8], hash: u64) -> Size {
-  proved require hash == hash_of(row)
+  claim @distinct.height() == max(old @distinct.height(), result + 1) <= old @distinct.height() + 1
 
   if @find(row, hash) is some(group) { return group }
 
+  group = @links.size
   @distinct.push(row)
-  @link(hash)
+  enter(edit @links, edit @newest, hash)
+  group
 }
 
 // Adds another set's rows, and returns the group here for each of its groups.
 pub fn Groups.merge(edit self, take other: Groups) -> List<Size> {
-  tested claim result.size == old other.distinct.height()
-  tested claim every i, group in result { @distinct.row(group) == (old other).distinct.row(i) }
-  tested claim every group in 0..old @distinct.height() {
+  require other.distinct.width == @distinct.width
+
+  claim result.size == old other.distinct.height()
+  claim every i, group in result {
+    group < @distinct.height() and @distinct.row(group) == (old other).distinct.row(i)
+  }
+
+  claim @distinct.height() >= old @distinct.height()
+  claim every group in 0..old @distinct.height() {
     @distinct.row(group) == (old @distinct).row(group)
   }
 
   var groups = List<Size>(), fresh = List<Size>()
   for i, link in other.links {
+    invariant groups.size == i
+    invariant every k, j in fresh {
+      j < i and groups[j] == @links.size + k and every l in 0..k { fresh[l] < j }
+    }
+
+    invariant every j in fresh {
+      every group in 0..@links.size { @distinct.row(group) != other.distinct.row(j) }
+    }
+
+    invariant every j, group in groups {
+      if group < @links.size {
+        @distinct.row(group) == other.distinct.row(j)
+      } else {
+        group - @links.size < fresh.size and fresh[group - @links.size] == j
+      }
+    }
+
     found = @find(other.distinct.row(i), link.hash)
     groups.push(found else @links.size + fresh.size)
     if found is none { fresh.push(i) }
   }
 
   @distinct.append(take other.distinct, fresh)
-  for i in fresh { _ = @link(other.links[i].hash) }
+  for k, i in fresh {
+    invariant @links.size == old @links.size + k and is_chained(@links, @newest, @links.size)
+    invariant every group, link in @links { link.hash == hash_of(@distinct.row(group)) }
+
+    enter(edit @links, edit @newest, other.links[i].hash)
+  }
+
   groups
 }
 
 pub fn Groups.reserve(edit self, rows: Size) { @distinct.reserve(rows) }
-
-// Enters the next row in the table, and returns its group.
-fn Groups.link(edit self, hash: u64) -> Size {
-  group = @links.size
-  @links.push(Link { hash, older: no_group })
-  if @links.size <= @newest.size / 2 {
-    chain(edit @links, edit @newest, group)
-  } else {
-    @newest = rechain(edit @links, 2 * @newest.size)
-  }
-
-  group
-}
 
 pub fn Groups.into_distinct(take self) -> Matrix { take @distinct }
 
@@ -122,6 +135,23 @@ fn bucket_of(hash: u64, bucket_count: Size) -> Size {
   claim result < bucket_count
 
   Size(hash & u64(bucket_count - 1))
+}
+
+// Enters the next group in the table.
+fn enter(edit links: List<Link>, edit newest: List<Int>, hash: u64) {
+  proved require is_chained(links, newest, links.size)
+
+  claim is_chained(links, newest, links.size)
+  claim links.size == old links.size + 1 and links[old links.size].hash == hash
+  claim every i in 0..old links.size { links[i].hash == (old links)[i].hash }
+
+  group = links.size
+  links.push(Link { hash, older: no_group })
+  if links.size <= newest.size / 2 {
+    chain(edit links, edit newest, group)
+  } else {
+    newest = rechain(edit links, 2 * newest.size)
+  }
 }
 
 // Puts the next group at the front of its bucket's chain.

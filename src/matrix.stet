@@ -93,9 +93,9 @@ pub fn Matrix.bit(self, x: Size, y: Size) -> Bool {
 pub fn Matrix.push(edit self, row: [u8]) {
   require is_row(row, @width)
 
-  tested claim @width == old @width and @height() == old @height() + 1
-  tested claim @row(old @height()) == row
-  tested claim every y in 0..old @height() { @row(y) == (old self).row(y) }
+  claim @width == old @width and @height() == old @height() + 1
+  claim @row(old @height()) == row
+  claim every y in 0..old @height() { @row(y) == (old self).row(y) }
 
   if @blocks.is_empty() or @blocks[@blocks.size - 1].size + row.size > block_size {
     @blocks.push([])
@@ -109,10 +109,11 @@ pub fn Matrix.push(edit self, row: [u8]) {
 // Adds these rows of another matrix. If that's nearly all of them, it takes over their blocks.
 pub fn Matrix.append(edit self, take other: Matrix, rows: [Size]) {
   require other.width == @width
+  require every y in rows { y < other.height() }
 
-  tested claim @width == old @width and @height() == old @height() + rows.size
-  tested claim every y in 0..old @height() { @row(y) == (old self).row(y) }
-  tested claim every i, y in rows { @row(old @height() + i) == (old other).row(y) }
+  claim @width == old @width and @height() == old @height() + rows.size
+  claim every y in 0..old @height() { @row(y) == (old self).row(y) }
+  claim every i, y in rows { @row(old @height() + i) == (old other).row(y) }
 
   if 8 * rows.size <= 7 * other.height() {
     for y in rows { @push(other.row(y)) }
@@ -129,6 +130,9 @@ pub fn Matrix.append(edit self, take other: Matrix, rows: [Size]) {
 
 // Makes room for this many more rows in a block of their own.
 pub fn Matrix.reserve(edit self, rows: Size) {
+  claim @width == old @width and @height() == old @height()
+  claim every y in 0..@height() { @row(y) == (old self).row(y) }
+
   var block = List<u8>()
   block.reserve_exact(min(rows * size_for(@width), block_size))
   @blocks.push(block)

@@ -81,14 +81,21 @@ fn finish_repeat(edit threads: List<u8>, start: Size, length: Size) {
   // It stops at exactly that length, even in the middle of a repeat.
   claim threads.size == start + length
   claim threads[..old threads.size] == old threads
-  tested claim every i in old threads.size..threads.size {
+  claim every i in old threads.size..threads.size {
     threads[i] == threads[i - (old threads.size - start)]
   }
 
   // Each copy doubles what's there.
-  var done = threads.size - start
+  period = threads.size - start
+  var done = period
   threads.grow_to(start + length, 0)
   while done < length {
+    invariant period <= done <= length and threads.size == start + length
+    invariant every i in 0..old threads.size { threads[i] == (old threads)[i] }
+    invariant every i in start + period..start + done { threads[i] == threads[i - period] }
+    invariant done == length
+      or every i in start..start + period { threads[i] == threads[i + done - period] }
+
     size = min(done, length - done)
     threads.copy_items(start, start + done, size)
     done += size

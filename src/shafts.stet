@@ -15,7 +15,7 @@ const max_parts = 4
 // Returns, for each column, the first that's identical to it.
 pub fn first_alike(rows: Matrix) -> List<Size> {
   // Two columns get the same answer exactly when they're identical.
-  tested claim result.size == rows.width
+  claim result.size == rows.width
   tested claim every a, first in result {
     every b in 0..=a { (first == result[b]) == are_alike(rows, a, b) }
   }
