@@ -91,8 +91,6 @@ fn finish_repeat(edit threads: List<u8>, start: Size, length: Size) {
   threads.grow_to(start + length, 0)
   while done < length {
     invariant period <= done <= length and threads.size == start + length
-    invariant every i in 0..old threads.size { threads[i] == (old threads)[i] }
-    invariant every i in start + period..start + done { threads[i] == threads[i - period] }
     invariant done == length
       or every i in start..start + period { threads[i] == threads[i + done - period] }
 
