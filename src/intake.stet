@@ -27,17 +27,16 @@ const huge_page_threshold = 10 << 20
 const first_round_batches = 4
 const max_round_batches = 64
 
-// The file is there if it can be read at any offset.
+// The reader only works while its file is open. Standard input has none.
 pub data Input { reader: io.Reader, file: io.File?, batch_size: Size = batch_size }
 
 // Reads standard input if there's no path.
 pub fn open(path: Path?) -> Input {
   file = io.open(path else return Input { reader: io.stdin(), file: none })
-  reader = file.reader()
-  Input { file: if reader.size() is none { none } else { file }, reader }
+  Input { reader: file.reader(), file }
 }
 
-// Returns the file if it's large enough to be worth the cores.
+// Returns the file if it can be read at any offset, and is large enough to be worth the cores.
 pub fn Input.large_file(self) -> read io.File? {
   if (@reader.size() else 0) >= 2 * @batch_size { @file } else { none }
 }
@@ -75,7 +74,6 @@ pub fn Input.read_rows(
 
   rows = Rows { encoding, start: @reader.position(), stride }
   count = min(max_rows, ((@reader.size() else 0) - rows.start) / stride)
-  factorizer.reserve(count)
   done = rows.read_rounds(file, count, max(1, @batch_size / stride), edit factorizer)
   _ = @reader.seek(rows.start + done * stride)
   done
@@ -105,6 +103,7 @@ fn Rows.read_rounds(
       if not is_whole { return done }
     }
 
+    factorizer.reserve(count - done)
     if factorizer.kept_size() >= huge_page_threshold { cores.use_huge_pages() }
     round_batches = min(2 * round_batches, max_round_batches)
   }

@@ -14,3 +14,26 @@ code=0
 "$PROGRAM" unpack twill.weave -o - > /dev/full 2> err || code=$?
 test "$code" = 3
 grep -q "couldn't write the output" err
+
+# A pipe that's named like a file is read in order.
+cat twill.txt | "$PROGRAM" pack /dev/stdin -o - | "$PROGRAM" unpack /dev/stdin --text -o - |
+  cmp twill.txt -
+
+# A large output goes through a link, keeps a file's mode, and leaves nothing behind if it fails.
+yes '##..##..##.' | head -n 400000 > long.txt
+"$PROGRAM" pack long.txt -o long.weave
+chmod 600 again.txt
+ln -s again.txt link.txt
+for name in again.txt link.txt; do
+  echo old > again.txt
+  code=0
+  (ulimit -f 100 && "$PROGRAM" unpack long.weave --text -o $name) || code=$?
+  test "$code" = 3
+  test "$(cat again.txt)" = old
+  test -z "$(find . -name '.again*')"
+
+  "$PROGRAM" unpack long.weave --text -o $name
+  cmp long.txt again.txt
+  test -L link.txt
+  test -n "$(find again.txt -perm 600)"
+done
