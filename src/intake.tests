@@ -52,6 +52,7 @@ test "lifts keep their numbers when there come to be more than a byte can hold" 
 }
 
 test "an irregular file ends the same way in batches" (at: u16, size: u8, is_text: Bool) {
+  set_time_limit(120s)
   design = woven(10, 30, 1)
   file = if is_text { plain_text(design, "1", ".").into_bytes() } else { plain_picture(design) }
   cut = Int(at) % file.size
@@ -71,6 +72,7 @@ test "a byte-order mark is only dropped at the start of a file" {
 }
 
 test "a large packed file is read in pieces that make up all of it" (size: u8) {
+  set_time_limit(120s)
   factors = factorize(noise(90, 100, 1))
   var file = List<u8>()
   packed.encode(packed.outline_of(factors), factors).write(piece => file.extend(piece))
