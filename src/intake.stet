@@ -113,6 +113,8 @@ fn Rows.read_rounds(
 
 // Returns the rows from `first` up to `end`, or fewer if it meets a bad one or the file's end.
 fn Rows.read_batch(self, file: io.File, first: Size, end: Size, known: Factorizer) -> Batch {
+  claim if succeeds { result.is_for(known) }
+
   read_rows = (end - first).ceil_div(reads_per_batch)
   var buffer = List.filled(read_rows * @stride, u8(0)), parsed = List<u8>()
   var batch = known.new_batch(end - first)

@@ -90,6 +90,13 @@ pub fn Matrix.bit(self, x: Size, y: Size) -> Bool {
   (@row(y)[x / 8] & column_bit(x)) != 0
 }
 
+// Whether its first rows are all those of another matrix.
+pub spec fn Matrix.starts_with(self, other: Matrix) -> Bool {
+  @width == other.width
+    and other.height() <= @height()
+    and every y in 0..other.height() { @row(y) == other.row(y) }
+}
+
 pub fn Matrix.push(edit self, row: [u8]) {
   require is_row(row, @width)
 
