@@ -90,6 +90,14 @@ pub fn Matrix.bit(self, x: Size, y: Size) -> Bool {
   (@row(y)[x / 8] & column_bit(x)) != 0
 }
 
+// Whether a row has this column's bit set.
+pub spec fn is_set(row: [u8], x: Int) -> Bool {
+  0 <= x < 8 * row.size and has_bit(row[x / 8], 7 - x % 8)
+}
+
+// Whether this bit is set. Outside the matrix, none is.
+pub spec fn Matrix.at(self, x: Int, y: Int) -> Bool { 0 <= y < @height() and is_set(@row(y), x) }
+
 // Whether its first rows are all those of another matrix.
 pub spec fn Matrix.starts_with(self, other: Matrix) -> Bool {
   @width == other.width
