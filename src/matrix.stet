@@ -95,6 +95,26 @@ pub spec fn is_set(row: [u8], x: Int) -> Bool {
   0 <= x < 8 * row.size and has_bit(row[x / 8], 7 - x % 8)
 }
 
+pub proof fn same_byte(a: u8, b: u8) {
+  require every k in 0..8 { has_bit(a, 7 - k) == has_bit(b, 7 - k) }
+
+  claim a == b
+}
+
+pub proof fn same_bits(a: [u8], b: [u8]) {
+  require a.size == b.size, every x in 0..8 * a.size { is_set(a, x) == is_set(b, x) }
+
+  claim a == b
+
+  prove every i in 0..a.size { a[i] == b[i] } by {
+    prove every k in 0..8 { has_bit(a[i], 7 - k) == has_bit(b[i], 7 - k) } by {
+      prove is_set(a, 8 * i + k) == is_set(b, 8 * i + k)
+    }
+
+    same_byte(a[i], b[i])
+  }
+}
+
 // Whether this bit is set. Outside the matrix, none is.
 pub spec fn Matrix.at(self, x: Int, y: Int) -> Bool { 0 <= y < @height() and is_set(@row(y), x) }
 

@@ -156,13 +156,7 @@ proof fn turned_byte(
     has_bit(byte_in(word, i), 7 - k) == has_bit(word, (8 * i + k) ^ 7)
   }
 
-  same_byte(byte_in(word, i), column_byte(source, left + x, top + 8 * i, bottom))
-}
-
-pub proof fn same_byte(a: u8, b: u8) {
-  require every k in 0..8 { has_bit(a, 7 - k) == has_bit(b, 7 - k) }
-
-  claim a == b
+  matrix.same_byte(byte_in(word, i), column_byte(source, left + x, top + 8 * i, bottom))
 }
 
 // Writing more of one column's row leaves the others alone.
