@@ -3,22 +3,43 @@
 // A design has a column for each lengthwise thread, or *end*, and a row for each crosswise one, or
 // *pick*. A bit is set where the end lies on top. A group of identical ends is a *shaft*, and a
 // group of identical picks is a *lift*.
+import ./columns { Columns }
 import ./groups { Groups }
 import ./matrix { Matrix }
 import ./shafts
 import ./threads { Threads }
 
 // The crossing table has a row for each shaft, which is column `first_ends[shaft]` of `lifts`.
-pub data Factors {
-  lifts: Matrix,        // the distinct picks
-  first_ends: Threads,  // the first end on each shaft
-  warp: Threads,        // the shaft of each end
-  weft: Threads,        // the lift of each pick
+pub type Factors {
+  pub readonly lifts: Matrix,        // the distinct picks
+  pub readonly first_ends: Threads,  // the first end on each shaft
+  pub readonly warp: Threads,        // the shaft of each end
+  pub readonly weft: Threads,        // the lift of each pick
+}
+  claim @first_ends.size() <= @warp.size() == @lifts.width and @lifts.height() <= @weft.size()
+  claim @warp.is_below(@first_ends.size()) and @weft.is_below(@lifts.height())
+
+  // No shaft is left empty, and no lift unused.
+  claim every shaft in 0..@first_ends.size() {
+    @first_ends.at(shaft) < @warp.size() and @warp.at(@first_ends.at(shaft)) == shaft
+  }
+  claim every lift in 0..@lifts.height() { @weft.has(lift) }
+
+// What the crossing table has for end x's shaft and pick y's lift.
+pub spec fn Factors.at(self, x: Int, y: Int) -> Bool {
+  @lifts.at(@first_ends.at(@warp.at(x)), @weft.at(y))
+}
+
+// Returns the crossing table, with a row for each shaft.
+pub fn Factors.into_table(take self) -> Columns {
+  Factors { lifts, first_ends, .. } = take self
+  Columns.new(lifts, first_ends)
 }
 
 // Takes a design one pick at a time, and keeps only the distinct ones.
 pub type Factorizer { lifts: Groups, weft: Threads }
-  claim every y in 0..@weft.size() { @weft.at(y) < @lifts.distinct.height() }
+  claim @weft.is_below(@lifts.distinct.height()) and @lifts.distinct.height() <= @weft.size()
+  claim every lift in 0..@lifts.distinct.height() { @weft.has(lift) }
 
 // The crossings of the lift that this pick was given.
 pub spec fn Factorizer.pick(self, y: Int) -> [u8] {
@@ -27,11 +48,30 @@ pub spec fn Factorizer.pick(self, y: Int) -> [u8] {
   @lifts.distinct.row(@weft.at(y))
 }
 
+// Whether end x lies on top of pick y.
+pub spec fn Factorizer.at(self, x: Int, y: Int) -> Bool {
+  0 <= y < @picks() and matrix.is_set(@pick(y), x)
+}
+
 // Two picks share a lift exactly when they're identical.
 pub proof fn picks_are_grouped_exactly(design: Factorizer, a: Size, b: Size) {
   require a < design.picks(), b < design.picks()
 
   claim (design.weft.at(a) == design.weft.at(b)) == (design.pick(a) == design.pick(b))
+
+  // That goes by their crossings alone, and not by any padding.
+  claim (design.weft.at(a) == design.weft.at(b))
+    == every x in 0..design.ends() { design.at(x, a) == design.at(x, b) }
+
+  if every x in 0..design.ends() { design.at(x, a) == design.at(x, b) } {
+    prove every x in 0..design.ends() {
+      matrix.is_set(design.pick(a), x) == matrix.is_set(design.pick(b), x)
+    } by {
+      prove design.at(x, a) == design.at(x, b)
+    }
+
+    matrix.same_row(design.pick(a), design.pick(b), design.ends())
+  }
 }
 
 pub fn Factorizer.new(ends: Size) -> Factorizer {
@@ -63,7 +103,9 @@ pub type Batch {
   weft: Threads,
 }
   claim @known_count == @known.height()
-  claim every y in 0..@weft.size() { @weft.at(y) < @known_count + @fresh.distinct.height() }
+  claim @weft.is_below(@known_count + @fresh.distinct.height())
+  claim @fresh.distinct.height() <= @weft.size()
+  claim every lift in @known_count..@known_count + @fresh.distinct.height() { @weft.has(lift) }
 
 // Whether this Factorizer has just the lifts that the batch was started with.
 pub spec fn Batch.is_for(self, maker: Factorizer) -> Bool {
@@ -132,6 +174,11 @@ pub simd fn Batch.add_picks(edit self, rows: [u8], known: Factorizer) {
     invariant identical(@known, old @known) and @weft == old @weft
     invariant @fresh.distinct.starts_with(old @fresh.distinct)
     invariant every i in 0..y { @is_lift_for(lifts[i], rows.chunk(i, size)) }
+    invariant @fresh.distinct.height() <= @weft.size() + y
+    invariant every fresh in @known_count + old @fresh.distinct.height()
+        ..@known_count + @fresh.distinct.height() {
+      any i in 0..y { lifts[i] == fresh }
+    }
 
     row = rows.chunk(y, size)
     guess = if y < 2 { -1 } else { 2 * lifts[y - 1] - lifts[y - 2] }
@@ -139,7 +186,8 @@ pub simd fn Batch.add_picks(edit self, rows: [u8], known: Factorizer) {
       guess  // Lifts often go up or down in steps, and this saves hashing the row.
     } else {
       hash = groups.hash_of(row)
-      known.lifts.find(row, hash) else @add_fresh(row, hash, y)
+      room = @max_size - @weft.size() - y
+      known.lifts.find(row, hash) else (@known_count + add_fresh(edit @fresh, row, hash, room))
     }
 
     prove @is_lift_for(lift, row)
@@ -150,8 +198,10 @@ pub simd fn Batch.add_picks(edit self, rows: [u8], known: Factorizer) {
 
     // In a repeat, the next rows are those that followed this one before.
     if earlier < y - 1 and lifts[earlier] == lift {
+      spec looked_up = lifts
       count = matching_rows(rows, size, y, earlier + 1)
       for i in 0..count {
+        invariant every j in 0..y { lifts[j] == looked_up[j] }
         invariant every j in 0..y + i { @is_lift_for(lifts[j], rows.chunk(j, size)) }
 
         lifts[y + i] = lifts[earlier + 1 + i]
@@ -174,14 +224,18 @@ inline fn matching_rows(rows: [u8], size: Size, a: Size, b: Size) -> Size {
   rows[a * size..].common_prefix(rows[b * size..]).size / size
 }
 
-fn Batch.add_fresh(edit self, row: [u8], hash: u64, y: Size) -> Size {
+// `room` is how many more picks the batch may get.
+fn add_fresh(edit fresh: Groups, row: [u8], hash: u64, room: Size) -> Size {
   proved require hash == groups.hash_of(row)
 
-  claim @is_lift_for(result, row) and @fresh.distinct.starts_with(old @fresh.distinct)
-  claim identical(self, Batch { ..old self, fresh: @fresh })
+  claim result < fresh.distinct.height() and fresh.distinct.row(result) == row
+  claim fresh.distinct.starts_with(old fresh.distinct)
+  claim fresh.distinct.height()
+    == max(old fresh.distinct.height(), result + 1)
+    <= old fresh.distinct.height() + 1
 
-  if @fresh.distinct.height() == 0 { @fresh.reserve(@max_size - @size() - y) }
-  @known_count + @fresh.add_hashed(row, hash)
+  if fresh.distinct.height() == 0 { fresh.reserve(room) }
+  fresh.add_hashed(row, hash)
 }
 
 pub fn Factorizer.add_batch(edit self, take batch: Batch) {
@@ -204,17 +258,97 @@ pub fn Factorizer.add_batch(edit self, take batch: Batch) {
   }
 
   @weft.extend(lifts)
+  prove every y in 0..weft.size() {
+    @weft.at(old @picks() + y)
+      == if weft.at(y) < known_count { weft.at(y) } else { fresh_lifts[weft.at(y) - known_count] }
+  }
+
+  prove every i, lift in fresh_lifts { @weft.has(lift) } by { prove weft.has(known_count + i) }
+  prove every lift in 0..old @lifts.distinct.height() { @weft.has(lift) } by {
+    prove (old @weft).has(lift)
+  }
 }
 
 // Two ends that agree in every distinct pick agree in the whole design, so only those picks have to
 // be transposed.
 pub fn Factorizer.finish(take self) -> Factors {
+  spec design = old self
+  spec ends = old @ends()
+  spec picks = old @picks()
+
+  // Each end's shaft and each pick's lift have exactly its crossings.
+  claim result.warp.size() == ends and result.weft.size() == picks
+  claim every x in 0..ends {
+    every y in 0..picks { result.at(x, y) == design.at(x, y) }
+  }
+
+  // Two threads share a shaft or a lift exactly when they're identical across the whole design.
+  claim every a in 0..ends {
+    every b in 0..ends {
+      (result.warp.at(a) == result.warp.at(b))
+        == every y in 0..picks { design.at(a, y) == design.at(b, y) }
+    }
+  } by {
+    distinct_picks_decide(design, a, b)
+  }
+
+  claim every a in 0..picks {
+    every b in 0..picks {
+      (result.weft.at(a) == result.weft.at(b))
+        == every x in 0..ends { design.at(x, a) == design.at(x, b) }
+    }
+  } by {
+    picks_are_grouped_exactly(design, a, b)
+  }
+
   Factorizer { lifts, weft } = take self
+  (first_ends, warp) = number_shafts(shafts.first_alike(lifts.distinct))
+  prove every x in 0..ends {
+    shafts.are_alike(lifts.distinct, first_ends.at(warp.at(x)), x)
+  }
+
+  Factors { lifts: lifts.into_distinct(), first_ends, warp, weft }
+}
+
+// Takes the first end that's like each one. Returns each shaft's first end, and each end's shaft.
+fn number_shafts(firsts: [Size]) -> (Threads, Threads) {
+  proved require every x, first in firsts { first <= x and firsts[first] == first }
+
+  claim result.1.size() == firsts.size and is_numbering(result.0, result.1, firsts)
+
   var first_ends = Threads.new(), warp = Threads.new()
-  for x, first in shafts.first_alike(lifts.distinct) {
+  for x, first in firsts {
+    invariant warp.size() == x and is_numbering(first_ends, warp, firsts)
+
     warp.push(if first == x { first_ends.size() } else { warp.get(first) })
     if first == x { first_ends.push(x) }
   }
 
-  Factors { lifts: lifts.into_distinct(), first_ends, warp, weft }
+  (first_ends, warp)
+}
+
+spec fn is_numbering(first_ends: Threads, warp: Threads, firsts: [Size]) -> Bool {
+  first_ends.size() <= warp.size() <= firsts.size
+    and warp.is_below(first_ends.size())
+    and (every x in 0..warp.size() { first_ends.at(warp.at(x)) == firsts[x] })
+    and every shaft in 0..first_ends.size() {
+      first_ends.at(shaft) < warp.size() and warp.at(first_ends.at(shaft)) == shaft
+    }
+}
+
+proof fn distinct_picks_decide(design: Factorizer, a: Int, b: Int) {
+  claim shafts.are_alike(design.lifts.distinct, a, b)
+    == every y in 0..design.picks() { design.at(a, y) == design.at(b, y) }
+
+  lifts = design.lifts.distinct
+  prove every y in 0..design.picks() {
+    design.at(a, y) == lifts.at(a, design.weft.at(y))
+      and design.at(b, y) == lifts.at(b, design.weft.at(y))
+  }
+
+  if every y in 0..design.picks() { design.at(a, y) == design.at(b, y) } {
+    prove every lift in 0..lifts.height() { lifts.at(a, lift) == lifts.at(b, lift) } by {
+      prove design.weft.has(lift)
+    }
+  }
 }

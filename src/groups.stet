@@ -62,7 +62,9 @@ pub fn Groups.merge(edit self, take other: Groups) -> List<Size> {
     group < @distinct.height() and @distinct.row(group) == (old other).distinct.row(i)
   }
 
-  claim @distinct.height() >= old @distinct.height()
+  // No group is made but those, and no earlier one changes.
+  claim old @distinct.height() <= @distinct.height() <= old @distinct.height() + result.size
+  claim every group in old @distinct.height()..@distinct.height() { result.has(group) }
   claim every group in 0..old @distinct.height() {
     @distinct.row(group) == (old @distinct).row(group)
   }
@@ -97,6 +99,10 @@ pub fn Groups.merge(edit self, take other: Groups) -> List<Size> {
     invariant every group, link in @links { link.hash == hash_of(@distinct.row(group)) }
 
     enter(edit @links, edit @newest, other.links[i].hash)
+  }
+
+  prove every group in old @distinct.height()..@distinct.height() {
+    groups[fresh[group - old @distinct.height()]] == group
   }
 
   groups

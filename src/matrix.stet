@@ -10,7 +10,9 @@ type Place { block: Size, at: Size }
 
 pub type Matrix { pub readonly width: Size, blocks: List<List<u8>>, places: List<Place> }
   claim every place in @places {
-    place.block < @blocks.size and place.at + size_for(@width) <= @blocks[place.block].size
+    place.block < @blocks.size
+      and place.at + size_for(@width) <= @blocks[place.block].size
+      and is_row(@blocks[place.block][place.at..place.at + size_for(@width)], @width)
   }
 
 Matrix is Equal {
@@ -112,6 +114,33 @@ pub proof fn same_bits(a: [u8], b: [u8]) {
     }
 
     same_byte(a[i], b[i])
+  }
+}
+
+// Rows with the same crossings have the same bytes.
+pub proof fn same_row(a: [u8], b: [u8], width: Size) {
+  require is_row(a, width), is_row(b, width), every x in 0..width { is_set(a, x) == is_set(b, x) }
+
+  claim a == b
+
+  padding_is_clear(a, width)
+  padding_is_clear(b, width)
+  same_bits(a, b)
+}
+
+pub proof fn padding_is_clear(row: [u8], width: Size) {
+  require row.size == size_for(width)
+
+  claim is_row(row, width) == every x in width..8 * row.size { not is_set(row, x) }
+
+  if width % 8 > 0 {
+    last = row[row.size - 1]
+    prove ((last & padding_for(width)) == 0)
+        == every k in 0..8 { k < width % 8 or not has_bit(last, 7 - k) } by {
+      cases width % 8
+    }
+
+    prove every k in 0..8 { has_bit(last, 7 - k) == is_set(row, 8 * (row.size - 1) + k) }
   }
 }
 

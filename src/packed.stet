@@ -66,7 +66,7 @@ pub fn encode(outline: Outline, take design: Factors) -> Contents {
   sequence_code.write(edit sequences, outline.warp, outline.shafts)
   sequence_code.write(edit sequences, outline.weft, outline.lifts)
 
-  crossings = Columns.new(take design.lifts, take design.first_ends)
+  crossings = design.into_table()
   Contents { head: sequences.finish(), rows: crossings, form: :bits, has_checksum: true }
 }
 

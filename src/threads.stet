@@ -24,6 +24,14 @@ pub spec fn Threads.at(self, i: Int) -> Int {
   Int(word_at(@planes, i, 8))
 }
 
+pub spec fn Threads.is_below(self, limit: Int) -> Bool {
+  every i in 0..@size() { @at(i) < limit }
+}
+
+pub spec fn Threads.has(self, thread: Int) -> Bool {
+  any i in 0..@size() { @at(i) == thread }
+}
+
 // A thread's bytes in the lowest `count` planes.
 spec fn word_at(planes: [List<u8>], i: Int, count: Int) -> u64 {
   require count <= 8
