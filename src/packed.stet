@@ -94,12 +94,14 @@ pub fn decode(take pieces: List<List<u8>>) -> Packed fails Refusal {
   require not pieces.is_empty()
 
   // Nothing is accepted unless its checksum is right.
-  tested claim if succeeds { has_right_checksum((old pieces).flatten()) }
+  claim if succeeds { has_right_checksum(checksum.joined(old pieces)) }
 
   if not pieces[0].starts_with(magic) { fail :not_packed }
   edit last = pieces[pieces.size - 1]
   stored = last.le32(last.size - checksum.size) else fail :damaged
+  spec ending = last[last.size - checksum.size..]
   last.truncate(last.size - checksum.size)
+  proof cut_ending(old pieces, pieces, ending)
 
   if pieces[0].size <= magic.size { fail :damaged }
   if pieces[0][magic.size] != version { fail :other_version }
@@ -109,7 +111,19 @@ pub fn decode(take pieces: List<List<u8>>) -> Packed fails Refusal {
 }
 
 spec fn has_right_checksum(file: [u8]) -> Bool {
-  file.size >= 4 and file.le32(file.size - 4) == crc.crc32c(0, file[..file.size - 4])
+  file.size >= 4 and file.le32(file.size - 4) == crc.crc32c_of(0, file[..file.size - 4])
+}
+
+proof fn cut_ending(before: [List<u8>], pieces: [List<u8>], ending: [u8]) {
+  last = pieces.size - 1
+
+  require before.size == pieces.size > 0,
+    before[..last] == pieces[..last],
+    before[last] == pieces[last] + ending
+
+  claim checksum.joined(before) == checksum.joined(pieces) + ending
+
+  prove before == before[..last] + [before[last]] and pieces == pieces[..last] + [pieces[last]]
 }
 
 type Counts { ends: Size, picks: Size, shafts: Size, lifts: Size }
