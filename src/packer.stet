@@ -10,7 +10,9 @@ import ./threads { Threads }
 const min_parallel_length = 1 << 14
 
 pub fn pack(threads: Threads, group_count: Size) -> List<Part> {
+  // These hold by the check below, whatever the search chooses.
   claim sequence.expand(result) == threads
+  claim sequence.threads_of(result) == threads.items() and sequence.are_sound(result)
 
   parts = pack_stretch(threads, sequence_code.thread_bits(group_count))
   if sequence.expand(parts) != threads { panic("a packed sequence differs from the design's") }

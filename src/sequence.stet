@@ -1,5 +1,7 @@
 // A sequence of threads, written as nested repeats and reversals. A thread is its group's number.
-import ./threads { Threads, byte_of, planes_for }
+part proofs/sequence
+
+import ./threads { Threads, byte_in, byte_of, planes_for }
 
 pub type Part =
   | listed(Threads)                    // these threads, one by one
@@ -16,61 +18,158 @@ pub table Turn | shared_threads: Size {
   point        | 1
 }
 
+// The threads that the parts stand for.
+pub spec fn threads_of(parts: [Part]) -> [Int] { parts.flat_map(part => part.threads()) }
+
+pub spec fn Part.threads(self) -> [Int] {
+  match self {
+    :listed(threads) => threads.items()
+    :straight(first, last) => range_list(0, (last - first).abs() + 1)
+      .map(i => if first <= last { first + i } else { first - i })
+    :repeat(body, length) => repeated(threads_of(body), length)
+    :reversal(body, turn) => turned(threads_of(body), turn)
+  }
+}
+
+// The last copy stops at exactly that length, so an incomplete repeat stays incomplete.
+pub spec fn repeated(body: [Int], length: Size) -> [Int] {
+  if body.size == 0 { [] } else { range_list(0, length).map(i => body[i % body.size]) }
+}
+
+pub spec fn turned(body: [Int], turn: Turn) -> [Int] {
+  if body.size == 0 { [] } else { body + body[..body.size - turn.shared_threads].reversed() }
+}
+
+pub spec fn are_below(threads: [Int], limit: Int) -> Bool {
+  every thread in threads { 0 <= thread < limit }
+}
+
+// Whether no body is empty, or longer than its part.
+pub spec fn are_sound(parts: [Part]) -> Bool {
+  every part in parts { part.is_sound() }
+}
+
+pub spec fn Part.is_sound(self) -> Bool {
+  match self {
+    :listed(_) | :straight(_, _) => true
+    :repeat(body, length) => are_sound(body) and 0 < threads_of(body).size <= length
+    :reversal(body, _) => are_sound(body) and 0 < threads_of(body).size
+  }
+}
+
 // Returns the number of threads that the parts stand for.
 pub fn length_of(parts: [Part]) -> Size {
-  parts.sum(part => match part {
-    :listed(threads) => threads.size()
-    :straight(first, last) => (last - first).abs() + 1
-    :repeat(_, length) => length
-    :reversal(body, turn) => 2 * length_of(body) - turn.shared_threads
-  })
+  claim if are_sound(parts) { result == threads_of(parts).size }
+
+  var total: Size = 0
+  for i, part in parts {
+    invariant if are_sound(parts) { total == threads_of(parts[..i]).size }
+
+    proof one_more_part(parts, i)
+    total += match part {
+      :listed(threads) => threads.size()
+      :straight(first, last) => (last - first).abs() + 1
+      :repeat(_, length) => length
+      :reversal(body, turn) => 2 * length_of(body) - turn.shared_threads
+    }
+  }
+
+  total
 }
 
 pub fn expand(parts: [Part]) -> Threads {
+  claim result.items() == threads_of(parts)
+
+  // It panics on any others.
+  claim are_sound(parts)
+
   length = length_of(parts)
-  Threads.of_planes(List.filled_by(planes_in(parts), plane => {
-    var threads = List<u8>()
-    threads.reserve_exact(length)
-    add_parts(edit threads, parts, plane)
-    threads
-  }))
+  expanded =
+    Threads.of_planes(List.filled_by(planes_in(parts), plane => expand_plane(parts, plane, length)))
+  proof threads.planes_make_threads(expanded, threads_of(parts))
+  expanded
+}
+
+fn expand_plane(parts: [Part], plane: Int, length: Size) -> List<u8> {
+  claim result == plane_of(threads_of(parts), plane) and are_sound(parts)
+
+  var bytes = List<u8>()
+  bytes.reserve_exact(length)
+  add_parts(edit bytes, parts, plane)
+  bytes
 }
 
 fn planes_in(parts: [Part]) -> Int {
+  claim 1 <= result <= 8 and are_below(threads_of(parts), 1 << (8 * result))
+
   var count = 1
-  for part in parts {
-    count = max(count, match part {
+  for i, part in parts {
+    invariant 1 <= count <= 8 and are_below(threads_of(parts[..i]), 1 << (8 * count))
+
+    needed = match part {
       :listed(threads) => threads.planes.size
       :straight(first, last) => planes_for(max(first, last))
       :repeat(body, _) | :reversal(body, _) => planes_in(body)
-    })
+    }
+
+    proof if part is :listed(listed) { threads.items_fit(listed) }
+    proof part_is_below(part, 1 << (8 * needed))
+    proof one_more_part(parts, i)
+    count = max(count, needed)
   }
 
   count
 }
 
 // Adds the threads' bytes of one plane.
-fn add_parts(edit threads: List<u8>, parts: [Part], plane: Int) {
-  for part in parts {
-    start = threads.size
+fn add_parts(edit bytes: List<u8>, parts: [Part], plane: Int) {
+  claim bytes == old bytes + plane_of(threads_of(parts), plane) and are_sound(parts)
+
+  for i, part in parts {
+    invariant bytes == old bytes + plane_of(threads_of(parts[..i]), plane)
+    invariant every j in 0..i { parts[j].is_sound() }
+
+    start = bytes.size
+    spec before = bytes
     match part {
-      :listed(listed) if plane < listed.planes.size => threads.extend(listed.planes[plane])
-      :listed(listed) => threads.grow_by(listed.size(), 0)
-      :straight(first, last) => {
-        direction = (last - first).sign()
-        for step in 0..=(last - first).abs() {
-          threads.push(byte_of(first + step * direction, plane))
-        }
-      }
+      :listed(listed) => add_listed(edit bytes, listed, plane)
+      :straight(first, last) => add_straight(edit bytes, first, last, plane)
       :repeat(body, length) => {
-        add_parts(edit threads, body, plane)
-        finish_repeat(edit threads, start, length)
+        add_parts(edit bytes, body, plane)
+        finish_repeat(edit bytes, start, length)
+        proof makes_repeat(bytes, before, threads_of(body), length, plane)
       }
       :reversal(body, turn) => {
-        add_parts(edit threads, body, plane)
-        finish_reversal(edit threads, start, turn)
+        add_parts(edit bytes, body, plane)
+        finish_reversal(edit bytes, start, turn)
+        proof makes_reversal(bytes, before, threads_of(body), turn, plane)
       }
     }
+
+    prove bytes == before + plane_of(part.threads(), plane)
+    proof one_more_part(parts, i)
+  }
+}
+
+inline fn add_listed(edit bytes: List<u8>, listed: Threads, plane: Int) {
+  claim bytes == old bytes + plane_of(listed.items(), plane)
+
+  proof threads.items_have_planes(listed, plane)
+  if plane < listed.planes.size {
+    bytes.extend(listed.planes[plane])
+  } else {
+    bytes.grow_by(listed.size(), 0)
+  }
+}
+
+inline fn add_straight(edit bytes: List<u8>, first: Size, last: Size, plane: Int) {
+  claim bytes == old bytes + plane_of(Part.straight(first, last).threads(), plane)
+
+  direction = (last - first).sign()
+  for step in 0..(last - first).abs() + 1 {
+    invariant bytes == old bytes + plane_of(Part.straight(first, last).threads(), plane)[..step]
+
+    bytes.push(byte_of(first + step * direction, plane))
   }
 }
 

@@ -15,7 +15,17 @@ pub fn planes_for(thread: Size) -> Int {
 }
 
 // Returns the byte of a thread that goes in this plane.
-pub inline fn byte_of(thread: Size, plane: Int) -> u8 { u8.wrap(thread >> (8 * plane)) }
+pub inline fn byte_of(thread: Size, plane: Int) -> u8 {
+  claim result == byte_in(thread, plane)
+
+  u8.wrap(thread >> (8 * plane))
+}
+
+pub spec fn byte_in(thread: Int, plane: Int) -> u8 {
+  if 0 <= thread < 1 << 64 and 0 <= plane < 8 { u8.wrap(u64(thread) >> (8 * plane)) } else { 0 }
+}
+
+pub spec fn Threads.items(self) -> [Int] { range_list(0, @size()).map(i => @at(i)) }
 
 // The number that the planes stand for at this position.
 pub spec fn Threads.at(self, i: Int) -> Int {
@@ -188,13 +198,38 @@ proof fn same_bytes(a: [List<u8>], i: Int, b: [List<u8>], j: Int, count: Int) {
 }
 
 // Splitting a thread into planes loses nothing.
-pub proof fn bytes_make_thread(planes: [List<u8>], i: Int, thread: Size) {
-  require 1 <= planes.size <= 8, thread < 1 << (8 * planes.size)
-  require every plane in 0..planes.size { byte_at(planes, plane, i) == byte_of(thread, plane) }
+proof fn bytes_make_thread(planes: [List<u8>], i: Int, thread: Int) {
+  require 1 <= planes.size <= 8, 0 <= thread < 1 << (8 * planes.size)
+  require every plane in 0..planes.size { byte_at(planes, plane, i) == byte_in(thread, plane) }
 
   claim word_at(planes, i, 8) == thread
 
-  prove every plane in 0..8 { byte_at(planes, plane, i) == byte_of(thread, plane) }
+  prove every plane in 0..8 { byte_at(planes, plane, i) == byte_in(thread, plane) }
 
   unfold word_at(planes, i, 8) 9
+}
+
+pub proof fn planes_make_threads(threads: Threads, items: [Int]) {
+  require every item in items { 0 <= item < 1 << (8 * threads.planes.size) }
+  require every plane, bytes in threads.planes { bytes == items.map(item => byte_in(item, plane)) }
+
+  claim threads.items() == items
+
+  prove every i, item in items { threads.at(i) == item } by {
+    bytes_make_thread(threads.planes, i, item)
+  }
+}
+
+pub proof fn items_have_planes(threads: Threads, plane: Int) {
+  claim every i in 0..threads.size() {
+    byte_in(threads.at(i), plane) == byte_at(threads.planes, plane, i)
+  } by {
+    unfold word_at(threads.planes, i, 8) 9
+  }
+}
+
+pub proof fn items_fit(threads: Threads) {
+  claim every i in 0..threads.size() { threads.at(i) < 1 << (8 * threads.planes.size) } by {
+    unfold word_at(threads.planes, i, 8) 9
+  }
 }
