@@ -8,7 +8,7 @@
 import crc
 import cursor
 import leb128
-import cursor/bits
+import ./bit_stream { Reader, Writer }
 import ./checksum
 import ./columns { Columns }
 import ./contents { Contents }
@@ -62,12 +62,12 @@ pub fn encode(outline: Outline, take design: Factors) -> Contents {
     leb128.put(edit header, u64(count))
   }
 
-  var sequences = bits.Writer.append_to(header)
+  var sequences = Writer.new()
   sequence_code.write(edit sequences, outline.warp, outline.shafts)
   sequence_code.write(edit sequences, outline.weft, outline.lifts)
 
   crossings = design.into_table()
-  Contents { head: sequences.finish(), rows: crossings, form: :bits, has_checksum: true }
+  Contents { head: header + sequences.finish(), rows: crossings, form: :bits, has_checksum: true }
 }
 
 // Returns the offsets at which to cut a file into pieces for `decode`, from 0 to its size. Each cut
@@ -141,11 +141,11 @@ fn decode_fields(take pieces: List<List<u8>>) -> Packed {
   var header = cursor.new(pieces[0][magic.size + 1..])
   Counts { ends, picks, shafts, lifts } = read_counts(edit header)
 
-  var sequences = bits.reader(header.rest)
+  var sequences = Reader.new(header.rest)
   warp = sequence_code.read_sequence(edit sequences, ends, shafts)
   weft = sequence_code.read_sequence(edit sequences, picks, lifts)
 
-  table_start = pieces[0].size - header.rest.size + sequences.bytes_read().size
+  table_start = pieces[0].size - header.rest.size + (sequences.position + 7) / 8
   crossings = Matrix.of_blocks(pieces, table_start, lifts) else fail Refusal.damaged
   if crossings.height() != shafts { fail Refusal.damaged }
   Packed { outline: Outline { shafts, lifts, warp, weft }, crossings }

@@ -1,5 +1,5 @@
 import random
-import cursor/bits
+import ./bit_stream { Reader, Writer }
 import ./plain_packer
 import ./samples { each_sequence, patterned, striped }
 
@@ -12,7 +12,7 @@ fn packed(threads: [Size]) -> Text {
 }
 
 fn packed_size(threads: [Size], group_count: Size) -> Size {
-  var out = bits.Writer.new()
+  var out = Writer.new()
   sequence_code.write(edit out, pack(Threads.of(threads), group_count), group_count)
   out.finish().size
 }
@@ -73,10 +73,10 @@ test "every short sequence comes back" {
 test "patterned sequences come back through their code" (length: u16, groups: u8, seed: u64) {
   group_count: Size = 2 + groups % 12
   threads = patterned(1 + length % 2000, group_count, seed)
-  var out = bits.Writer.new()
+  var out = Writer.new()
   sequence_code.write(edit out, pack(Threads.of(threads), group_count), group_count)
   code = out.finish()
-  var input = bits.reader(code)
+  var input = Reader.new(code)
   expect sequence.expand(sequence_code.read_sequence(edit input, threads.size, group_count))
     == Threads.of(threads)
 }

@@ -11,7 +11,7 @@
 // written in binary after one zero for each digit but the first (Elias's gamma code).
 must only panic explicitly
 
-import cursor/bits
+import ./bit_stream { Reader, Writer }
 import ./sequence { Part, Turn }
 import ./threads { Threads }
 
@@ -26,12 +26,12 @@ pub type Malformed {}
 
 pub fn thread_bits(group_count: Size) -> ThreadBits { u64(max(group_count - 1, 1)).bit_width() }
 
-pub fn write(edit out: bits.Writer, parts: [Part], group_count: Size) {
+pub fn write(edit out: Writer, parts: [Part], group_count: Size) {
   write_parts(edit out, parts, thread_bits(group_count))
 }
 
 // Reads parts that stand for exactly `length` threads, all of them in groups that exist.
-pub fn read_sequence(edit input: bits.Reader, length: Size, group_count: Size) -> List<Part> {
+pub fn read_sequence(edit input: Reader, length: Size, group_count: Size) -> List<Part> {
   var room = length
   parts = read_parts(edit input, edit room, group_count) catch _ { fail Malformed {} }
   if room > 0 { fail Malformed {} }
@@ -56,7 +56,7 @@ pub fn reversal_bits(body_length: Size, width: ThreadBits) -> Int {
 
 fn count_bits(count: Size) -> Int { 2 * u64(count).bit_width() - 1 }
 
-fn write_parts(edit out: bits.Writer, parts: [Part], width: ThreadBits) {
+fn write_parts(edit out: Writer, parts: [Part], width: ThreadBits) {
   write_count(edit out, parts.size)
   for part in parts {
     match part {
@@ -67,8 +67,8 @@ fn write_parts(edit out: bits.Writer, parts: [Part], width: ThreadBits) {
       }
       :straight(first, last) => {
         out.put(Int(Tag.straight), tag_bits)
-        write_number(edit out, first, width)
-        write_number(edit out, last, width)
+        out.put(first, width)
+        out.put(last, width)
       }
       :repeat(body, length) => {
         out.put(Int(Tag.repeat), tag_bits)
@@ -84,7 +84,7 @@ fn write_parts(edit out: bits.Writer, parts: [Part], width: ThreadBits) {
   }
 }
 
-fn write_threads(edit out: bits.Writer, threads: Threads, width: ThreadBits) {
+fn write_threads(edit out: Writer, threads: Threads, width: ThreadBits) {
   var done = 0
   if width <= 8 {
     bytes = threads.planes[0]
@@ -96,33 +96,25 @@ fn write_threads(edit out: bits.Writer, threads: Threads, width: ThreadBits) {
     }
   }
 
-  for i in done..threads.size() { write_number(edit out, threads.get(i), width) }
+  for i in done..threads.size() { out.put(threads.get(i), width) }
 }
 
-fn write_count(edit out: bits.Writer, count: Size) {
+fn write_count(edit out: Writer, count: Size) {
   if count == 0 { panic("no part or list of parts is empty") }
   later_digits = u64(count).bit_width() - 1
-  out.unary(u32(later_digits))
-  write_number(edit out, count, later_digits)
-}
-
-// Writes the lowest bits of a number. The writer takes at most 32 at a time.
-fn write_number(edit out: bits.Writer, number: Size, width: Int) {
-  require 0 <= width <= 57
-
-  if width > 32 { out.put(number >> 32, width - 32) }
-  out.put(number, min(width, 32))
+  out.put(0, later_digits)
+  out.put(count, later_digits + 1)
 }
 
 // Reads a list of parts, and takes the number of threads that they stand for out of `room`.
-fn read_parts(edit input: bits.Reader, edit room: Size, group_count: Size) -> List<Part> {
+fn read_parts(edit input: Reader, edit room: Size, group_count: Size) -> List<Part> {
   // The packer's bodies are at most 4/5 as long as their parts, so no Size needs this many levels.
   max_depth 200
 
   var parts = List<Part>()
   for _ in 0..read_count(edit input) {
     var length = 0
-    parts.push(match Tag.all[input.unsigned(tag_bits)] {
+    parts.push(match Tag.all[input.number(tag_bits)] {
       :listed => {
         length = read_count(edit input)
         :listed(read_threads(edit input, length, group_count))
@@ -140,7 +132,7 @@ fn read_parts(edit input: bits.Reader, edit room: Size, group_count: Size) -> Li
         :repeat(Frozen.of(read_parts(edit input, edit body_room, group_count)), count)
       }
       :reversal => {
-        turn: Turn = if input.unsigned(1) == 1 { :point } else { :mirror }
+        turn: Turn = if input.number(1) == 1 { :point } else { :mirror }
         var body_room = room
         body = read_parts(edit input, edit body_room, group_count)
         length = 2 * (room - body_room) - turn.shared_threads
@@ -154,7 +146,7 @@ fn read_parts(edit input: bits.Reader, edit room: Size, group_count: Size) -> Li
   parts
 }
 
-fn read_threads(edit input: bits.Reader, count: Size, group_count: Size) -> Threads {
+fn read_threads(edit input: Reader, count: Size, group_count: Size) -> Threads {
   // Each takes at least a bit, so a false count can't use up the memory.
   if count > input.remaining() { fail Malformed {} }
   if group_count > 256 {
@@ -164,16 +156,16 @@ fn read_threads(edit input: bits.Reader, count: Size, group_count: Size) -> Thre
   Threads.of_planes([List.filled_by(count, _ => u8(read_thread(edit input, group_count)))])
 }
 
-fn read_count(edit input: bits.Reader) -> Size {
-  later_digits = input.unary()
+fn read_count(edit input: Reader) -> Size {
+  later_digits = input.zeros()
   if later_digits > 56 { fail Malformed {} }
-  Size.of((1 << later_digits) + input.unsigned(later_digits)) else fail Malformed {}
+  Size.of(input.number(later_digits + 1)) else fail Malformed {}
 }
 
-inline fn read_thread(edit input: bits.Reader, group_count: Size) -> Size {
+inline fn read_thread(edit input: Reader, group_count: Size) -> Size {
   claim if succeeds { result < group_count }
 
-  thread = input.unsigned(thread_bits(group_count))
+  thread = input.number(thread_bits(group_count))
   if thread >= group_count { fail Malformed {} }
   thread
 }

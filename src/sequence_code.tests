@@ -1,13 +1,13 @@
 import ./samples { listed, repeat, reversal }
 
 fn encoded(parts: [Part], group_count: Size) -> List<u8> {
-  var out = bits.Writer.new()
+  var out = Writer.new()
   write(edit out, parts, group_count)
   out.finish()
 }
 
 fn decoded(bytes: [u8], length: Size, group_count: Size) -> List<Part> {
-  var input = bits.reader(bytes)
+  var input = Reader.new(bytes)
   read_sequence(edit input, length, group_count)
 }
 
@@ -49,9 +49,9 @@ test "a repeat that's shorter than its body is refused" {
 }
 
 test "a count that's too large for a Size is refused" {
-  var out = bits.Writer.new()
-  out.unary(each(56, 57, 64))
-  for _ in 0..4 { out.put(-1, 32) }
+  var out = Writer.new()
+  for _ in 0..each(56, 57, 64) { out.put(0, 1) }
+  for _ in 0..129 { out.put(1, 1) }
   expect decoded(out.finish(), 1, 1) fails Malformed {}
 }
 
@@ -71,7 +71,7 @@ test "whatever is accepted expands to its length, in groups that exist" (bytes: 
 // Returns the bits that the reader takes for a part, without the one for its list's count.
 fn measured_bits(part: Part) -> Int {
   bytes = encoded([part], 5)
-  var input = bits.reader(bytes)
+  var input = Reader.new(bytes)
   _ = read_sequence(edit input, sequence.length_of([part]), 5)
   input.position - 1
 }
