@@ -15,7 +15,7 @@ import ./contents { Contents }
 import ./factors { Factors }
 import ./matrix { Matrix }
 import ./packer
-import ./sequence { Part }
+import ./sequence { Part, are_sound, threads_of }
 import ./sequence_code
 
 const magic = "WEAV"
@@ -39,7 +39,18 @@ pub table Refusal | message: Str {
 pub fn Outline.ends(self) -> Size { sequence.length_of(@warp) }
 pub fn Outline.picks(self) -> Size { sequence.length_of(@weft) }
 
+// Whether it has the design's counts, and parts that stand for its two sequences.
+pub spec fn Outline.is_of(self, design: Factors) -> Bool {
+  @shafts == design.first_ends.size()
+    and @lifts == design.lifts.height()
+    and are_sound(@warp)
+    and are_sound(@weft)
+    and threads_of(@warp) == design.warp.items()
+    and threads_of(@weft) == design.weft.items()
+}
+
 pub fn outline_of(design: Factors) -> Outline {
+  claim result.is_of(design)
   claim sequence.expand(result.warp) == design.warp
   claim sequence.expand(result.weft) == design.weft
 
@@ -57,6 +68,8 @@ pub fn Packed.unpack(take self) -> Columns {
 }
 
 pub fn encode(outline: Outline, take design: Factors) -> Contents {
+  proved require outline.is_of(design)
+
   var header = concat([magic, [version]])
   for count in [outline.ends(), outline.picks(), outline.shafts, outline.lifts] {
     leb128.put(edit header, u64(count))

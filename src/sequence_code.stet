@@ -11,11 +11,17 @@
 // written in binary after one zero for each digit but the first (Elias's gamma code).
 must only panic explicitly
 
-import ./bit_stream { Reader, Writer }
-import ./sequence { Part, Turn }
+part proofs/sequence_code
+
+import cursor/bits
+import ./bit_stream { Reader, Writer, spells }
+import ./sequence { Part, Turn, are_below, are_sound, threads_of }
 import ./threads { Threads }
 
 const tag_bits = 2
+
+// The packer's bodies are at most 4/5 as long as their parts, so no Size needs this many levels.
+const max_levels = 200
 
 type Tag = listed | straight | repeat | reversal
 
@@ -24,17 +30,64 @@ pub type ThreadBits = Int where 1 <= it <= 57
 
 pub type Malformed {}
 
-pub fn thread_bits(group_count: Size) -> ThreadBits { u64(max(group_count - 1, 1)).bit_width() }
+pub fn thread_bits(group_count: Size) -> ThreadBits {
+  claim group_count <= 1 << result
 
-pub fn write(edit out: Writer, parts: [Part], group_count: Size) {
-  write_parts(edit out, parts, thread_bits(group_count))
+  u64(max(group_count - 1, 1)).bit_width()
 }
 
-// Reads parts that stand for exactly `length` threads, all of them in groups that exist.
+// Whether the parts stand for exactly `length` threads, all of them in groups that exist.
+pub spec fn is_sequence(parts: [Part], length: Int, group_count: Size) -> Bool {
+  are_sound(parts)
+    and threads_of(parts).size == length
+    and are_below(threads_of(parts), group_count)
+}
+
+// Whether the bits from `start` up to `end` are the code for these parts.
+pub spec fn spells_sequence(
+  data: [u8],
+  start: Int,
+  end: Int,
+  parts: [Part],
+  group_count: Size,
+) -> Bool {
+  width = thread_bits(group_count)
+  spells_parts(data, start, parts, width, max_levels)
+    and end == start + bits_before(parts, parts.size, width, max_levels)
+}
+
+pub fn write(edit out: Writer, parts: [Part], group_count: Size) {
+  proved require are_sound(parts), are_below(threads_of(parts), group_count)
+
+  claim every data: List<u8> {
+    if out.begins(data) {
+      (old out).begins(data)
+        and spells_sequence(data, old out.size(), out.size(), parts, group_count)
+    }
+  }
+
+  write_parts(edit out, parts, thread_bits(group_count), max_levels)
+}
+
 pub fn read_sequence(edit input: Reader, length: Size, group_count: Size) -> List<Part> {
-  var room = length
-  parts = read_parts(edit input, edit room, group_count) catch _ { fail Malformed {} }
-  if room > 0 { fail Malformed {} }
+  claim input.data == old input.data
+  claim if succeeds { is_sequence(result, length, group_count) }
+
+  // Whatever `write` wrote is accepted, and stands for the same threads.
+  claim every written: List<Part> {
+    every end: Int {
+      if spells_sequence(old input.data, old input.position, end, written, group_count)
+          and is_sequence(written, length, group_count) {
+        succeeds and threads_of(result) == threads_of(written) and input.position == end
+      }
+    }
+  }
+
+  (parts, found) = read_parts(edit input, length, group_count, max_levels) catch _ {
+    fail Malformed {}
+  }
+
+  if found < length { fail Malformed {} }
   parts
 }
 
@@ -56,9 +109,29 @@ pub fn reversal_bits(body_length: Size, width: ThreadBits) -> Int {
 
 fn count_bits(count: Size) -> Int { 2 * u64(count).bit_width() - 1 }
 
-fn write_parts(edit out: Writer, parts: [Part], width: ThreadBits) {
+fn write_parts(edit out: Writer, parts: [Part], width: ThreadBits, levels: Size) {
+  proved require are_sound(parts), are_below(threads_of(parts), 1 << width)
+
+  claim out.size() == old out.size() + bits_before(parts, parts.size, width, levels)
+  claim every data: List<u8> {
+    if out.begins(data) {
+      (old out).begins(data) and spells_parts(data, old out.size(), parts, width, levels)
+    }
+  }
+
+  if levels == 0 { panic("parts are never nested too deeply to be read") }
   write_count(edit out, parts.size)
-  for part in parts {
+  for i, part in parts {
+    invariant out.size() == old out.size() + bits_before(parts, i, width, levels)
+    invariant every data: List<u8> {
+      if out.begins(data) {
+        (old out).begins(data) and spells_first_parts(data, old out.size(), parts, i, width, levels)
+      }
+    }
+
+    spec before = out
+    proof sequence.part_of_parts(parts, i, 1 << width)
+    proof sequence.fields_are_below(part, 1 << width)
     match part {
       :listed(threads) => {
         out.put(Int(Tag.listed), tag_bits)
@@ -73,97 +146,276 @@ fn write_parts(edit out: Writer, parts: [Part], width: ThreadBits) {
       :repeat(body, length) => {
         out.put(Int(Tag.repeat), tag_bits)
         write_count(edit out, length)
-        write_parts(edit out, body, width)
+        write_parts(edit out, body, width, levels - 1)
       }
       :reversal(body, turn) => {
         out.put(Int(Tag.reversal), tag_bits)
         out.put(Int(turn is :point), 1)
-        write_parts(edit out, body, width)
+        write_parts(edit out, body, width, levels - 1)
+      }
+    }
+
+    prove out.size() == before.size() + part_bits(part, width, levels - 1)
+    prove every data: List<u8> {
+      if out.begins(data) {
+        before.begins(data) and spells_part(data, before.size(), part, width, levels - 1)
       }
     }
   }
 }
 
 fn write_threads(edit out: Writer, threads: Threads, width: ThreadBits) {
+  proved require threads.is_below(1 << width)
+
+  claim has_written(out, old out, threads, threads.size(), width)
+
   var done = 0
   if width <= 8 {
     bytes = threads.planes[0]
+    proof threads.small_ones_are_bytes()
     while done + 4 <= bytes.size {
-      var four = 0
-      for byte in bytes[done..done + 4] { four = (four << width) | byte }
-      out.put(four, 4 * width)
+      invariant 0 <= done <= bytes.size and has_written(out, old out, threads, done, width)
+
+      spec before = out
+      prove every i in done..done + 4 { bytes[i] == threads.at(i) }
+      write_four(edit out, bytes[done..done + 4], width)
+      proof four_more_threads(out, before, old out, threads, done, width)
       done += 4
     }
   }
 
-  for i in done..threads.size() { out.put(threads.get(i), width) }
+  for i in done..threads.size() {
+    invariant has_written(out, old out, threads, i, width)
+
+    out.put(threads.get(i), width)
+  }
+}
+
+inline fn write_four(edit out: Writer, threads: [u8], width: ThreadBits) {
+  require threads.size == 4, width <= 8
+  proved require every thread in threads { thread < 1 << width }
+
+  claim out.size() == old out.size() + 4 * width
+  claim every data: List<u8> {
+    if out.begins(data) {
+      (old out).begins(data)
+        and every k, thread in threads { spells(data, old out.size() + k * width, thread, width) }
+    }
+  } by {
+    spells_four(data, old out.size(), threads, width)
+  }
+
+  var four = u64(0)
+  for thread in threads { four = (four <<% width) | u64(thread) }
+  prove four == joined(threads, 4, width)
+  proof joined_fits(threads, 4, width)
+  out.put(Int.wrap(four), 4 * width)
 }
 
 fn write_count(edit out: Writer, count: Size) {
+  claim out.size() == old out.size() + gamma_bits(count)
+  claim every data: List<u8> {
+    if out.begins(data) {
+      (old out).begins(data) and spells_count(data, old out.size(), count)
+    }
+  }
+
   if count == 0 { panic("no part or list of parts is empty") }
   later_digits = u64(count).bit_width() - 1
   out.put(0, later_digits)
   out.put(count, later_digits + 1)
 }
 
-// Reads a list of parts, and takes the number of threads that they stand for out of `room`.
-fn read_parts(edit input: Reader, edit room: Size, group_count: Size) -> List<Part> {
-  // The packer's bodies are at most 4/5 as long as their parts, so no Size needs this many levels.
-  max_depth 200
+// Returns a list of parts, and how many threads they stand for, which can't be more than `room`.
+fn read_parts(
+  edit input: Reader,
+  room: Size,
+  group_count: Size,
+  levels: Size,
+) -> (List<Part>, Size) {
+  spec width = thread_bits(group_count)
 
-  var parts = List<Part>()
-  for _ in 0..read_count(edit input) {
-    var length = 0
-    parts.push(match Tag.all[input.number(tag_bits)] {
-      :listed => {
-        length = read_count(edit input)
-        :listed(read_threads(edit input, length, group_count))
-      }
-      :straight => {
-        first = read_thread(edit input, group_count)
-        last = read_thread(edit input, group_count)
-        length = (last - first).abs() + 1
-        :straight(first, last)
-      }
-      :repeat => {
-        count = read_count(edit input)
-        length = count
-        var body_room = count
-        :repeat(Frozen.of(read_parts(edit input, edit body_room, group_count)), count)
-      }
-      :reversal => {
-        turn: Turn = if input.number(1) == 1 { :point } else { :mirror }
-        var body_room = room
-        body = read_parts(edit input, edit body_room, group_count)
-        length = 2 * (room - body_room) - turn.shared_threads
-        :reversal(Frozen.of(body), turn)
-      }
-    })
-
-    room = Size.of(room - length) else fail Malformed {}
+  claim input.data == old input.data
+  claim if succeeds {
+    is_sequence(result.0, result.1, group_count) and 0 < result.1 <= room
   }
 
-  parts
+  claim every written: List<Part> {
+    if are_next(old input, written, room, group_count, levels) {
+      succeeds
+        and threads_of(result.0) == threads_of(written)
+        and input.position == old input.position + bits_before(written, written.size, width, levels)
+    }
+  }
+
+  if levels == 0 { fail Malformed {} }
+  var parts = List<Part>(), total: Size = 0
+  count = read_count(edit input)
+  for i in 0..count {
+    invariant input.data == old input.data
+      and i <= total <= room
+      and is_sequence(parts, total, group_count)
+    invariant every written: List<Part> {
+      if are_next(old input, written, room, group_count, levels) {
+        count == written.size
+          and threads_of(parts) == threads_of(written[..i])
+          and input.position == old input.position + bits_before(written, i, width, levels)
+      }
+    }
+
+    prove every written: List<Part> {
+      if are_next(old input, written, room, group_count, levels) {
+        is_next(input, written[i], room - total, group_count, levels - 1)
+          and threads_of(written[..i + 1]) == threads_of(parts) + written[i].threads()
+      }
+    } by {
+      sequence.one_more_part(written, i)
+      sequence.part_of_parts(written, i, group_count)
+    }
+
+    (part, length) = read_part(edit input, room - total, group_count, levels - 1)
+    if length > room - total { fail Malformed {} }
+    prove threads_of(parts + [part]) == threads_of(parts) + part.threads()
+    parts.push(part)
+    total += length
+  }
+
+  (parts, total)
+}
+
+// Returns a part, and how many threads it stands for.
+inline fn read_part(
+  edit input: Reader,
+  room: Size,
+  group_count: Size,
+  levels: Size,
+) -> (Part, Int) {
+  claim input.data == old input.data
+  claim if succeeds {
+    result.0.is_sound() and 0 < result.1 == result.0.threads().size
+  }
+
+  claim if succeeds { are_below(result.0.threads(), group_count) } by {
+    sequence.part_is_below(result.0, group_count)
+  }
+
+  claim every written: Part {
+    if is_next(old input, written, room, group_count, levels) {
+      succeeds
+        and result.0.threads() == written.threads()
+        and input.position
+          == old input.position + part_bits(written, thread_bits(group_count), levels)
+    }
+  } by {
+    sequence.fields_are_below(written, group_count)
+  }
+
+  match Tag.all[input.number(tag_bits)] {
+    :listed => {
+      count = read_count(edit input)
+      (:listed(read_threads(edit input, count, group_count)), count)
+    }
+    :straight => {
+      first = read_thread(edit input, group_count)
+      last = read_thread(edit input, group_count)
+      (:straight(first, last), (last - first).abs() + 1)
+    }
+    :repeat => {
+      count = read_count(edit input)
+      (body, _) = read_parts(edit input, count, group_count, levels)
+      (:repeat(Frozen.of(body), count), count)
+    }
+    :reversal => {
+      turn: Turn = if input.number(1) == 1 { :point } else { :mirror }
+      (body, length) = read_parts(edit input, room, group_count, levels)
+      (:reversal(Frozen.of(body), turn), 2 * length - turn.shared_threads)
+    }
+  }
 }
 
 fn read_threads(edit input: Reader, count: Size, group_count: Size) -> Threads {
-  // Each takes at least a bit, so a false count can't use up the memory.
-  if count > input.remaining() { fail Malformed {} }
-  if group_count > 256 {
-    return Threads.of(List.filled_by(count, _ => read_thread(edit input, group_count)))
+  spec width = thread_bits(group_count)
+
+  claim input.data == old input.data
+  claim if succeeds {
+    result.size() == count
+      and result.is_below(group_count)
+      and input.position == old input.position + count * width
   }
 
-  Threads.of_planes([List.filled_by(count, _ => u8(read_thread(edit input, group_count)))])
+  claim every written: Threads {
+    if are_listed_next(old input, written, count, group_count) {
+      succeeds and result.items() == written.items()
+    }
+  }
+
+  // Each takes at least a bit, so a false count can't use up the memory.
+  prove count <= count * width
+  if count > input.remaining() { fail Malformed {} }
+
+  // Threads that fit in a byte go straight into their one plane.
+  are_small = group_count <= 256
+  var bytes = List<u8>(), large = List<Size>()
+  if are_small { bytes.reserve_exact(count) } else { large.reserve_exact(count) }
+  spec var threads = List<Size>()
+  for i in 0..count {
+    invariant input.data == old input.data and input.position == old input.position + i * width
+    invariant threads.size == i and every thread in threads { thread < group_count }
+    invariant if are_small {
+      bytes.size == i and every j in 0..i { bytes[j] == threads[j] }
+    } else {
+      large == threads
+    }
+
+    invariant every written: Threads {
+      if are_listed_next(old input, written, count, group_count) {
+        every j, thread in threads { thread == written.at(j) }
+      }
+    }
+
+    prove every written: Threads {
+      if are_listed_next(old input, written, count, group_count) {
+        spells(input.data, input.position, written.at(i), width) and written.at(i) < group_count
+      }
+    }
+
+    thread = read_thread(edit input, group_count)
+    spec threads = threads + [thread]
+    if are_small { bytes.push(u8(thread)) } else { large.push(thread) }
+  }
+
+  if are_small { Threads.of_bytes(bytes) } else { Threads.of(large) }
 }
 
 fn read_count(edit input: Reader) -> Size {
+  claim input.data == old input.data
+  claim if succeeds { result > 0 }
+  claim every count: Int {
+    if spells_count(old input.data, old input.position, count) {
+      succeeds and result == count and input.position == old input.position + gamma_bits(count)
+    }
+  } by {
+    count_starts_with_one(old input.data, old input.position, count)
+  }
+
   later_digits = input.zeros()
   if later_digits > 56 { fail Malformed {} }
-  Size.of(input.number(later_digits + 1)) else fail Malformed {}
+  count = input.number(later_digits + 1)
+  if not (1 <= count <= Size.largest()) { fail Malformed {} }
+  count
 }
 
 inline fn read_thread(edit input: Reader, group_count: Size) -> Size {
-  claim if succeeds { result < group_count }
+  spec width = thread_bits(group_count)
+
+  claim input.data == old input.data
+  claim if succeeds {
+    result < group_count and input.position == old input.position + width
+  }
+
+  claim every thread in 0..group_count {
+    if spells(old input.data, old input.position, thread, width) { succeeds and result == thread }
+  }
 
   thread = input.number(thread_bits(group_count))
   if thread >= group_count { fail Malformed {} }

@@ -55,6 +55,17 @@ test "a count that's too large for a Size is refused" {
   expect decoded(out.finish(), 1, 1) fails Malformed {}
 }
 
+test "lists may be nested 200 deep, and no deeper" {
+  var parts: List<Part> = [listed([0])]
+  for _ in 1..200 { parts = [reversal(parts, :point)] }
+  expect decoded(encoded(parts, 1), 1, 1) == parts
+
+  var out = Writer.new()
+  out.put(0b1_11_1, 4)  // One part, a reversal, which is a point.
+  write(edit out, parts, 1)
+  expect decoded(out.finish(), 1, 1) fails Malformed {}
+}
+
 test "endless nesting is refused" {
   // Each four bits are a list whose one part is a point.
   expect decoded(List.filled(100_000, u8(0xff)), 1, 1) fails Malformed {}

@@ -65,6 +65,15 @@ pub fn Threads.of(threads: [Size]) -> Threads {
   made
 }
 
+pub fn Threads.of_bytes(take bytes: List<u8>) -> Threads {
+  claim result.size() == old bytes.size
+  claim every i, byte in old bytes { result.at(i) == byte } by {
+    bytes_make_thread(result.planes, i, byte)
+  }
+
+  Threads { planes: [bytes] }
+}
+
 pub fn Threads.of_planes(take planes: List<List<u8>>) -> Threads {
   require planes.all(plane => plane.size == planes[0].size)
 
@@ -232,4 +241,12 @@ pub proof fn items_fit(threads: Threads) {
   claim every i in 0..threads.size() { threads.at(i) < 1 << (8 * threads.planes.size) } by {
     unfold word_at(threads.planes, i, 8) 9
   }
+}
+
+pub proof fn Threads.small_ones_are_bytes(self) {
+  claim every i in 0..@size() {
+    if @at(i) < 256 { @at(i) == @planes[0][i] }
+  }
+
+  items_have_planes(self, 0)
 }

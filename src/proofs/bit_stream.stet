@@ -108,3 +108,27 @@ proof fn counts_zeros(word: u64, count: Int) {
 
   claim word.leading_zeros() == count
 }
+
+// Two numbers can be written as one.
+pub proof fn spells_both(
+  data: [u8],
+  at: Int,
+  high: u64,
+  high_width: Int,
+  low: u64,
+  low_width: Int,
+) {
+  require 0 <= high_width <= max_width,
+    0 <= low_width <= max_width,
+    high < 1 << high_width,
+    low < 1 << low_width
+  require spells(data, at, Int((high <<% low_width) | low), high_width + low_width)
+
+  claim spells(data, at, Int(high), high_width)
+    and spells(data, at + high_width, Int(low), low_width)
+
+  prove every k in 0..64 {
+    has_bit((high <<% low_width) | low, k)
+      == if k < low_width { has_bit(low, k) } else { has_bit(high, k - low_width) }
+  }
+}

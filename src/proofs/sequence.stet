@@ -13,15 +13,50 @@ pub proof fn one_more_part(parts: [Part], i: Int) {
   prove parts[..i + 1] == parts[..i] + [parts[i]]
 }
 
-// A part has no threads but those that it names or its body has.
-pub proof fn part_is_below(part: Part, limit: Int) {
-  require match part {
+spec fn has_fields_below(part: Part, limit: Int) -> Bool {
+  match part {
     :listed(listed) => listed.is_below(limit)
     :straight(first, last) => max(first, last) < limit
     :repeat(body, _) | :reversal(body, _) => are_below(threads_of(body), limit)
   }
+}
+
+// A part has no threads but those that it names or its body has.
+pub proof fn part_is_below(part: Part, limit: Int) {
+  require has_fields_below(part, limit)
 
   claim are_below(part.threads(), limit)
+}
+
+// A sound part has all of those.
+pub proof fn fields_are_below(part: Part, limit: Int) {
+  require part.is_sound(), are_below(part.threads(), limit)
+
+  claim has_fields_below(part, limit)
+
+  all = part.threads()
+  if part is :listed(listed) {
+    prove every i in 0..listed.size() { listed.at(i) == all[i] }
+  }
+
+  if part is :straight(first, last) { prove first == all[0] and last == all[all.size - 1] }
+  if part is :repeat(body, _) | :reversal(body, _) {
+    prove every i, thread in threads_of(body) { thread == all[i] }
+  }
+}
+
+pub proof fn part_of_parts(parts: [Part], i: Int, limit: Int) {
+  require 0 <= i < parts.size, are_below(threads_of(parts), limit)
+
+  claim threads_of(parts[..i + 1]).size <= threads_of(parts).size
+    and are_below(parts[i].threads(), limit)
+
+  one_more_part(parts, i)
+  prove parts == parts[..i + 1] + parts[i + 1..]
+  prove threads_of(parts) == threads_of(parts[..i + 1]) + threads_of(parts[i + 1..])
+  prove every j, thread in parts[i].threads() {
+    thread == threads_of(parts)[threads_of(parts[..i]).size + j]
+  }
 }
 
 proof fn makes_repeat(bytes: [u8], before: [u8], body: [Int], length: Size, plane: Int) {
