@@ -20,6 +20,9 @@ pub fn Contents.body_size(self) -> Int { @head.size + @rows.height() * @line_siz
 // Fills `out` with the body's bytes from `start` on. Returns their share of the checksum, if any.
 pub fn Contents.fill(self, start: Int, edit out: [u8], edit band: Band) -> u32 {
   require 0 <= start <= @body_size() - out.size
+  proved require @rows.may_use(band)
+
+  claim @rows.may_use(band)
 
   line_size = @line_size()
   head = @head[min(start, @head.size)..].first_items(out.size)
@@ -36,10 +39,12 @@ pub fn Contents.fill(self, start: Int, edit out: [u8], edit band: Band) -> u32 {
       done += size
     } else {
       size = min(line_size - x, rest.size)
-      @rows.with_row(y, edit band, row => match @form {
+      @rows.reach(y, edit band)
+      row = @rows.row(y, band)
+      match @form {
         :bits => rest[..size].copy_from(row[x..x + size])
         :text => text_grid.format_line(row, @rows.width(), x, edit rest[..size])
-      })
+      }
 
       done += size
     }

@@ -205,6 +205,9 @@ pub fn Matrix.reserve(edit self, rows: Size) {
 // Returns the matrix whose row y is this one's row `rows[y]`. A row may be used any number of
 // times.
 pub fn Matrix.with_rows(take self, rows: [Size]) -> Matrix {
+  claim result.width == old @width and result.height() == rows.size
+  claim every y, row in rows { row < old @height() and result.row(y) == (old self).row(row) }
+
   Matrix { width, blocks, places } = take self
   Matrix { width, blocks, places: rows.map(y => places[y]) }
 }

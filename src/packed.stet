@@ -15,7 +15,7 @@ import ./contents { Contents }
 import ./factors { Factors }
 import ./matrix { Matrix }
 import ./packer
-import ./sequence { Part, are_sound, threads_of }
+import ./sequence { Part, are_below, are_sound, threads_of }
 import ./sequence_code
 
 const magic = "WEAV"
@@ -28,7 +28,10 @@ pub const max_header_size = 45
 pub data Outline { shafts: Size, lifts: Size, warp: List<Part>, weft: List<Part> }
 
 // The table has a row for each shaft, and a column for each lift.
-pub data Packed { outline: Outline, crossings: Matrix }
+pub type Packed { pub readonly outline: Outline, pub readonly crossings: Matrix }
+  claim @crossings.height() == @outline.shafts and @crossings.width == @outline.lifts
+  claim are_below(threads_of(@outline.warp), @outline.shafts)
+  claim are_below(threads_of(@outline.weft), @outline.lifts)
 
 pub table Refusal | message: Str {
   not_packed      | "it isn't a packed design"
@@ -62,6 +65,15 @@ pub fn outline_of(design: Factors) -> Outline {
 
 // Returns the design, with a row for each pick.
 pub fn Packed.unpack(take self) -> Columns {
+  spec warp = threads_of(old @outline.warp)
+  spec weft = threads_of(old @outline.weft)
+
+  // Each crossing is the table's, for its end's shaft and its pick's lift.
+  claim result.width() == warp.size and result.height() == weft.size
+  claim every x, shaft in warp {
+    every y, lift in weft { result.at(x, y) == (old @crossings).at(lift, shaft) }
+  }
+
   Packed { outline, crossings } = take self
   ends = crossings.with_rows(sequence.expand(outline.warp).list())
   Columns.new(ends, sequence.expand(outline.weft))

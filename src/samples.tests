@@ -44,7 +44,11 @@ pub fn rows_of(grid: Matrix) -> Columns {
 
 pub fn matrix_of(rows: Columns) -> Matrix {
   var grid = Matrix.new(rows.width()), band = Band.new()
-  for y in 0..rows.height() { rows.with_row(y, edit band, row => grid.push(row)) }
+  for y in 0..rows.height() {
+    rows.reach(y, edit band)
+    grid.push(rows.row(y, band))
+  }
+
   grid
 }
 
