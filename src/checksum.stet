@@ -28,7 +28,20 @@ pub fn of_pieces(pieces: [List<u8>]) -> u32 {
 }
 
 // Returns the share of a piece that has this many bytes after it.
-pub fn share(piece: [u8], bytes_after: Int) -> u32 { shifted(crc.crc32c(0, piece), bytes_after) }
+pub fn share(piece: [u8], bytes_after: Int) -> u32 {
+  claim result == raised(crc.crc32c_of(0, piece), 8 * bytes_after)
+
+  shifted(crc.crc32c(0, piece), bytes_after)
+}
+
+// The share of a stretch of a file. Put this way, the shares of neighbors plainly add up.
+pub spec fn share_of(file: [u8], start: Int, end: Int) -> u32 {
+  share_before(file, start) ^ share_before(file, end)
+}
+
+spec fn share_before(file: [u8], at: Int) -> u32 {
+  if 0 < at <= file.size { raised(crc.crc32c_of(0, file[..at]), 8 * (file.size - at)) } else { 0 }
+}
 
 // Each later byte multiplies a checksum by x^8.
 fn shifted(sum: u32, bytes_after: Int) -> u32 {

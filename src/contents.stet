@@ -1,4 +1,5 @@
 // The bytes of a file that's to be written, which are made a piece at a time, in any order.
+import crc
 import ./checksum
 import ./columns { Band, Columns }
 import ./matrix
@@ -17,40 +18,92 @@ pub fn Contents.size(self) -> Int { @body_size() + Int(@has_checksum) * checksum
 // Returns the size without the checksum.
 pub fn Contents.body_size(self) -> Int { @head.size + @rows.height() * @line_size() }
 
+// The whole file.
+pub spec fn Contents.bytes(self) -> [u8] {
+  if @has_checksum { @body() + crc.crc32c_of(0, @body()).le_bytes() } else { @body() }
+}
+
+pub spec fn Contents.body(self) -> [u8] {
+  range_list(0, @head.size + @rows.height() * @line_size()).map(at => @byte(at))
+}
+
+spec fn Contents.byte(self, at: Int) -> u8 {
+  if at < @head.size or @line_size() == 0 { return @head.get(at) else 0 }
+  @line_byte((at - @head.size) % @line_size(), (at - @head.size) / @line_size())
+}
+
+spec fn Contents.line_byte(self, x: Int, y: Int) -> u8 {
+  match @form {
+    :bits => @rows.byte(x, y)
+    :text => if x == @rows.width() { '\n' } else if @rows.at(x, y) { '#' } else { '.' }
+  }
+}
+
 // Fills `out` with the body's bytes from `start` on. Returns their share of the checksum, if any.
 pub fn Contents.fill(self, start: Int, edit out: [u8], edit band: Band) -> u32 {
   require 0 <= start <= @body_size() - out.size
   proved require @rows.may_use(band)
 
+  claim out == @body()[start..start + out.size]
+  claim if @has_checksum {
+    result == checksum.share_of(@body(), start, start + out.size)
+  }
+
   claim @rows.may_use(band)
 
-  line_size = @line_size()
   head = @head[min(start, @head.size)..].first_items(out.size)
   out[..head.size].copy_from(head)
 
   var done = head.size
   while done < out.size {
-    at = start + done - @head.size
-    (y, x) = (at / line_size, at % line_size)
-    edit rest = out[done..]
-    if @form is :bits and x == 0 and rest.size >= line_size {
-      size = rest.size / line_size * line_size
-      @rows.copy_rows(y, edit rest[..size], edit band)
-      done += size
-    } else {
-      size = min(line_size - x, rest.size)
-      @rows.reach(y, edit band)
-      row = @rows.row(y, band)
-      match @form {
-        :bits => rest[..size].copy_from(row[x..x + size])
-        :text => text_grid.format_line(row, @rows.width(), x, edit rest[..size])
-      }
+    invariant done == out.size or (done < out.size and start + done >= @head.size)
+    invariant @rows.may_use(band) and every i in 0..done { out[i] == @byte(start + i) }
 
-      done += size
-    }
+    done += @fill_lines(start + done - @head.size, edit out[done..], edit band)
   }
 
+  prove out == @body()[start..start + out.size]
+  proof checksum.is_share(@body(), start, start + out.size)
   if @has_checksum { checksum.share(out, @body_size() - start - out.size) } else { 0 }
+}
+
+// Fills the start of `out` with whole rows, or else with part of a line, from `at` bytes after the
+// head. Returns how many bytes that is.
+inline fn Contents.fill_lines(self, at: Size, edit out: [u8], edit band: Band) -> Size {
+  proved require @rows.may_use(band)
+
+  claim result <= out.size and every i in 0..result { out[i] == @byte(@head.size + at + i) }
+  claim @rows.may_use(band)
+
+  line_size = @line_size()
+  (y, x) = (at / line_size, at % line_size)
+  if @form is :bits and x == 0 and out.size >= line_size {
+    size = out.size / line_size * line_size
+    @rows.copy_rows(y, edit out[..size], edit band)
+    prove every i in 0..size { out[i] == @byte(@head.size + at + i) } by {
+      division_is_unique(at + i, line_size, y + i / line_size, i % line_size)
+    }
+
+    return size
+  }
+
+  size = min(line_size - x, out.size)
+  @rows.reach(y, edit band)
+  row = @rows.row(y, band)
+  prove every column in 0..@rows.width() { matrix.is_set(row, column) == @rows.at(column, y) } by {
+    prove row[column / 8] == @rows.byte(column / 8, y)
+  }
+
+  match @form {
+    :bits => out[..size].copy_from(row[x..x + size])
+    :text => text_grid.format_line(row, @rows.width(), x, edit out[..size])
+  }
+
+  prove every i in 0..size { out[i] == @byte(@head.size + at + i) } by {
+    division_is_unique(at + i, line_size, y, x + i)
+  }
+
+  size
 }
 
 // Returns the first offset from `at` on at which another writer could take over, without having to

@@ -130,30 +130,72 @@ inline fn parse_word(text: [u8], edit strays: u64) -> u64 {
 pub simd fn format_line(row: [u8], width: Size, start: Size, edit out: [u8]) {
   require row.size == matrix.size_for(width), start + out.size <= width + 1
 
+  claim every i, c in out {
+    c == if start + i == width { '\n' } else { char_for(row, start + i) }
+  }
+
   end = min(start + out.size, width)
   first_word = min(start.round_up(8), end)
   word_count = (end - first_word) / 64
-  for i in 0..word_count {
-    format_word(row.load_le64(first_word / 8 + 8 * i), edit out[first_word - start..].chunk(i, 64))
+  for x in start..first_word {
+    invariant has_chars(out, row, start, x)
+
+    out[x - start] = char_at(row, x)
   }
 
-  for x in start..first_word { out[x - start] = char_at(row, x) }
+  for i in 0..word_count {
+    invariant has_chars(out, row, start, first_word + 64 * i)
+
+    x = first_word + 64 * i
+    word = row.load_le64(x / 8)
+    proof word_has_bits(word, row, x)
+    format_word(word, edit out[x - start..x - start + 64])
+  }
+
   rest = first_word + 64 * word_count
   if rest < end {
     var last = [u8(0); 64]
-    format_word(row[rest / 8..].first_items(8).load_le64_padded(), edit last)
+    word = row[rest / 8..].first_items(8).load_le64_padded()
+    proof word_has_bits(word, row, rest)
+    format_word(word, edit last)
     out[rest - start..end - start].copy_from(last[..end - rest])
   }
 
   if end < start + out.size { out[end - start] = '\n' }
 }
 
+spec fn char_for(row: [u8], x: Int) -> u8 {
+  if matrix.is_set(row, x) { '#' } else { '.' }
+}
+
+spec fn has_chars(out: [u8], row: [u8], start: Int, end: Int) -> Bool {
+  end - start <= out.size and every i in 0..end - start { out[i] == char_for(row, start + i) }
+}
+
+// A word of a row's bytes from column x on has column x + k at bit `k ^ 7`.
+proof fn word_has_bits(word: u64, row: [u8], x: Int) {
+  require x >= 0,
+    x % 8 == 0,
+    every i in 0..8 { u8.wrap(word >> (8 * i)) == (row.get(x / 8 + i) else 0) }
+
+  claim every k in 0..64 { has_bit(word, k ^ 7) == matrix.is_set(row, x + k) } by {
+    prove u8.wrap(word >> (8 * (k / 8))) == (row.get((x + k) / 8) else 0)
+    prove has_bit(word, k ^ 7) == has_bit(u8.wrap(word >> (8 * (k / 8))), 7 - k % 8) by bits
+  }
+}
+
 inline fn char_at(row: [u8], x: Size) -> u8 {
+  claim result == char_for(row, x)
+
   if (row[x / 8] & matrix.column_bit(x)) != 0 { '#' } else { '.' }
 }
 
 inline fn format_word(word: u64, edit text: [u8]) {
   require text.size == 64
+
+  claim every k, c in text {
+    c == if has_bit(word, k ^ 7) { '#' } else { '.' }
+  }
 
   var turned = [u8(0); 64], chars = [u8(0); 64]
   for k in 0..64 {

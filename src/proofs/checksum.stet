@@ -84,3 +84,26 @@ proof fn of_two_pieces(a: [u8], b: [u8]) {
   prove ~u32(0) ^ crc.crc32c_of(0, a) == crc.Crc.register_after(~u32(0), modulus, a, a.size)
   difference_is_raised(~u32(0), crc.crc32c_of(0, a), b, b.size)
 }
+
+pub proof fn is_share(file: [u8], start: Int, end: Int) {
+  require 0 <= start <= end <= file.size
+
+  claim share_of(file, start, end)
+    == raised(crc.crc32c_of(0, file[start..end]), 8 * (file.size - end))
+
+  earlier = crc.crc32c_of(0, file[..start])
+  prove file[..end] == file[..start] + file[start..end]
+  of_two_pieces(file[..start], file[start..end])
+  crc.shift_bits_zero(modulus, 8 * file.size)
+  crc.shift_bits_xor(
+    raised(earlier, 8 * (end - start)),
+    crc.crc32c_of(0, file[start..end]),
+    modulus,
+    8 * (file.size - end),
+  )
+  crc.shift_bits_add(earlier, modulus, 8 * (end - start), 8 * (file.size - end))
+}
+
+pub proof fn shares_make_checksum(file: [u8]) {
+  claim share_of(file, 0, file.size) == crc.crc32c_of(0, file)
+}
