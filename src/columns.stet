@@ -26,6 +26,7 @@ pub type Columns {
 }
   claim @order.is_below(@source.width) and are_kept(@kept, @starts, @source)
   claim if @band_starts.is_empty() and @order.size() > 0 { are_all_kept(@starts, @source) }
+  claim every start in @band_starts { start < @order.size() }
 
 // The band that was transposed last. Each reader has its own.
 pub type Band { number: Int = no_band, rows: List<u8> = [] }
@@ -145,6 +146,8 @@ pub simd fn Columns.copy_rows(self, first: Size, edit out: [u8], edit band: Band
 // Returns where the rows end that share a band with row y, and so are best read by one reader, or
 // none if there's no band to share.
 pub fn Columns.end_of_band(self, y: Size) -> Size? {
+  claim if result is some(end) and y < @height() { y < end <= @height() }
+
   if @band_starts.is_empty() { return none }
   @band_starts.get(@band_starts.partition_point(start => start <= y)) else @height()
 }

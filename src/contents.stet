@@ -109,22 +109,47 @@ inline fn Contents.fill_lines(self, at: Size, edit out: [u8], edit band: Band) -
 // Returns the first offset from `at` on at which another writer could take over, without having to
 // transpose the same band again.
 pub fn Contents.next_break(self, at: Int) -> Int {
+  claim min(at, @body_size()) <= result <= @body_size()
+
   if at >= @body_size() { return @body_size() }
   if at <= @head.size { return at }
   end = @rows.end_of_band((at - 1 - @head.size) / @line_size()) else return at
+  proof quotient_bound(at - 1 - @head.size, @line_size(), @rows.height())
+  proof quotient_bound(at - 1 - @head.size, @line_size(), end)
   @head.size + end * @line_size()
 }
 
 // Calls `add` with all the bytes, in order.
 pub fn Contents.write<E>(self, add: fn([u8]) fails E, max_piece: Size = piece_size) {
-  var buffer = List.filled(min(max_piece, @body_size()), u8(0)), band = Band.new(), sum = u32(0)
-  for start in 0..@body_size() by max_piece {
-    edit piece = buffer.first_items(@body_size() - start)
-    sum ^= @fill(start, edit piece, edit band)
-    add(piece)
+  require max_piece > 0
+
+  // Each piece is the file's next bytes, and the last one reaches its end.
+  claim before hand_over(piece, at, _) { has_handed_over(at) and appears_at(@bytes(), piece, at) }
+  claim if succeeds { has_handed_over(@bytes().size) }
+
+  var buffer = List.filled(min(max_piece, @body_size()), u8(0)), band = Band.new()
+  var done = 0, sum = u32(0)
+  while done < @body_size() {
+    invariant 0 <= done <= @body_size() and has_handed_over(done) and @rows.may_use(band)
+    invariant if @has_checksum { sum == checksum.share_of(@body(), 0, done) }
+
+    edit piece = buffer.first_items(@body_size() - done)
+    sum ^= @fill(done, edit piece, edit band)
+    done = hand_over(piece, done, add)
   }
 
-  if @has_checksum { add(sum.le_bytes()) }
+  proof checksum.shares_make_checksum(@body())
+  if @has_checksum { _ = hand_over(sum.le_bytes(), done, add) }
+}
+
+// A claim can't name the calls of `add`, so they all go through here. Returns where the piece ends.
+fn hand_over<E>(piece: [u8], at: Int, add: fn([u8]) fails E) -> Int {
+  add(piece)
+  at + piece.size
+}
+
+spec fn has_handed_over(size: Int) -> Bool {
+  (size == 0 and not hand_over called) or last hand_over returned size
 }
 
 fn Contents.line_size(self) -> Int {

@@ -5,6 +5,7 @@
 import cores
 import io
 import system { Disk, FsError, OpenFile }
+import ./checksum
 import ./columns { Band }
 import ./contents { Contents }
 
@@ -44,11 +45,19 @@ fn save_large(path: Path, file: Contents, piece_size: Size) -> Bool {
 }
 
 fn write_and_publish(draft: OpenFile, file: Contents, piece_size: Size) fails FsError {
+  // It's only published once the threads have reported all of its body, and it has been synced.
+  claim before Disk.publish(_, _, _) {
+    last OpenFile.sync returned _ and JobQueue.written_size returned file.body_size()
+  }
+
   // This is only for speed. If there's really no room, a write will say so.
   _ = Disk.reserve(draft, 0, file.size())
 
   with Jobs = JobQueue { sync_size: pieces_per_sync * piece_size } {
     cores.each(thread_count, _ => work(draft, file, piece_size))
+
+    // Reserved space reads as zeros, so a piece that was skipped wouldn't show in the file's size.
+    if Jobs.written_size() != file.body_size() { panic("part of the output wasn't written") }
     if file.has_checksum { draft.write_at(file.body_size(), Jobs.checksum().le_bytes()) }
   }
 
@@ -62,13 +71,29 @@ fn write_and_publish(draft: OpenFile, file: Contents, piece_size: Size) fails Fs
 }
 
 fn work(draft: OpenFile, file: Contents, piece_size: Size) fails FsError {
+  require piece_size > 0
+
+  // It writes all that it's given, and nothing else, and only stops when nothing is left.
+  claim before write_stretch(_, _, start, end, _, _) {
+    last Jobs.next returned job and job == :write(start, end)
+  }
+
+  claim before Jobs.next(_, _) { has_done_its_jobs() }
+  claim if succeeds { has_done_its_jobs() and last Jobs.next returned :stop }
+
+  // It only reports what it has written.
+  claim before Jobs.end_write(size, sum) {
+    last write_stretch(_, _, start, end, _, _) returned sum and size == end - start
+  }
+
   var buffer = List.filled(piece_size, u8(0)), band = Band.new()
   loop {
+    invariant has_done_its_jobs() and file.rows.may_use(band)
+
     match Jobs.next(file, piece_size) {
-      :write(start, end) => for at in start..end by piece_size {
-        edit piece = buffer.first_items(end - at)
-        Jobs.add_share(file.fill(at, edit piece, edit band))
-        draft.write_at(at, piece)
+      :write(start, end) => {
+        share = write_stretch(draft, file, start, end, edit buffer, edit band)
+        Jobs.end_write(end - start, share)
       }
       :sync => {
         if Disk.sync(draft, whole: false) is :failed(reason) { fail reason }
@@ -79,6 +104,51 @@ fn work(draft: OpenFile, file: Contents, piece_size: Size) fails FsError {
   }
 }
 
+spec fn has_done_its_jobs() -> Bool {
+  write_stretch.calls.size == Jobs.next.calls.count(call => call.result is some(:write(_, _)))
+    and Jobs.end_write.calls.size == write_stretch.calls.size
+}
+
+// Writes the body's bytes from `start` up to `end`, and returns their share of the checksum.
+fn write_stretch(
+  draft: OpenFile,
+  file: Contents,
+  start: Int,
+  end: Int,
+  edit buffer: [u8],
+  edit band: Band,
+) -> u32 fails FsError {
+  require start <= end, buffer.size > 0
+  proved require file.rows.may_use(band)
+
+  // Each write has the file's bytes for its place, and together they cover the stretch just once.
+  claim before OpenFile.write_at(_, at, piece) {
+    has_written(start, at) and appears_at(file.body(), piece, at)
+  }
+
+  claim if succeeds { has_written(start, end) }
+  claim if succeeds and file.has_checksum { result == checksum.share_of(file.body(), start, end) }
+  claim file.rows.may_use(band)
+
+  var done = start, share = u32(0)
+  while done < end {
+    invariant start <= done <= end and has_written(start, done) and file.rows.may_use(band)
+    invariant if file.has_checksum { share == checksum.share_of(file.body(), start, done) }
+
+    edit bytes = buffer.first_items(end - done)
+    share ^= file.fill(done, edit bytes, edit band)
+    draft.write_at(done, bytes)
+    done += bytes.size
+  }
+
+  share
+}
+
+spec fn has_written(start: Int, end: Int) -> Bool {
+  (end == start and not OpenFile.write_at called)
+    or (last OpenFile.write_at(_, at, piece) returned _ and at + piece.size == end)
+}
+
 type Job = write(start: Int, end: Int) | sync | stop
 
 // `given` and `synced` are how many bytes had been given out, now and when the last sync began.
@@ -86,14 +156,29 @@ type JobQueue {
   sync_size: Int,
   given: Int = 0,
   synced: Int = 0,
+  written: Int = 0,
   is_syncing: Bool = false,
   sum: u32 = 0,
+  stretches: ProofOnly<List<(Int, Int)>> = proof_only([]),  // those that have been given out
 }
+  // Each byte before `given` is in exactly one job, and no other byte is in any.
+  claim @given >= 0 and every at: Int {
+    @stretches.count(((start, end)) => start <= at < end) == Int(0 <= at < @given)
+  }
+  claim every method except [next] { @stretches == old @stretches }
 
-locked port Jobs = JobQueue { next, end_sync, add_share, checksum }
+locked port Jobs = JobQueue { next, end_sync, end_write, written_size, checksum }
 
 fn JobQueue.next(edit self, file: Contents, piece_size: Size) -> Job {
-  if @given == file.body_size() { return :stop }
+  claim @stretches
+    == if result is :write(start, end) { old @stretches + [(start, end)] } else { old @stretches }
+
+  // It says to stop exactly when the whole body has been given out, and no job is empty or goes
+  // past it.
+  claim (result is :stop) == (old @given >= file.body_size())
+  claim if result is :write(start, end) { start < end <= file.body_size() }
+
+  if @given >= file.body_size() { return :stop }
   if not @is_syncing and @given - @synced >= @sync_size {
     @is_syncing = true
     @synced = @given
@@ -102,9 +187,16 @@ fn JobQueue.next(edit self, file: Contents, piece_size: Size) -> Job {
 
   start = @given
   @given = file.next_break((start + 1).round_up(piece_size))
+  @stretches = proof_only(@stretches + [(start, @given)])
   :write(start, @given)
 }
 
 fn JobQueue.end_sync(edit self) { @is_syncing = false }
-fn JobQueue.add_share(edit self, share: u32) { @sum ^= share }
+
+fn JobQueue.end_write(edit self, size: Int, share: u32) {
+  @written += size
+  @sum ^= share
+}
+
+fn JobQueue.written_size(self) -> Int { @written }
 fn JobQueue.checksum(self) -> u32 { @sum }
