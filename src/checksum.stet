@@ -3,14 +3,13 @@ part proofs/checksum
 
 import crc
 import parallel
+import ./joining { joined }
 
 pub const size = 4
 
 // Polynomials over two elements are written as the CRC has them, with x^0 in the highest bit.
 const one: u32 = 1 << 31
 const modulus: u32 = 0x82f6_3b78
-
-pub spec fn joined(pieces: [List<u8>]) -> [u8] { pieces.flat_map(piece => piece) }
 
 pub fn of_pieces(pieces: [List<u8>]) -> u32 {
   claim result == crc.crc32c_of(0, joined(pieces))

@@ -39,6 +39,24 @@ spec fn Contents.line_byte(self, x: Int, y: Int) -> u8 {
   }
 }
 
+pub proof fn starts_with_head(file: Contents) { claim file.head.is_prefix_of(file.bytes()) }
+
+// After the head, a file of bits has each row's crossings, and then zeros.
+pub proof fn has_rows_as_bits(file: Contents, y: Int) {
+  size = matrix.size_for(file.rows.width())
+  row = matrix.row_in(file.bytes(), file.head.size, file.rows.width(), y)
+
+  require file.form is :bits, 0 <= y < file.rows.height()
+
+  claim row.size == size
+  claim every x in 0..8 * size { matrix.is_set(row, x) == file.rows.at(x, y) } by {
+    index_splits(y, x / 8, size)
+    prove row[x / 8] == file.rows.byte(x / 8, y)
+  }
+
+  mul_monotonic(y + 1, file.rows.height(), size)
+}
+
 // Fills `out` with the body's bytes from `start` on. Returns their share of the checksum, if any.
 pub fn Contents.fill(self, start: Int, edit out: [u8], edit band: Band) -> u32 {
   require 0 <= start <= @body_size() - out.size

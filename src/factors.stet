@@ -25,10 +25,14 @@ pub type Factors {
   }
   claim every lift in 0..@lifts.height() { @weft.has(lift) }
 
-// What the crossing table has for end x's shaft and pick y's lift.
-pub spec fn Factors.at(self, x: Int, y: Int) -> Bool {
-  @lifts.at(@first_ends.at(@warp.at(x)), @weft.at(y))
+pub spec fn Factors.has_crossings(self) -> Bool { @warp.size() > 0 and @weft.size() > 0 }
+
+pub spec fn Factors.crossing(self, shaft: Int, lift: Int) -> Bool {
+  @lifts.at(@first_ends.at(shaft), lift)
 }
+
+// What the crossing table has for end x's shaft and pick y's lift.
+pub spec fn Factors.at(self, x: Int, y: Int) -> Bool { @crossing(@warp.at(x), @weft.at(y)) }
 
 // Returns the crossing table, with a row for each shaft.
 pub fn Factors.into_table(take self) -> Columns {

@@ -4,6 +4,10 @@
 // byte. The bits after the last column are zeros, so two rows are equal exactly when their bytes
 // are. The rows lie in blocks, so a matrix can grow, or take over another's, without moving any.
 
+part proofs/matrix
+
+import ./joining { joined, offset }
+
 const block_size = 1 << 20
 
 type Place { block: Size, at: Size }
@@ -65,18 +69,61 @@ pub fn Matrix.new(width: Size) -> Matrix { Matrix { width, blocks: [], places: [
 // Takes blocks that hold nothing but whole rows, from `start` in the first one on. Returns none if
 // they hold anything else.
 pub fn Matrix.of_blocks(take blocks: List<List<u8>>, start: Size, width: Size) -> Matrix? {
+  spec all = joined(old blocks)
   require width > 0
+  proved require blocks.size > 0 and start <= blocks[0].size
+
+  claim if has_whole_rows(old blocks, start, width) { result is not none }
+  claim if result is some(rows) {
+    rows.width == width
+      and all.size == start + rows.height() * size_for(width)
+      and every y in 0..rows.height() { rows.row(y) == row_in(all, start, width, y) }
+  }
 
   size = size_for(width)
   var places = List<Place>()
+  proof joining.piece_is_at_its_offset(blocks, 0)
   for block, bytes in blocks {
-    for at in (if block == 0 { start } else { 0 })..bytes.size by size {
+    invariant are_placed(places, blocks, start, width)
+    invariant start + places.size * size == if block == 0 { start } else { offset(blocks, block) }
+
+    proof joining.piece_is_at_its_offset(blocks, block)
+    var at = if block == 0 { start } else { 0 }
+    while at < bytes.size {
+      invariant are_placed(places, blocks, start, width)
+      invariant at <= bytes.size and start + places.size * size == offset(blocks, block) + at
+
+      proof next_row(blocks, start, width, block, at, places.size)
       if not is_row(bytes[at..].first_items(size), width) { return none }
       places.push(Place { block, at })
+      at += size
     }
   }
 
   Matrix { width, blocks, places }
+}
+
+// Row y, of those that lie one after another from `start` on.
+pub spec fn row_in(bytes: [u8], start: Int, width: Size, y: Int) -> [u8] {
+  at = start + y * size_for(width)
+  if 0 <= at <= bytes.size - size_for(width) { bytes[at..at + size_for(width)] } else { [] }
+}
+
+// Whether a row ends here, of those that start at `start`.
+pub spec fn is_between_rows(at: Int, start: Int, width: Size) -> Bool {
+  width > 0 and at >= start and (at - start) % size_for(width) == 0
+}
+
+pub spec fn has_whole_rows(blocks: [List<u8>], start: Int, width: Size) -> Bool {
+  width > 0
+    and (every k in 1..blocks.size + 1 { is_between_rows(offset(blocks, k), start, width) })
+    and every y in 0..(joined(blocks).size - start) / size_for(width) {
+      has_no_stray_bits(row_in(joined(blocks), start, width, y), width)
+    }
+}
+
+pub spec fn has_no_stray_bits(row: [u8], width: Int) -> Bool {
+  every x in width..8 * row.size { not is_set(row, x) }
 }
 
 pub fn Matrix.height(self) -> Size { @places.size }
@@ -95,53 +142,6 @@ pub fn Matrix.bit(self, x: Size, y: Size) -> Bool {
 // Whether a row has this column's bit set.
 pub spec fn is_set(row: [u8], x: Int) -> Bool {
   0 <= x < 8 * row.size and has_bit(row[x / 8], 7 - x % 8)
-}
-
-pub proof fn same_byte(a: u8, b: u8) {
-  require every k in 0..8 { has_bit(a, 7 - k) == has_bit(b, 7 - k) }
-
-  claim a == b
-}
-
-pub proof fn same_bits(a: [u8], b: [u8]) {
-  require a.size == b.size, every x in 0..8 * a.size { is_set(a, x) == is_set(b, x) }
-
-  claim a == b
-
-  prove every i in 0..a.size { a[i] == b[i] } by {
-    prove every k in 0..8 { has_bit(a[i], 7 - k) == has_bit(b[i], 7 - k) } by {
-      prove is_set(a, 8 * i + k) == is_set(b, 8 * i + k)
-    }
-
-    same_byte(a[i], b[i])
-  }
-}
-
-// Rows with the same crossings have the same bytes.
-pub proof fn same_row(a: [u8], b: [u8], width: Size) {
-  require is_row(a, width), is_row(b, width), every x in 0..width { is_set(a, x) == is_set(b, x) }
-
-  claim a == b
-
-  padding_is_clear(a, width)
-  padding_is_clear(b, width)
-  same_bits(a, b)
-}
-
-pub proof fn padding_is_clear(row: [u8], width: Size) {
-  require row.size == size_for(width)
-
-  claim is_row(row, width) == every x in width..8 * row.size { not is_set(row, x) }
-
-  if width % 8 > 0 {
-    last = row[row.size - 1]
-    prove ((last & padding_for(width)) == 0)
-        == every k in 0..8 { k < width % 8 or not has_bit(last, 7 - k) } by {
-      cases width % 8
-    }
-
-    prove every k in 0..8 { has_bit(last, 7 - k) == is_set(row, 8 * (row.size - 1) + k) }
-  }
 }
 
 // Whether this bit is set. Outside the matrix, none is.

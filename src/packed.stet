@@ -5,6 +5,8 @@
 //   bits       the warp's sequence and then the weft's (sequence_code.stet), padded to a whole byte
 //   rows       the crossing table, with a row of whole bytes for each shaft (matrix.stet)
 //   4 bytes    the CRC-32C of all that, lowest byte first
+part proofs/packed
+
 import crc
 import cursor
 import leb128
@@ -13,6 +15,7 @@ import ./checksum
 import ./columns { Columns }
 import ./contents { Contents }
 import ./factors { Factors }
+import ./joining { joined, offset }
 import ./matrix { Matrix }
 import ./packer
 import ./sequence { Part, are_below, are_sound, threads_of }
@@ -82,24 +85,64 @@ pub fn Packed.unpack(take self) -> Columns {
 pub fn encode(outline: Outline, take design: Factors) -> Contents {
   proved require outline.is_of(design)
 
+  // The file is well formed, and its table has the design's crossing for each shaft and lift.
+  claim if (old design).has_crossings() { outline.is_in(result.bytes()) }
+  claim every shaft in 0..outline.shafts {
+    every lift in 0..outline.lifts {
+      matrix.is_set(outline.row_in(result.bytes(), shaft), lift)
+        == (old design).crossing(shaft, lift)
+    }
+  }
+
   var header = concat([magic, [version]])
   for count in [outline.ends(), outline.picks(), outline.shafts, outline.lifts] {
     leb128.put(edit header, u64(count))
   }
 
+  prove header == outline.header()
+
   var sequences = Writer.new()
   sequence_code.write(edit sequences, outline.warp, outline.shafts)
   sequence_code.write(edit sequences, outline.weft, outline.lifts)
 
-  crossings = design.into_table()
-  Contents { head: header + sequences.finish(), rows: crossings, form: :bits, has_checksum: true }
+  prove if design.has_crossings() { outline.is_sound() } by {
+    prove design.warp.at(0) < outline.shafts and design.weft.at(0) < outline.lifts
+  }
+
+  code = sequences.finish()
+  prove outline.is_code(code)
+  file = Contents {
+    head: concat([header, code]),
+    rows: design.into_table(),
+    form: :bits,
+    has_checksum: true,
+  }
+
+  proof makes_file(file, outline, code)
+  file
 }
 
 // Returns the offsets at which to cut a file into pieces for `decode`, from 0 to its size. Each cut
 // comes before a row of the table, as far as the file's first bytes can be believed.
 pub fn piece_bounds(first_bytes: [u8], file_size: Size, piece_size: Size) -> List<Size> {
+  claim every written: Outline {
+    if written.is_sound()
+        and written.header().is_prefix_of(first_bytes)
+        and file_size == written.file_size() {
+      every k in 1..result.size - 1 { written.may_cut_at(result[k]) }
+    }
+  }
+
   var header = cursor.new(first_bytes[min(magic.size + 1, first_bytes.size)..])
   counts = read_counts(edit header) catch _ { return [0, file_size] }
+  prove every written: Outline {
+    if written.is_sound() and written.header().is_prefix_of(first_bytes) {
+      counts == written.counts()
+    }
+  } by {
+    prove written.count_bytes().is_prefix_of(first_bytes[magic.size + 1..])
+  }
+
   row_size = matrix.size_for(counts.lifts)
   end = file_size - checksum.size
   if counts.shafts > end / row_size { return [0, file_size] }
@@ -107,7 +150,13 @@ pub fn piece_bounds(first_bytes: [u8], file_size: Size, piece_size: Size) -> Lis
   var bounds: List<Size> = [0]
   rows_per_piece = max(1, piece_size / row_size)
   for shaft in rows_per_piece..counts.shafts by rows_per_piece {
+    invariant every k in 1..bounds.size {
+      bounds[k] <= end
+        and matrix.is_between_rows(bounds[k], end - counts.shafts * row_size, counts.lifts)
+    }
+
     cut = end - (counts.shafts - shaft) * row_size
+    proof index_splits(shaft, 0, row_size)
     if cut >= first_bytes.size { bounds.push(cut) }
   }
 
@@ -119,14 +168,47 @@ pub fn decode(take pieces: List<List<u8>>) -> Packed fails Refusal {
   require not pieces.is_empty()
 
   // Nothing is accepted unless its checksum is right.
-  claim if succeeds { has_right_checksum(checksum.joined(old pieces)) }
+  claim if succeeds { has_right_checksum(joined(old pieces)) }
+
+  // Every well-formed file is accepted, and is read as what it holds.
+  claim every written: Outline {
+    if written.is_in(joined(old pieces)) and written.is_cut_between_rows(old pieces) {
+      succeeds and result.is_from(joined(old pieces), written)
+    }
+  }
+
+  prove every written: Outline {
+    if written.is_in(joined(pieces)) and written.is_cut_between_rows(pieces) {
+      pieces[0].starts_with(magic) and pieces[pieces.size - 1].size >= checksum.size
+    }
+  } by {
+    has_both_ends(pieces, written)
+  }
 
   if not pieces[0].starts_with(magic) { fail :not_packed }
   edit last = pieces[pieces.size - 1]
+  prove every written: Outline {
+    if written.is_in(joined(old pieces)) and written.is_cut_between_rows(old pieces) {
+      last.size >= checksum.size
+    }
+  }
+
   stored = last.le32(last.size - checksum.size) else fail :damaged
   spec ending = last[last.size - checksum.size..]
   last.truncate(last.size - checksum.size)
-  proof cut_ending(old pieces, pieces, ending)
+  proof joining.cut_ending(old pieces, pieces, ending)
+  prove has_right_checksum(joined(old pieces)) == (stored == crc.crc32c_of(0, joined(pieces)))
+  prove every written: Outline {
+    if written.is_in(joined(old pieces)) and written.is_cut_between_rows(old pieces) {
+      written.has_fields_in(pieces)
+        and pieces[0].get(magic.size) == version
+        and every shaft in 0..written.shafts {
+          written.row_in(joined(pieces), shaft) == written.row_in(joined(old pieces), shaft)
+        }
+    }
+  } by {
+    leaves_fields(old pieces, pieces, written)
+  }
 
   if pieces[0].size <= magic.size { fail :damaged }
   if pieces[0][magic.size] != version { fail :other_version }
@@ -139,21 +221,20 @@ spec fn has_right_checksum(file: [u8]) -> Bool {
   file.size >= 4 and file.le32(file.size - 4) == crc.crc32c_of(0, file[..file.size - 4])
 }
 
-proof fn cut_ending(before: [List<u8>], pieces: [List<u8>], ending: [u8]) {
-  last = pieces.size - 1
-
-  require before.size == pieces.size > 0,
-    before[..last] == pieces[..last],
-    before[last] == pieces[last] + ending
-
-  claim checksum.joined(before) == checksum.joined(pieces) + ending
-
-  prove before == before[..last] + [before[last]] and pieces == pieces[..last] + [pieces[last]]
-}
-
 type Counts { ends: Size, picks: Size, shafts: Size, lifts: Size }
 
 fn read_counts(edit header: cursor.Cursor) -> Counts {
+  claim if succeeds { header.rest.size <= old header.rest.size }
+  claim every written: Outline {
+    if written.is_sound() and written.count_bytes().is_prefix_of(old header.rest) {
+      succeeds
+        and result == written.counts()
+        and header.rest == (old header.rest)[written.count_bytes().size..]
+    }
+  } by {
+    counts_read_back(old header.rest, written)
+  }
+
   ends = header.varint_size()
   picks = header.varint_size()
   shafts = header.varint_size()
@@ -163,6 +244,12 @@ fn read_counts(edit header: cursor.Cursor) -> Counts {
 }
 
 fn decode_fields(take pieces: List<List<u8>>) -> Packed {
+  claim every written: Outline {
+    if written.has_fields_in(old pieces) {
+      succeeds and result.is_from(joined(old pieces), written)
+    }
+  }
+
   var header = cursor.new(pieces[0][magic.size + 1..])
   Counts { ends, picks, shafts, lifts } = read_counts(edit header)
 

@@ -43,26 +43,22 @@ pub spec fn is_sequence(parts: [Part], length: Int, group_count: Size) -> Bool {
     and are_below(threads_of(parts), group_count)
 }
 
-// Whether the bits from `start` up to `end` are the code for these parts.
-pub spec fn spells_sequence(
-  data: [u8],
-  start: Int,
-  end: Int,
-  parts: [Part],
-  group_count: Size,
-) -> Bool {
-  width = thread_bits(group_count)
-  spells_parts(data, start, parts, width, max_levels)
-    and end == start + bits_before(parts, parts.size, width, max_levels)
+// Whether the bits from `at` on are the code for these parts.
+pub spec fn spells_sequence(data: [u8], at: Int, parts: [Part], group_count: Size) -> Bool {
+  spells_parts(data, at, parts, thread_bits(group_count), max_levels)
+}
+
+pub spec fn code_bits(parts: [Part], group_count: Size) -> Int {
+  bits_before(parts, parts.size, thread_bits(group_count), max_levels)
 }
 
 pub fn write(edit out: Writer, parts: [Part], group_count: Size) {
   proved require are_sound(parts), are_below(threads_of(parts), group_count)
 
+  claim out.size() == old out.size() + code_bits(parts, group_count)
   claim every data: List<u8> {
     if out.begins(data) {
-      (old out).begins(data)
-        and spells_sequence(data, old out.size(), out.size(), parts, group_count)
+      (old out).begins(data) and spells_sequence(data, old out.size(), parts, group_count)
     }
   }
 
@@ -75,11 +71,11 @@ pub fn read_sequence(edit input: Reader, length: Size, group_count: Size) -> Lis
 
   // Whatever `write` wrote is accepted, and stands for the same threads.
   claim every written: List<Part> {
-    every end: Int {
-      if spells_sequence(old input.data, old input.position, end, written, group_count)
-          and is_sequence(written, length, group_count) {
-        succeeds and threads_of(result) == threads_of(written) and input.position == end
-      }
+    if spells_sequence(old input.data, old input.position, written, group_count)
+        and is_sequence(written, length, group_count) {
+      succeeds
+        and threads_of(result) == threads_of(written)
+        and input.position == old input.position + code_bits(written, group_count)
     }
   }
 
