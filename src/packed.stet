@@ -125,6 +125,7 @@ pub fn encode(outline: Outline, take design: Factors) -> Contents {
 // Returns the offsets at which to cut a file into pieces for `decode`, from 0 to its size. Each cut
 // comes before a row of the table, as far as the file's first bytes can be believed.
 pub fn piece_bounds(first_bytes: [u8], file_size: Size, piece_size: Size) -> List<Size> {
+  claim result.size > 1 and result[0] == 0 and result[result.size - 1] == file_size
   claim every written: Outline {
     if written.is_sound()
         and written.header().is_prefix_of(first_bytes)

@@ -189,3 +189,11 @@ proof fn counts_read_back(bytes: [u8], written: Outline) {
   leb128.reads_back(third, u64(written.shafts))
   leb128.reads_back(fourth, u64(written.lifts))
 }
+
+pub proof fn header_fits(file: [u8], written: Outline) {
+  require written.is_in(file)
+
+  claim written.header().is_prefix_of(file[..min(file.size, max_header_size)])
+
+  counts_read_back(written.count_bytes(), written)
+}

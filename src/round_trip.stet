@@ -1,0 +1,78 @@
+// Rule 1, proved from a design's picks to its packed file and back. The command never calls this,
+// but takes the same steps, with a disk between the two halves.
+import ./checksum
+import ./columns { Band, Columns }
+import ./contents { Contents }
+import ./factors { Factorizer }
+import ./joining { joined, offset }
+import ./packed
+import ./sequence { threads_of }
+
+pub fn pack_and_unpack(design: Factorizer, piece_size: Size) -> Columns {
+  require design.ends() > 0, design.picks() > 0
+
+  // The file is accepted, and gives back every crossing exactly as it was.
+  claim succeeds and result.width() == design.ends() and result.height() == design.picks()
+  claim succeeds and every x in 0..design.ends() {
+    every y in 0..design.picks() { result.at(x, y) == design.at(x, y) }
+  }
+
+  factors = (copy design).finish()
+  outline = packed.outline_of(factors)
+  file = bytes_of(packed.encode(outline, copy factors))
+
+  proof packed.header_fits(file, outline)
+  bounds = packed.piece_bounds(file.first_items(packed.max_header_size), file.size, piece_size)
+  decoded = packed.decode(cut(file, bounds))
+  rows = (copy decoded).unpack()
+  prove every x in 0..design.ends() {
+    every y in 0..design.picks() { rows.at(x, y) == factors.at(x, y) }
+  } by {
+    (shaft, lift) = (factors.warp.at(x), factors.weft.at(y))
+    prove threads_of(decoded.outline.warp)[x] == shaft
+      and threads_of(decoded.outline.weft)[y] == lift
+    prove decoded.crossings.at(lift, shaft) == factors.crossing(shaft, lift)
+  }
+
+  rows
+}
+
+fn bytes_of(file: Contents) -> List<u8> {
+  require file.has_checksum
+
+  claim result == file.bytes()
+
+  var body = List.filled(file.body_size(), u8(0)), band = Band.new()
+  sum = file.fill(0, edit body, edit band)
+  proof checksum.shares_make_checksum(file.body())
+  concat([body, sum.le_bytes()])
+}
+
+fn cut(file: [u8], bounds: [Size]) -> List<List<u8>> {
+  proved require bounds.size > 1 and bounds[0] == 0 and bounds[bounds.size - 1] == file.size
+
+  claim joined(result) == file and result.size == bounds.size - 1
+  claim every k, bound in bounds { offset(result, k) == bound }
+
+  pieces = List.filled_by(bounds.size - 1, k => file[bounds[k]..bounds[k + 1]].list())
+  prove every k, bound in bounds { joined(pieces[..k]) == file[..bound] } by {
+    joins_again(file, bounds, pieces, k)
+  }
+
+  prove pieces[..bounds.size - 1] == pieces
+  pieces
+}
+
+proof fn joins_again(file: [u8], bounds: [Size], pieces: [List<u8>], k: Int) {
+  require bounds.size == pieces.size + 1, bounds[0] == 0, 0 <= k <= pieces.size
+  require every i, piece in pieces {
+    bounds[i] <= bounds[i + 1] <= file.size and piece == file[bounds[i]..bounds[i + 1]]
+  }
+
+  claim bounds[k] <= file.size and joined(pieces[..k]) == file[..bounds[k]]
+
+  if k > 0 {
+    joins_again(file, bounds, pieces, k - 1)
+    prove pieces[..k] == pieces[..k - 1] + [pieces[k - 1]]
+  }
+}
