@@ -51,7 +51,7 @@ pub fn is_row(bytes: [u8], width: Size) -> Bool {
 pub fn clear_padding(edit row: [u8], width: Size) {
   require row.size == size_for(width)
 
-  claim is_row(row, width)
+  claim is_row(row, width) and every x in 0..width { is_set(row, x) == is_set(old row, x) }
 
   if width > 0 { row[row.size - 1] &= ~padding_for(width) }
 }

@@ -68,18 +68,51 @@ fn read_even_lines(edit input: Input) -> Factorizer? {
 
 // Replaces `rows` with the lines' crossings. Returns false unless each has this width and ending.
 pub simd fn parse_lines(text: [u8], width: Size, ending: [u8], edit rows: List<u8>) -> Bool {
+  spec line_count = text.size / (width + ending.size)
+
+  claim if result {
+    rows.size == line_count * matrix.size_for(width)
+      and every y in 0..line_count { has_line(rows, text, width, ending, y) }
+  }
+
   (stride, size) = (width + ending.size, matrix.size_for(width))
   count = text.size / stride
   rows.truncate(count * size)
   rows.grow_to(count * size, 0)
   for y in 0..count {
+    invariant rows.size == count * size
+      and every done in 0..y { has_line(rows, text, width, ending, done) }
+
+    spec before = rows
     line = text.chunk(y, stride)
     if not (parse_row(line[..width], edit rows.chunk(y, size)) and line[width..] == ending) {
       return false
     }
+
+    prove every done in 0..y { has_line(rows, text, width, ending, done) } by {
+      mul_monotonic(done + 1, y, size)
+      prove matrix.row_in(rows, 0, width, done) == matrix.row_in(before, 0, width, done)
+    }
   }
 
   true
+}
+
+// Whether line y has this ending, and row y has its crossings.
+spec fn has_line(rows: [u8], text: [u8], width: Size, ending: [u8], y: Int) -> Bool {
+  at = y * (width + ending.size)
+  at >= 0
+    and appears_at(text, ending, at + width)
+    and reads_as(text[at..at + width], matrix.row_in(rows, 0, width, y))
+}
+
+// Whether a line has nothing but crossings, and they're those of the row.
+spec fn reads_as(line: [u8], row: [u8]) -> Bool {
+  every x, c in line { stands_for(c, matrix.is_set(row, x)) }
+}
+
+spec fn stands_for(c: u8, is_on_top: Bool) -> Bool {
+  if is_on_top { c is '#' | '1' } else { c is '.' | '0' }
 }
 
 inline fn is_crossing(c: u8) -> Bool { (c == '#') | (c == '.') | ((c | 1) == '1') }
@@ -88,25 +121,70 @@ inline fn is_crossing(c: u8) -> Bool { (c == '#') | (c == '.') | ((c | 1) == '1'
 simd fn parse_row(line: [u8], edit row: [u8]) -> Bool {
   require row.size == matrix.size_for(line.size)
 
+  claim result == line.all(c => c is '#' | '1' | '.' | '0')
+  claim if result { reads_as(line, row) }
+
   var strays = u64(0)
   whole = line.size / 64
   for i in 0..whole {
-    row.store_le64(8 * i, parse_word(line.chunk(i, 64), edit strays))
+    invariant (strays == 0) == every x in 0..64 * i { is_crossing(line[x]) }
+    invariant has_odd_ones(row, line, 64 * i)
+
+    spec before = row
+    word = parse_word(line.chunk(i, 64), edit strays)
+    row.store_le64(8 * i, word)
+    proof one_more_word(row, before, line, word, i)
   }
 
   if 64 * whole < line.size {
     var last = [u8('.'); 64]
     last[..line.size - 64 * whole].copy_from(line[64 * whole..])
-    bytes = parse_word(last, edit strays).le_bytes()
+    spec before = row
+    word = parse_word(last, edit strays)
+    bytes = word.le_bytes()
     row[8 * whole..].copy_from(bytes[..row.size - 8 * whole])
+    prove every x in 64 * whole..line.size { line[x] == last[x - 64 * whole] }
+    proof one_more_word(row, before, line, word, whole)
   }
 
   strays == 0
 }
 
+// Whether the row's first bits are set just where the line's characters are odd.
+spec fn has_odd_ones(row: [u8], line: [u8], count: Int) -> Bool {
+  every x in 0..min(count, line.size) { matrix.is_set(row, x) == ((line[x] & 1) == 1) }
+}
+
+proof fn one_more_word(row: [u8], before: [u8], line: [u8], word: u64, i: Int) {
+  require 0 <= 8 * i <= row.size == before.size, line.size <= 8 * row.size
+  require has_odd_ones(before, line, 64 * i), row[..8 * i] == before[..8 * i]
+  require every k in 0..8 {
+    8 * i + k >= row.size or row[8 * i + k] == u8.wrap(word >> (8 * k))
+  }
+
+  require every k in 0..min(64, line.size - 64 * i) {
+    has_bit(word, k ^ 7) == ((line[64 * i + k] & 1) == 1)
+  }
+
+  claim has_odd_ones(row, line, 64 * i + 64)
+
+  prove every x in 0..64 * i { matrix.is_set(row, x) == matrix.is_set(before, x) }
+  prove every x in 64 * i..min(64 * i + 64, line.size) {
+    matrix.is_set(row, x) == ((line[x] & 1) == 1)
+  } by {
+    k = x - 64 * i
+    prove row[8 * i + k / 8] == u8.wrap(word >> (8 * (k / 8)))
+    prove has_bit(word, k ^ 7) == ((line[64 * i + k] & 1) == 1)
+    prove has_bit(word, k ^ 7) == has_bit(u8.wrap(word >> (8 * (k / 8))), 7 - k % 8) by bits
+  }
+}
+
 // Returns eight bytes of a row, and sets a bit of `strays` for each character that's no crossing.
 inline fn parse_word(text: [u8], edit strays: u64) -> u64 {
   require text.size == 64
+
+  claim every k, c in text { has_bit(result, k ^ 7) == ((c & 1) == 1) }
+  claim (strays == 0) == (old strays == 0 and every c in text { is_crossing(c) })
 
   var chars = [u8(0); 64], turned = [u8(0); 64], on_top = u64(0), bad = u64(0)
   for k in 0..64 { chars[k] = text[k] }
@@ -119,6 +197,12 @@ inline fn parse_word(text: [u8], edit strays: u64) -> u64 {
 
   for k in 0..64 {
     bad |= if is_crossing(chars[k]) { 0 } else { u64(1) << k }
+  }
+
+  prove every k in 0..64 { has_bit(on_top, k) == ((turned[k] & 1) == 1) }
+  prove every k in 0..64 { turned[k] == text[k ^ 7] }
+  prove every k in 0..64 { 0 <= k ^ 7 < 64 and turned[k ^ 7] == text[k] } by {
+    prove (k ^ 7) ^ 7 == k
   }
 
   strays |= bad
