@@ -11,6 +11,9 @@ import ./pbm
 import ./report
 import ./text_grid
 
+// Every file is written by `output.save`, which is all or nothing.
+claim never uses files except [files.read, output.save]
+
 // Packs a weaving design as its distinct threads, a crossing table and two sequences of repeats.
 // A file named - is standard input or output.
 type Command =
