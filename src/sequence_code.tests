@@ -45,7 +45,9 @@ test "a group that doesn't exist is refused" {
 }
 
 test "a repeat that's shorter than its body is refused" {
-  expect decoded(encoded([repeat([:straight(0, 3)], 3)], 4), 3, 4) fails Malformed {}
+  // `write` can't be given one. These are repeats of 3 threads, whose bodies are 1-3 and 1-4.
+  expect decoded([0b1_10_011_1_0, 0b1_00_10_000], 3, 4) == [repeat([:straight(0, 2)], 3)]
+  expect decoded([0b1_10_011_1_0, 0b1_00_11_000], 3, 4) fails Malformed {}
 }
 
 test "a count that's too large for a Size is refused" {
