@@ -19,6 +19,8 @@ fn check_groups(threads: [List<Bool>], groups: [Size], group_count: Size) {
   expect groups.size == threads.size
   expect Set.of(groups).size == group_count
   for a in 0..threads.size {
+    // They're numbered as they first appear.
+    expect groups[a] <= (groups[..a].max() else -1) + 1
     for b in 0..a {
       expect (groups[a] == groups[b]) == (threads[a] == threads[b])
     }

@@ -64,6 +64,20 @@ test "an irregular file ends the same way in batches" (at: u16, size: u8, is_tex
   }
 }
 
+test "a file that shrinks while it's read is refused" {
+  picture = plain_picture(woven(16, 100, 1))
+  io.save("design", picture)
+  var input = open("design")
+  input.batch_size = 16
+  io.open_to_write("design").resize(picture.size - each(1, 2, 100))
+  expect pbm.read_design(input) fails io.Error { reason: :busy, .. }
+}
+
+test "a row that's wider than a piece of the picture is read whole" {
+  design = noise(8 * 32 * 1024 + 9, 2, 1)
+  expect outcome(plain_picture(design), batch_size) == :factors(factorize(design))
+}
+
 test "a byte-order mark is only dropped at the start of a file" {
   for line in 1..12 {
     text = "#.\n".repeat(line) + "\u{feff}#.\n"

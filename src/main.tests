@@ -94,6 +94,7 @@ test "a bad text grid is refused, and says where" with scenarios {
     ("#".repeat(70) + " " + "#".repeat(70), "line 1, column 71: expected #, ., 1 or 0"),
     ("##\n#\n", "line 2 has 1 crossing, but line 1 has 2"),
     ("##\n###\n", "line 2 has 3 crossings, but line 1 has 2"),
+    ("##\n\n##\n", "line 2 is blank"),
     ("##\n\n\n##\n", "line 2 is blank"),
   )
 

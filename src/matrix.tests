@@ -4,6 +4,14 @@ test "the first column is the first byte's highest bit" {
   expect grid_of(10, 1, (x, _) => x == 0 or x == 9).row(0) == [0x80, 0x40]
 }
 
+// Most of the other tests rely on this comparison.
+test "matrices differ if any crossing or either side does" {
+  blank = grid_of(9, 2, (_, _) => false)
+  (flaw_x, flaw_y) = (each(0..9), each(0..2))
+  expect blank != grid_of(9, 2, (x, y) => x == flaw_x and y == flaw_y)
+  expect blank != grid_of(10, 2, (_, _) => false) and blank != grid_of(9, 3, (_, _) => false)
+}
+
 test "with_rows matches a plain version" (width: u8, picks: List<u8>, seed: u64) {
   grid = noise(width, 7, seed)
   rows: List<Size> = picks.map(pick => Size(pick % 7))

@@ -3,7 +3,9 @@ import crc
 import server/scenarios {
   CommandResult, check_all_or_nothing, check_concurrent, read_file_bytes, run_command,
 }
-import ./samples { noise, plain_text, rows_of }
+import system { FakeDisk }
+import ./samples { drawn, noise, plain_text, rows_of }
+import ./threads { Threads }
 
 // Saves as many rows of noise as its second argument says.
 fn save_noise() -> u8 {
@@ -60,4 +62,21 @@ test "jobs follow one another to the file's end, between syncs" (head: u8, piece
   }
 
   expect covered == Int(head) + 2 * design.height()
+}
+
+// Its few rows are all kept, so each piece is a job, and syncs come between them.
+fn stripes() -> Contents {
+  order = Threads.of(List.filled_by(100, y => Size(y % 2)))
+  Contents { rows: columns.Columns.new(drawn(["#.", ".#"]), order), form: :text }
+}
+
+test "a sync that fails partway fails the save, though the last one would pass"
+    with Fs, Disk, FileInfo, FileControl = FakeDisk.new() {
+  io.save("cloth", "old")
+  Disk.sync.answer_next(:failed(:full))
+  expect save("cloth", stripes(), piece_size: 8) fails io.Error { reason: :full, .. }
+  expect io.read("cloth") == "old" and io.list_names(".") == ["cloth"]
+
+  save("cloth", stripes(), piece_size: 8)
+  expect io.read("cloth") == "#.\n.#\n".repeat(50)
 }

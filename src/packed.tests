@@ -79,6 +79,14 @@ test "a file with a good checksum and impossible contents is refused" {
   expect decoded(with_checksum(contents)) fails :damaged
 }
 
+test "a file with more shafts than ends, or more lifts than picks, is refused" {
+  // Each sequence lists one thread, of the first group.
+  sequences: [u8; 2] = [0b1_00_1_0_1_00, 0b1_0_000000]
+  expect decoded(with_checksum(concat(["WEAV", [1, 1, 1, 1, 1], sequences, [0]]))) succeeds
+  expect decoded(with_checksum(concat(["WEAV", [1, 1, 1, 2, 1], sequences, [0, 0]]))) fails :damaged
+  expect decoded(with_checksum(concat(["WEAV", [1, 1, 1, 1, 2], sequences, [0]]))) fails :damaged
+}
+
 test "a table of the wrong size is refused, even with a good checksum" {
   contents = twill()
   expect decoded(with_checksum(contents[..contents.size - 1])) fails :damaged

@@ -32,8 +32,20 @@ def check(name, shafts, lifts, max_size, *unpack_options):
     assert filecmp.cmp(name, AGAIN, shallow=False), "it came back changed"
     assert f"shafts: {shafts:,}\nlifts:  {lifts:,}\n" in report, report
     assert size <= max_size, f"it should fit in {max_size:,} bytes"
+    check_damage(size)
     for path in (name, PACKED, AGAIN):
         os.remove(path)
+
+
+def check_damage(size):
+    """A large packed file is read in pieces, and one wrong bit in any of them has to show."""
+    with open(PACKED, "r+b", buffering=0) as file:
+        for at in (size // 3, 2 * size // 3, size - 5):
+            byte = os.pread(file.fileno(), 1, at)
+            os.pwrite(file.fileno(), bytes([byte[0] ^ 128]), at)
+            done = subprocess.run([os.environ["PROGRAM"], "show", PACKED], capture_output=True)
+            assert (done.returncode, done.stdout) == (1, b""), f"damage at byte {at} was accepted"
+            os.pwrite(file.fileno(), byte, at)
 
 
 def save_picture(name, ends, picks, rows):
