@@ -60,11 +60,8 @@ pub inline fn Writer.put(edit self, number: Int, width: Int) {
   }
 
   word = u64.wrap(number) & ((u64(1) << width) - 1)
-  prove if 0 <= number < 1 << width { word == number }
   if width > 32 { @put_lowest(word >> 32, width - 32) }
-  spec between = self
   @put_lowest(word & 0xffff_ffff, min(width, 32))
-  proof adds_halves(self, between, old self, word, width)
 }
 
 inline fn Writer.put_lowest(edit self, word: u64, width: Int) {
@@ -110,18 +107,11 @@ pub fn Writer.finish(take self) -> List<u8> {
   claim result.size == (old @size() + 7) / 8
   claim every data: List<u8> {
     if result.is_prefix_of(data) { (old self).begins(data) }
-  } by {
-    is_finished(old self, result, data)
   }
 
   (word, pending) = (@word, @pending)
   var bytes = take @bytes
   for k in 0..(pending + 7) / 8 {
-    invariant bytes.size == old @bytes.size + k and bytes[..old @bytes.size] == old @bytes
-    invariant every j in 0..k {
-      bytes[old @bytes.size + j] == u8.wrap((word <<% (64 - pending)) >> (56 - 8 * j))
-    }
-
     bytes.push(u8.wrap((word <<% (64 - pending)) >> (56 - 8 * k)))
   }
 

@@ -16,10 +16,7 @@ pub fn of_pieces(pieces: [List<u8>]) -> u32 {
 
   var sum = u32(0)
   for i, own in parallel.map(pieces, piece => crc.crc32c(0, piece)) {
-    invariant sum == crc.crc32c_of(0, joined(pieces[..i]))
-
     sum = shifted(sum, pieces[i].size) ^ own
-    prove joined(pieces[..i + 1]) == joined(pieces[..i]) + pieces[i]
     proof of_two_pieces(joined(pieces[..i]), pieces[i])
   }
 
@@ -51,7 +48,6 @@ fn shifted(sum: u32, bytes_after: Int) -> u32 {
   var product = sum, factor = one >> 8, rest = bytes_after
   spec var done = 0
   spec var step = 8
-  proof powers_of_x(8)
   while rest > 0 {
     invariant done >= 0 and step > 0 and rest >= 0 and done + rest * step == 8 * bytes_after
     invariant product == raised(sum, done) and factor == raised(one, step)
@@ -59,7 +55,6 @@ fn shifted(sum: u32, bytes_after: Int) -> u32 {
     proof times_a_power(sum, done, step)
     proof times_a_power(one, step, step)
     spec done += if rest % 2 == 1 { step } else { 0 }
-    prove rest * step == rest / 2 * (2 * step) + if rest % 2 == 1 { step } else { 0 }
     spec step = 2 * step
     if rest % 2 == 1 { product = times(product, factor) }
     factor = times(factor, factor)

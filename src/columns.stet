@@ -103,7 +103,6 @@ pub inline fn Columns.row(self, y: Size, band: Band) -> [u8] {
   size = matrix.size_for(@width())
   if @starts[column] != not_kept { return @kept[@starts[column]..][..size] }
 
-  prove holds(band.rows, column % band_width * size, @source, column)
   band.rows.chunk(column % band_width, size)
 }
 
@@ -124,8 +123,6 @@ pub simd fn Columns.copy_rows(self, first: Size, edit out: [u8], edit band: Band
 
       spec before = out
       out[at..at + short_row_size].copy_from(@kept[@order.get(y) * size..][..short_row_size])
-      prove @starts[@order.at(y)] == @order.at(y) * size
-      prove holds(@kept, @order.at(y) * size, @source, @order.at(y))
       proof one_more_row(self, before, out, first, y)
       (y, at) = (y + 1, at + size)
     }
@@ -133,12 +130,9 @@ pub simd fn Columns.copy_rows(self, first: Size, edit out: [u8], edit band: Band
 
   while at < out.size {
     invariant y >= first and at == (y - first) * size and @has_rows(out, first, at)
-    invariant @may_use(band)
 
-    spec before = out
     @reach(y, edit band)
     out[at..at + size].copy_from(@row(y, band))
-    proof one_more_row(self, before, out, first, y)
     (y, at) = (y + 1, at + size)
   }
 }
@@ -160,7 +154,6 @@ fn Band.load(edit self, source: Matrix, number: Size) {
   @rows.truncate(size)
   @rows.grow_to(size, 0)
   transpose(source, area, edit @rows)
-  proof transposes_band(@rows, source, area, number)
   @number = number
 }
 
@@ -195,9 +188,6 @@ fn keep(source: Matrix, is_kept: [Bool]) -> (List<u8>, List<Int>) {
   }
 
   bounds.push(total)
-  prove every band, bound in bounds {
-    bound == size_before(is_kept, min(band * band_width, source.width), size)
-  }
 
   var kept = List.filled(total + short_row_size, u8(0))
   parallel.parts(edit kept, bounds, (number, edit rows) => {
@@ -207,10 +197,6 @@ fn keep(source: Matrix, is_kept: [Bool]) -> (List<u8>, List<Int>) {
 
     keep_band(source, number, is_kept, starts, bounds[number], edit rows)
   })
-
-  prove if is_kept.all(is_this_kept => is_this_kept) {
-    every x in 0..source.width { size_before(is_kept, x, size) == x * size }
-  }
 
   (kept, starts)
 }
@@ -252,10 +238,6 @@ inline fn keep_band(
 
   if rows.size == (area.right - area.left) * size {
     transpose(source, area, edit rows)
-    proof transposes_band(rows, source, area, number)
-    prove every x in left..right {
-      if is_kept[x] { starts[x] - base == (x - left) * size }
-    }
   } else if not rows.is_empty() {
     var band = Band.new()
     band.load(source, number)
@@ -268,7 +250,6 @@ inline fn keep_band(
       }
 
       if not is_kept[x] { continue }
-      prove holds(band.rows, (x - left) * size, source, x)
       rows[starts[x] - base..][..size].copy_from(band.rows.chunk(x - area.left, size))
     }
   }

@@ -98,9 +98,6 @@ inline fn Contents.fill_lines(self, at: Size, edit out: [u8], edit band: Band) -
   if @form is :bits and x == 0 and out.size >= line_size {
     size = out.size / line_size * line_size
     @rows.copy_rows(y, edit out[..size], edit band)
-    prove every i in 0..size { out[i] == @byte(@head.size + at + i) } by {
-      division_is_unique(at + i, line_size, y + i / line_size, i % line_size)
-    }
 
     return size
   }
@@ -108,17 +105,11 @@ inline fn Contents.fill_lines(self, at: Size, edit out: [u8], edit band: Band) -
   size = min(line_size - x, out.size)
   @rows.reach(y, edit band)
   row = @rows.row(y, band)
-  prove every column in 0..@rows.width() { matrix.is_set(row, column) == @rows.at(column, y) } by {
-    prove row[column / 8] == @rows.byte(column / 8, y)
-  }
+  prove every column in 0..@rows.width() { matrix.is_set(row, column) == @rows.at(column, y) }
 
   match @form {
     :bits => out[..size].copy_from(row[x..x + size])
     :text => text_grid.format_line(row, @rows.width(), x, edit out[..size])
-  }
-
-  prove every i in 0..size { out[i] == @byte(@head.size + at + i) } by {
-    division_is_unique(at + i, line_size, y, x + i)
   }
 
   size
@@ -132,8 +123,6 @@ pub fn Contents.next_break(self, at: Int) -> Int {
   if at >= @body_size() { return @body_size() }
   if at <= @head.size { return at }
   end = @rows.end_of_band((at - 1 - @head.size) / @line_size()) else return at
-  proof quotient_bound(at - 1 - @head.size, @line_size(), @rows.height())
-  proof quotient_bound(at - 1 - @head.size, @line_size(), end)
   @head.size + end * @line_size()
 }
 

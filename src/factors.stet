@@ -68,12 +68,6 @@ pub proof fn picks_are_grouped_exactly(design: Factorizer, a: Size, b: Size) {
     == every x in 0..design.ends() { design.at(x, a) == design.at(x, b) }
 
   if every x in 0..design.ends() { design.at(x, a) == design.at(x, b) } {
-    prove every x in 0..design.ends() {
-      matrix.is_set(design.pick(a), x) == matrix.is_set(design.pick(b), x)
-    } by {
-      prove design.at(x, a) == design.at(x, b)
-    }
-
     matrix.same_row(design.pick(a), design.pick(b), design.ends())
   }
 }
@@ -195,17 +189,14 @@ pub simd fn Batch.add_picks(edit self, rows: [u8], known: Factorizer) {
     }
 
     prove @is_lift_for(lift, row)
-    prove every i in 0..y { @is_lift_for(lifts[i], rows.chunk(i, size)) }
     lifts[y] = lift
     earlier = replace(edit last_seen[lift % 256], y)
     y += 1
 
     // In a repeat, the next rows are those that followed this one before.
     if earlier < y - 1 and lifts[earlier] == lift {
-      spec looked_up = lifts
       count = matching_rows(rows, size, y, earlier + 1)
       for i in 0..count {
-        invariant every j in 0..y { lifts[j] == looked_up[j] }
         invariant every j in 0..y + i { @is_lift_for(lifts[j], rows.chunk(j, size)) }
 
         lifts[y + i] = lifts[earlier + 1 + i]
@@ -307,6 +298,8 @@ pub fn Factorizer.finish(take self) -> Factors {
 
   Factorizer { lifts, weft } = take self
   (first_ends, warp) = number_shafts(shafts.first_alike(lifts.distinct))
+
+  // A shaft's first end can stand for all of its ends.
   prove every x in 0..ends {
     shafts.are_alike(lifts.distinct, first_ends.at(warp.at(x)), x)
   }
@@ -345,10 +338,6 @@ proof fn distinct_picks_decide(design: Factorizer, a: Int, b: Int) {
     == every y in 0..design.picks() { design.at(a, y) == design.at(b, y) }
 
   lifts = design.lifts.distinct
-  prove every y in 0..design.picks() {
-    design.at(a, y) == lifts.at(a, design.weft.at(y))
-      and design.at(b, y) == lifts.at(b, design.weft.at(y))
-  }
 
   if every y in 0..design.picks() { design.at(a, y) == design.at(b, y) } {
     prove every lift in 0..lifts.height() { lifts.at(a, lift) == lifts.at(b, lift) } by {

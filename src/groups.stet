@@ -72,6 +72,8 @@ pub fn Groups.merge(edit self, take other: Groups) -> List<Size> {
   var groups = List<Size>(), fresh = List<Size>()
   for i, link in other.links {
     invariant groups.size == i
+
+    // The fresh rows get the next numbers, in order.
     invariant every k, j in fresh {
       j < i and groups[j] == @links.size + k and every l in 0..k { fresh[l] < j }
     }
@@ -99,10 +101,6 @@ pub fn Groups.merge(edit self, take other: Groups) -> List<Size> {
     invariant every group, link in @links { link.hash == hash_of(@distinct.row(group)) }
 
     enter(edit @links, edit @newest, other.links[i].hash)
-  }
-
-  prove every group in old @distinct.height()..@distinct.height() {
-    groups[fresh[group - old @distinct.height()]] == group
   }
 
   groups

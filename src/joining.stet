@@ -13,10 +13,6 @@ pub proof fn piece_is_at_its_offset(pieces: [List<u8>], k: Int) {
   claim offset(pieces, k) + pieces[k].size == offset(pieces, k + 1) <= joined(pieces).size
   claim pieces[k] == joined(pieces)[offset(pieces, k)..offset(pieces, k + 1)]
   claim offset(pieces, 0) == 0 and offset(pieces, pieces.size) == joined(pieces).size
-
-  prove pieces[..k + 1] == pieces[..k] + [pieces[k]] and pieces == pieces[..k + 1] + pieces[k + 1..]
-  prove joined(pieces[..k + 1]) == joined(pieces[..k]) + pieces[k]
-  prove joined(pieces) == joined(pieces[..k + 1]) + joined(pieces[k + 1..])
 }
 
 pub proof fn cut_ending(before: [List<u8>], pieces: [List<u8>], ending: [u8]) {
@@ -26,9 +22,5 @@ pub proof fn cut_ending(before: [List<u8>], pieces: [List<u8>], ending: [u8]) {
   require before[last] == pieces[last] + ending
 
   claim joined(before) == joined(pieces) + ending
-  claim every k in 0..pieces.size { offset(pieces, k) == offset(before, k) } by {
-    prove pieces[..k] == before[..k]
-  }
-
-  prove before == before[..last] + [before[last]] and pieces == pieces[..last] + [pieces[last]]
+  claim every k in 0..pieces.size { offset(pieces, k) == offset(before, k) }
 }

@@ -82,17 +82,11 @@ pub fn Matrix.of_blocks(take blocks: List<List<u8>>, start: Size, width: Size) -
 
   size = size_for(width)
   var places = List<Place>()
-  proof joining.piece_is_at_its_offset(blocks, 0)
   for block, bytes in blocks {
     invariant are_placed(places, blocks, start, width)
-    invariant start + places.size * size == if block == 0 { start } else { offset(blocks, block) }
 
-    proof joining.piece_is_at_its_offset(blocks, block)
     var at = if block == 0 { start } else { 0 }
     while at < bytes.size {
-      invariant are_placed(places, blocks, start, width)
-      invariant at <= bytes.size and start + places.size * size == offset(blocks, block) + at
-
       proof next_row(blocks, start, width, block, at, places.size)
       if not is_row(bytes[at..].first_items(size), width) { return none }
       places.push(Place { block, at })

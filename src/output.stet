@@ -132,9 +132,6 @@ fn write_stretch(
 
   var done = start, share = u32(0)
   while done < end {
-    invariant start <= done <= end and has_written(start, done) and file.rows.may_use(band)
-    invariant if file.has_checksum { share == checksum.share_of(file.body(), start, done) }
-
     edit bytes = buffer.first_items(end - done)
     share ^= file.fill(done, edit bytes, edit band)
     draft.write_at(done, bytes)

@@ -105,12 +105,9 @@ pub fn encode(outline: Outline, take design: Factors) -> Contents {
   sequence_code.write(edit sequences, outline.warp, outline.shafts)
   sequence_code.write(edit sequences, outline.weft, outline.lifts)
 
-  prove if design.has_crossings() { outline.is_sound() } by {
-    prove design.warp.at(0) < outline.shafts and design.weft.at(0) < outline.lifts
-  }
+  prove if design.has_crossings() { outline.is_sound() }
 
   code = sequences.finish()
-  prove outline.is_code(code)
   file = Contents {
     head: concat([header, code]),
     rows: design.into_table(),
@@ -136,13 +133,6 @@ pub fn piece_bounds(first_bytes: [u8], file_size: Size, piece_size: Size) -> Lis
 
   var header = cursor.new(first_bytes[min(magic.size + 1, first_bytes.size)..])
   counts = read_counts(edit header) catch _ { return [0, file_size] }
-  prove every written: Outline {
-    if written.is_sound() and written.header().is_prefix_of(first_bytes) {
-      counts == written.counts()
-    }
-  } by {
-    prove written.count_bytes().is_prefix_of(first_bytes[magic.size + 1..])
-  }
 
   row_size = matrix.size_for(counts.lifts)
   end = file_size - checksum.size
@@ -157,7 +147,6 @@ pub fn piece_bounds(first_bytes: [u8], file_size: Size, piece_size: Size) -> Lis
     }
 
     cut = end - (counts.shafts - shaft) * row_size
-    proof index_splits(shaft, 0, row_size)
     if cut >= first_bytes.size { bounds.push(cut) }
   }
 
@@ -188,17 +177,11 @@ pub fn decode(take pieces: List<List<u8>>) -> Packed fails Refusal {
 
   if not pieces[0].starts_with(magic) { fail :not_packed }
   edit last = pieces[pieces.size - 1]
-  prove every written: Outline {
-    if written.is_in(joined(old pieces)) and written.is_cut_between_rows(old pieces) {
-      last.size >= checksum.size
-    }
-  }
 
   stored = last.le32(last.size - checksum.size) else fail :damaged
   spec ending = last[last.size - checksum.size..]
   last.truncate(last.size - checksum.size)
   proof joining.cut_ending(old pieces, pieces, ending)
-  prove has_right_checksum(joined(old pieces)) == (stored == crc.crc32c_of(0, joined(pieces)))
   prove every written: Outline {
     if written.is_in(joined(old pieces)) and written.is_cut_between_rows(old pieces) {
       written.has_fields_in(pieces)
@@ -232,8 +215,6 @@ fn read_counts(edit header: cursor.Cursor) -> Counts {
         and result == written.counts()
         and header.rest == (old header.rest)[written.count_bytes().size..]
     }
-  } by {
-    counts_read_back(old header.rest, written)
   }
 
   ends = header.varint_size()

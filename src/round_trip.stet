@@ -44,7 +44,6 @@ fn bytes_of(file: Contents) -> List<u8> {
 
   var body = List.filled(file.body_size(), u8(0)), band = Band.new()
   sum = file.fill(0, edit body, edit band)
-  proof checksum.shares_make_checksum(file.body())
   concat([body, sum.le_bytes()])
 }
 
@@ -55,24 +54,7 @@ fn cut(file: [u8], bounds: [Size]) -> List<List<u8>> {
   claim every k, bound in bounds { offset(result, k) == bound }
 
   pieces = List.filled_by(bounds.size - 1, k => file[bounds[k]..bounds[k + 1]].list())
-  prove every k, bound in bounds { joined(pieces[..k]) == file[..bound] } by {
-    joins_again(file, bounds, pieces, k)
-  }
+  prove every k, bound in bounds { joined(pieces[..k]) == file[..bound] }
 
-  prove pieces[..bounds.size - 1] == pieces
   pieces
-}
-
-proof fn joins_again(file: [u8], bounds: [Size], pieces: [List<u8>], k: Int) {
-  require bounds.size == pieces.size + 1, bounds[0] == 0, 0 <= k <= pieces.size
-  require every i, piece in pieces {
-    bounds[i] <= bounds[i + 1] <= file.size and piece == file[bounds[i]..bounds[i + 1]]
-  }
-
-  claim bounds[k] <= file.size and joined(pieces[..k]) == file[..bounds[k]]
-
-  if k > 0 {
-    joins_again(file, bounds, pieces, k - 1)
-    prove pieces[..k] == pieces[..k - 1] + [pieces[k - 1]]
-  }
 }

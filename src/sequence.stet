@@ -63,8 +63,6 @@ pub fn length_of(parts: [Part]) -> Size {
 
   var total: Size = 0
   for i, part in parts {
-    invariant if are_sound(parts) { total == threads_of(parts[..i]).size }
-
     proof one_more_part(parts, i)
     total += match part {
       :listed(threads) => threads.size()
@@ -103,18 +101,14 @@ fn planes_in(parts: [Part]) -> Int {
   claim 1 <= result <= 8 and are_below(threads_of(parts), 1 << (8 * result))
 
   var count = 1
-  for i, part in parts {
-    invariant 1 <= count <= 8 and are_below(threads_of(parts[..i]), 1 << (8 * count))
-
+  for part in parts {
     needed = match part {
       :listed(threads) => threads.planes.size
       :straight(first, last) => planes_for(max(first, last))
       :repeat(body, _) | :reversal(body, _) => planes_in(body)
     }
 
-    proof if part is :listed(listed) { threads.items_fit(listed) }
     proof part_is_below(part, 1 << (8 * needed))
-    proof one_more_part(parts, i)
     count = max(count, needed)
   }
 
@@ -127,7 +121,6 @@ fn add_parts(edit bytes: List<u8>, parts: [Part], plane: Int) {
 
   for i, part in parts {
     invariant bytes == old bytes + plane_of(threads_of(parts[..i]), plane)
-    invariant every j in 0..i { parts[j].is_sound() }
 
     start = bytes.size
     spec before = bytes
@@ -145,9 +138,6 @@ fn add_parts(edit bytes: List<u8>, parts: [Part], plane: Int) {
         proof makes_reversal(bytes, before, threads_of(body), turn, plane)
       }
     }
-
-    prove bytes == before + plane_of(part.threads(), plane)
-    proof one_more_part(parts, i)
   }
 }
 

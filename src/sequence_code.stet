@@ -125,7 +125,6 @@ fn write_parts(edit out: Writer, parts: [Part], width: ThreadBits, levels: Size)
       }
     }
 
-    spec before = out
     proof sequence.part_of_parts(parts, i, 1 << width)
     proof sequence.fields_are_below(part, 1 << width)
     match part {
@@ -150,13 +149,6 @@ fn write_parts(edit out: Writer, parts: [Part], width: ThreadBits, levels: Size)
         write_parts(edit out, body, width, levels - 1)
       }
     }
-
-    prove out.size() == before.size() + part_bits(part, width, levels - 1)
-    prove every data: List<u8> {
-      if out.begins(data) {
-        before.begins(data) and spells_part(data, before.size(), part, width, levels - 1)
-      }
-    }
   }
 }
 
@@ -172,19 +164,12 @@ fn write_threads(edit out: Writer, threads: Threads, width: ThreadBits) {
     while done + 4 <= bytes.size {
       invariant 0 <= done <= bytes.size and has_written(out, old out, threads, done, width)
 
-      spec before = out
-      prove every i in done..done + 4 { bytes[i] == threads.at(i) }
       write_four(edit out, bytes[done..done + 4], width)
-      proof four_more_threads(out, before, old out, threads, done, width)
       done += 4
     }
   }
 
-  for i in done..threads.size() {
-    invariant has_written(out, old out, threads, i, width)
-
-    out.put(threads.get(i), width)
-  }
+  for i in done..threads.size() { out.put(threads.get(i), width) }
 }
 
 inline fn write_four(edit out: Writer, threads: [u8], width: ThreadBits) {
@@ -266,12 +251,10 @@ fn read_parts(
       }
     } by {
       sequence.one_more_part(written, i)
-      sequence.part_of_parts(written, i, group_count)
     }
 
     (part, length) = read_part(edit input, room - total, group_count, levels - 1)
     if length > room - total { fail Malformed {} }
-    prove threads_of(parts + [part]) == threads_of(parts) + part.threads()
     parts.push(part)
     total += length
   }
@@ -291,9 +274,7 @@ inline fn read_part(
     result.0.is_sound() and 0 < result.1 == result.0.threads().size
   }
 
-  claim if succeeds { are_below(result.0.threads(), group_count) } by {
-    sequence.part_is_below(result.0, group_count)
-  }
+  claim if succeeds { are_below(result.0.threads(), group_count) }
 
   claim every written: Part {
     if is_next(old input, written, room, group_count, levels) {

@@ -31,7 +31,6 @@ pub fn first_alike(rows: Matrix) -> List<Size> {
   var groupings =
     parallel.filled_by(parts, part => group_by_blocks(rows, bounds[part], bounds[part + 1]))
   prove bounds[0] == 0 and bounds[parts] == blocks
-  prove every part in 0..parts { bounds[part] <= bounds[part + 1] } by { cases parts }
 
   var firsts = groupings.remove(0)
   for i, other in groupings {
@@ -39,10 +38,8 @@ pub fn first_alike(rows: Matrix) -> List<Size> {
 
     var keys = List<u8>()
     keys.put_le64s(other, first => u64(first))
-    spec before = firsts
     split(edit firsts, keys, 8)
     proof firsts_are_keys(keys, other, rows, bounds[i + 1], bounds[i + 2])
-    proof splits_by_blocks(firsts, before, keys, 8, rows, 0, bounds[i + 1], bounds[i + 2])
   }
 
   firsts
@@ -68,10 +65,8 @@ fn group_by_blocks(rows: Matrix, first_block: Size, end_block: Size) -> List<Siz
     columns.grow_to(rows.width * size, 0)
     edit keys = columns[..rows.width * size]
     transpose(rows, area, edit keys)
-    spec before = firsts
     split(edit firsts, keys, size)
     proof columns_are_keys(keys, rows, area, block)
-    proof splits_by_blocks(firsts, before, keys, size, rows, first_block, block, block + 1)
   }
 
   firsts

@@ -83,15 +83,9 @@ pub simd fn parse_lines(text: [u8], width: Size, ending: [u8], edit rows: List<u
     invariant rows.size == count * size
       and every done in 0..y { has_line(rows, text, width, ending, done) }
 
-    spec before = rows
     line = text.chunk(y, stride)
     if not (parse_row(line[..width], edit rows.chunk(y, size)) and line[width..] == ending) {
       return false
-    }
-
-    prove every done in 0..y { has_line(rows, text, width, ending, done) } by {
-      mul_monotonic(done + 1, y, size)
-      prove matrix.row_in(rows, 0, width, done) == matrix.row_in(before, 0, width, done)
     }
   }
 
@@ -128,7 +122,6 @@ simd fn parse_row(line: [u8], edit row: [u8]) -> Bool {
   whole = line.size / 64
   for i in 0..whole {
     invariant (strays == 0) == every x in 0..64 * i { is_crossing(line[x]) }
-    invariant has_odd_ones(row, line, 64 * i)
 
     spec before = row
     word = parse_word(line.chunk(i, 64), edit strays)
@@ -168,12 +161,10 @@ proof fn one_more_word(row: [u8], before: [u8], line: [u8], word: u64, i: Int) {
 
   claim has_odd_ones(row, line, 64 * i + 64)
 
-  prove every x in 0..64 * i { matrix.is_set(row, x) == matrix.is_set(before, x) }
   prove every x in 64 * i..min(64 * i + 64, line.size) {
     matrix.is_set(row, x) == ((line[x] & 1) == 1)
   } by {
     k = x - 64 * i
-    prove row[8 * i + k / 8] == u8.wrap(word >> (8 * (k / 8)))
     prove has_bit(word, k ^ 7) == ((line[64 * i + k] & 1) == 1)
     prove has_bit(word, k ^ 7) == has_bit(u8.wrap(word >> (8 * (k / 8))), 7 - k % 8) by bits
   }
@@ -200,10 +191,6 @@ inline fn parse_word(text: [u8], edit strays: u64) -> u64 {
   }
 
   prove every k in 0..64 { has_bit(on_top, k) == ((turned[k] & 1) == 1) }
-  prove every k in 0..64 { turned[k] == text[k ^ 7] }
-  prove every k in 0..64 { 0 <= k ^ 7 < 64 and turned[k ^ 7] == text[k] } by {
-    prove (k ^ 7) ^ 7 == k
-  }
 
   strays |= bad
   on_top
@@ -221,11 +208,7 @@ pub simd fn format_line(row: [u8], width: Size, start: Size, edit out: [u8]) {
   end = min(start + out.size, width)
   first_word = min(start.round_up(8), end)
   word_count = (end - first_word) / 64
-  for x in start..first_word {
-    invariant has_chars(out, row, start, x)
-
-    out[x - start] = char_at(row, x)
-  }
+  for x in start..first_word { out[x - start] = char_at(row, x) }
 
   for i in 0..word_count {
     invariant has_chars(out, row, start, first_word + 64 * i)

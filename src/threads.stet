@@ -67,9 +67,7 @@ pub fn Threads.of(threads: [Size]) -> Threads {
 
 pub fn Threads.of_bytes(take bytes: List<u8>) -> Threads {
   claim result.size() == old bytes.size
-  claim every i, byte in old bytes { result.at(i) == byte } by {
-    bytes_make_thread(result.planes, i, byte)
-  }
+  claim every i, byte in old bytes { result.at(i) == byte }
 
   Threads { planes: [bytes] }
 }
@@ -112,20 +110,9 @@ pub fn Threads.push(edit self, thread: Size) {
   claim every i in 0..old @size() { @at(i) == (old self).at(i) }
 
   @widen(planes_for(thread))
-  spec wide = @planes
-  for plane in 0..@planes.size {
-    invariant @planes.size == wide.size
-    invariant every p, bytes in @planes {
-      bytes == if p < plane { wide[p] + [byte_of(thread, p)] } else { wide[p] }
-    }
-
-    @planes[plane].push(byte_of(thread, plane))
-  }
+  for plane in 0..@planes.size { @planes[plane].push(byte_of(thread, plane)) }
 
   proof bytes_make_thread(@planes, old @size(), thread)
-  prove every i in 0..old @size() { @at(i) == (old self).at(i) } by {
-    same_bytes(@planes, i, old @planes, i, 8)
-  }
 }
 
 pub fn Threads.extend(edit self, threads: [Size]) {
@@ -141,7 +128,6 @@ pub fn Threads.extend(edit self, threads: [Size]) {
   @widen(planes_for(threads.max() else 0))
   spec wide = @planes
   for plane in 0..@planes.size {
-    invariant @planes.size == wide.size
     invariant every p, bytes in @planes {
       bytes == if p < plane { wide[p] + threads.map(thread => byte_of(thread, p)) } else { wide[p] }
     }
@@ -168,15 +154,7 @@ pub fn Threads.append(edit self, more: Threads) {
 
   @widen(more.planes.size)
   size = @size() + more.size()
-  spec wide = @planes
-  for i, plane in more.planes {
-    invariant @planes.size == wide.size
-    invariant every p, bytes in @planes {
-      bytes == if p < i { wide[p] + more.planes[p] } else { wide[p] }
-    }
-
-    @planes[i].extend(plane)
-  }
+  for i, plane in more.planes { @planes[i].extend(plane) }
 
   for edit plane in @planes { plane.grow_to(size, 0) }
 }
@@ -212,10 +190,6 @@ proof fn bytes_make_thread(planes: [List<u8>], i: Int, thread: Int) {
   require every plane in 0..planes.size { byte_at(planes, plane, i) == byte_in(thread, plane) }
 
   claim word_at(planes, i, 8) == thread
-
-  prove every plane in 0..8 { byte_at(planes, plane, i) == byte_in(thread, plane) }
-
-  unfold word_at(planes, i, 8) 9
 }
 
 pub proof fn planes_make_threads(threads: Threads, items: [Int]) {
@@ -224,22 +198,12 @@ pub proof fn planes_make_threads(threads: Threads, items: [Int]) {
 
   claim threads.items() == items
 
-  prove every i, item in items { threads.at(i) == item } by {
-    bytes_make_thread(threads.planes, i, item)
-  }
+  prove every i, item in items { threads.at(i) == item }
 }
 
 pub proof fn items_have_planes(threads: Threads, plane: Int) {
   claim every i in 0..threads.size() {
     byte_in(threads.at(i), plane) == byte_at(threads.planes, plane, i)
-  } by {
-    unfold word_at(threads.planes, i, 8) 9
-  }
-}
-
-pub proof fn items_fit(threads: Threads) {
-  claim every i in 0..threads.size() { threads.at(i) < 1 << (8 * threads.planes.size) } by {
-    unfold word_at(threads.planes, i, 8) 9
   }
 }
 
@@ -247,6 +211,4 @@ pub proof fn Threads.small_ones_are_bytes(self) {
   claim every i in 0..@size() {
     if @at(i) < 256 { @at(i) == @planes[0][i] }
   }
-
-  items_have_planes(self, 0)
 }

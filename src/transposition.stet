@@ -54,14 +54,11 @@ pub simd fn transpose(source: Matrix, area: Area, edit out: [u8]) {
   var tile: [Squares; line_words] = [[[0; line_words]; 64]; line_words]
   for top in area.top..area.bottom by tile_size {
     invariant (top - area.top) % tile_size == 0
-    invariant every x in 0..area.right - area.left {
-      has_column(out, source, area, x, (top - area.top) / 8)
-    }
 
     at = (top - area.top) / 8
     size = min(line_size, stride - at)
     for left in area.left..area.right by tile_size {
-      invariant left % 8 == 0
+      // The columns to the left have this tile's bytes too, and the others only those above it.
       invariant every x in 0..area.right - area.left {
         has_column(out, source, area, x, if x < left - area.left { at + size } else { at })
       }
@@ -88,7 +85,6 @@ pub simd fn transpose(source: Matrix, area: Area, edit out: [u8]) {
           )
         }
 
-        spec before = out
         start = (left - area.left + x) * stride + at
         store_line(tile, x, edit out[start..start + size])
         prove every i in 0..size {
@@ -96,8 +92,6 @@ pub simd fn transpose(source: Matrix, area: Area, edit out: [u8]) {
         } by {
           turned_byte(tile[i / 8], source, left, top + 64 * (i / 8), area.bottom, x, i % 8)
         }
-
-        proof one_more_line(before, out, source, area, left - area.left + x, at, size)
       }
     }
   }
@@ -109,8 +103,6 @@ inline fn load_squares(source: Matrix, at: Size, top: Size, bottom: Size, edit s
 
   count = min(64, bottom - top)
   for i in 0..count {
-    invariant is_loaded(squares, source, at, top, bottom, i)
-
     // The processor can't foresee these reads, which straddle two lines of another row each time.
     if source.width > tile_size and top + 64 + i < bottom {
       later = source.row(top + 64 + i)
@@ -124,8 +116,6 @@ inline fn load_squares(source: Matrix, at: Size, top: Size, bottom: Size, edit s
   }
 
   for i in count..64 {
-    invariant is_loaded(squares, source, at, top, bottom, i)
-
     spec before = squares
     squares[i ^ 7] = [0; line_words]
     proof one_more_row(before, squares, source, at, top, bottom, i)

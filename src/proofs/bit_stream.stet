@@ -8,20 +8,6 @@ spec fn Writer.adds(self, before: Writer, word: u64, width: Int) -> Bool {
   }
 }
 
-proof fn adds_halves(out: Writer, between: Writer, before: Writer, word: u64, width: Int) {
-  require 0 <= width <= max_width, out.adds(between, word & 0xffff_ffff, min(width, 32))
-  require if width > 32 {
-    between.adds(before, word >> 32, width - 32)
-  } else {
-    identical(between, before)
-  }
-
-  claim out.adds(before, word, width)
-
-  prove every k in 0..32 { has_bit(word & 0xffff_ffff, k) == has_bit(word, k) }
-  prove every k in 0..32 { has_bit(word >> 32, k) == has_bit(word, k + 32) }
-}
-
 proof fn adds_number(out: Writer, before: Writer, number: Size, width: Int, data: [u8]) {
   require 0 <= width <= max_width,
     number < 1 << width,
@@ -57,15 +43,6 @@ proof fn bit_of_byte(byte: u8, word: u64, count: Int, k: Int, i: Int) {
   claim Int(byte >> (7 - i)) % 2 == Int(has_bit(word, count - 1 - 8 * k - i))
 }
 
-proof fn is_finished(out: Writer, bytes: [u8], data: [u8]) {
-  require out.size() <= 8 * bytes.size, every i in 0..out.size() { bit_at(bytes, i) == out.bit(i) }
-  require bytes.is_prefix_of(data)
-
-  claim out.begins(data)
-
-  prove every i in 0..out.size() { bit_at(data, i) == bit_at(bytes, i) }
-}
-
 proof fn reads_number(data: [u8], at: Int, number: Int, width: Int) {
   require spells(data, at, number, width)
 
@@ -74,20 +51,7 @@ proof fn reads_number(data: [u8], at: Int, number: Int, width: Int) {
   word = bits.peek_at(data, at)
   prove every k in 0..64 {
     has_bit((word >> 1) >> (63 - width), k) == has_bit(u64(number), k)
-  } by {
-    if k < width {
-      prove Int(has_bit(word, 63 - (width - 1 - k))) == bit_at(data, at + (width - 1 - k))
-      prove has_bit((word >> 1) >> (63 - width), k) == has_bit(word, 63 - (width - 1 - k))
-    }
   }
-
-  same_word((word >> 1) >> (63 - width), u64(number))
-}
-
-proof fn same_word(a: u64, b: u64) {
-  require every k in 0..64 { has_bit(a, k) == has_bit(b, k) }
-
-  claim a == b
 }
 
 proof fn reads_zeros(data: [u8], at: Int, count: Int) {
@@ -96,9 +60,6 @@ proof fn reads_zeros(data: [u8], at: Int, count: Int) {
   claim bits.peek_at(data, at).leading_zeros() == count
 
   word = bits.peek_at(data, at)
-  prove every i in 0..count + 1 { has_bit(word, 63 - i) == (i == count) } by {
-    prove Int(has_bit(word, 63 - i)) == bit_at(data, at + i)
-  }
 
   counts_zeros(word, count)
 }

@@ -51,24 +51,6 @@ proof fn sizes_grow(is_kept: [Bool], a: Int, b: Int, size: Size) {
   if a < b { sizes_grow(is_kept, a, b - 1, size) }
 }
 
-proof fn transposes_band(rows: [u8], source: Matrix, area: Area, number: Int) {
-  size = matrix.size_for(source.height())
-
-  require area.left == number * band_width,
-    area.right == min(area.left + band_width, source.width),
-    area.top == 0,
-    area.bottom == source.height()
-  require every x in 0..area.right - area.left {
-    transposition.has_column(rows, source, area, x, size)
-  }
-
-  claim holds_band(rows, source, number)
-
-  prove every x in area.left..area.right { holds(rows, (x - area.left) * size, source, x) } by {
-    prove transposition.has_column(rows, source, area, x - area.left, size)
-  }
-}
-
 proof fn one_more_row(rows: Columns, before: [u8], out: [u8], first: Int, y: Int) {
   size = matrix.size_for(rows.width())
   at = (y - first) * size
@@ -78,9 +60,4 @@ proof fn one_more_row(rows: Columns, before: [u8], out: [u8], first: Int, y: Int
   require every i in 0..size { out[at + i] == rows.byte(i, y) }
 
   claim rows.has_rows(out, first, at + size)
-
-  prove every i in at..at + size { out[i] == rows.byte(i % size, first + i / size) } by {
-    division_is_unique(i, size, y - first, i - at)
-    prove out[at + (i - at)] == rows.byte(i - at, y)
-  }
 }

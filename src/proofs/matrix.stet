@@ -13,11 +13,7 @@ pub proof fn same_bits(a: [u8], b: [u8]) {
   claim a == b
 
   prove every i in 0..a.size { a[i] == b[i] } by {
-    prove every k in 0..8 { has_bit(a[i], 7 - k) == has_bit(b[i], 7 - k) } by {
-      prove is_set(a, 8 * i + k) == is_set(b, 8 * i + k)
-    }
-
-    same_byte(a[i], b[i])
+    prove every k in 0..8 { has_bit(a[i], 7 - k) == has_bit(b[i], 7 - k) }
   }
 }
 
@@ -27,8 +23,6 @@ pub proof fn same_row(a: [u8], b: [u8], width: Size) {
 
   claim a == b
 
-  padding_is_clear(a, width)
-  padding_is_clear(b, width)
   same_bits(a, b)
 }
 
@@ -36,16 +30,6 @@ pub proof fn padding_is_clear(row: [u8], width: Size) {
   require row.size == size_for(width)
 
   claim is_row(row, width) == has_no_stray_bits(row, width)
-
-  if width % 8 > 0 {
-    last = row[row.size - 1]
-    prove ((last & padding_for(width)) == 0)
-        == every k in 0..8 { k < width % 8 or not has_bit(last, 7 - k) } by {
-      cases width % 8
-    }
-
-    prove every k in 0..8 { has_bit(last, 7 - k) == is_set(row, 8 * (row.size - 1) + k) }
-  }
 }
 
 spec fn are_placed(places: [Place], blocks: [List<u8>], start: Int, width: Size) -> Bool {
@@ -72,13 +56,5 @@ proof fn next_row(blocks: [List<u8>], start: Int, width: Size, block: Int, at: I
   }
 
   joining.piece_is_at_its_offset(blocks, block)
-  if has_whole_rows(blocks, start, width) {
-    end = offset(blocks, block + 1) - start
-    prove is_between_rows(offset(blocks, block + 1), start, width)
-    prove y < end / size
-    mul_monotonic(y + 1, end / size, size)
-    quotient_bound(joined(blocks).size - start, size, y + 1)
-    prove blocks[block][at..at + size] == row_in(joined(blocks), start, width, y)
-    padding_is_clear(blocks[block][at..at + size], width)
-  }
+  if has_whole_rows(blocks, start, width) { padding_is_clear(blocks[block][at..at + size], width) }
 }

@@ -116,15 +116,6 @@ proof fn makes_file(file: Contents, outline: Outline, code: [u8]) {
   }
 
   contents.starts_with_head(file)
-  prove file.bytes()[..outline.header().size] == outline.header()
-  prove file.bytes()[outline.header().size..outline.table_start()] == code
-  ends_with_checksum(file.body())
-}
-
-proof fn ends_with_checksum(body: [u8]) {
-  claim has_right_checksum(body + crc.crc32c_of(0, body).le_bytes())
-
-  prove (body + crc.crc32c_of(0, body).le_bytes())[..body.size] == body
 }
 
 proof fn has_both_ends(pieces: [List<u8>], written: Outline) {
@@ -134,7 +125,6 @@ proof fn has_both_ends(pieces: [List<u8>], written: Outline) {
 
   joining.piece_is_at_its_offset(pieces, 0)
   joining.piece_is_at_its_offset(pieces, pieces.size - 1)
-  prove pieces[0][..written.header().size] == written.header()
 }
 
 proof fn leaves_fields(before: [List<u8>], pieces: [List<u8>], written: Outline) {
@@ -161,8 +151,6 @@ proof fn leaves_fields(before: [List<u8>], pieces: [List<u8>], written: Outline)
   prove file[header.size..written.table_start()].is_prefix_of(pieces[0][header.size..])
   prove every shaft in 0..written.shafts {
     written.row_in(joined(pieces), shaft) == written.row_in(file, shaft)
-  } by {
-    mul_monotonic(shaft + 1, written.shafts, size)
   }
 }
 
@@ -184,6 +172,7 @@ proof fn counts_read_back(bytes: [u8], written: Outline) {
     and starts_with_number(second, written.counts().picks)
   claim starts_with_number(third, written.shafts) and starts_with_number(fourth, written.lifts)
 
+  // Each number ends where the next begins.
   leb128.reads_back(bytes, u64(written.counts().ends))
   leb128.reads_back(second, u64(written.counts().picks))
   leb128.reads_back(third, u64(written.shafts))

@@ -9,8 +9,6 @@ pub proof fn one_more_part(parts: [Part], i: Int) {
   require 0 <= i < parts.size
 
   claim threads_of(parts[..i + 1]) == threads_of(parts[..i]) + parts[i].threads()
-
-  prove parts[..i + 1] == parts[..i] + [parts[i]]
 }
 
 spec fn has_fields_below(part: Part, limit: Int) -> Bool {
@@ -33,16 +31,6 @@ pub proof fn fields_are_below(part: Part, limit: Int) {
   require part.is_sound(), are_below(part.threads(), limit)
 
   claim has_fields_below(part, limit)
-
-  all = part.threads()
-  if part is :listed(listed) {
-    prove every i in 0..listed.size() { listed.at(i) == all[i] }
-  }
-
-  if part is :straight(first, last) { prove first == all[0] and last == all[all.size - 1] }
-  if part is :repeat(body, _) | :reversal(body, _) {
-    prove every i, thread in threads_of(body) { thread == all[i] }
-  }
 }
 
 pub proof fn part_of_parts(parts: [Part], i: Int, limit: Int) {
@@ -50,13 +38,6 @@ pub proof fn part_of_parts(parts: [Part], i: Int, limit: Int) {
 
   claim threads_of(parts[..i + 1]).size <= threads_of(parts).size
     and are_below(parts[i].threads(), limit)
-
-  one_more_part(parts, i)
-  prove parts == parts[..i + 1] + parts[i + 1..]
-  prove threads_of(parts) == threads_of(parts[..i + 1]) + threads_of(parts[i + 1..])
-  prove every j, thread in parts[i].threads() {
-    thread == threads_of(parts)[threads_of(parts[..i]).size + j]
-  }
 }
 
 proof fn makes_repeat(bytes: [u8], before: [u8], body: [Int], length: Size, plane: Int) {
@@ -80,10 +61,7 @@ proof fn goes_back_to_body(bytes: [u8], start: Int, period: Int, i: Int) {
 
   claim bytes[start + i] == bytes[start + i % period]
 
-  if i >= period {
-    goes_back_to_body(bytes, start, period, i - period)
-    division_is_unique(i, period, (i - period) / period + 1, (i - period) % period)
-  }
+  if i >= period { goes_back_to_body(bytes, start, period, i - period) }
 }
 
 proof fn makes_reversal(bytes: [u8], before: [u8], body: [Int], turn: Turn, plane: Int) {

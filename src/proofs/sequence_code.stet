@@ -109,36 +109,6 @@ spec fn has_written(out: Writer, start: Writer, threads: Threads, count: Int, wi
   }
 }
 
-proof fn four_more_threads(
-  out: Writer,
-  before: Writer,
-  start: Writer,
-  threads: Threads,
-  done: Int,
-  width: Int,
-) {
-  require done >= 0,
-    has_written(before, start, threads, done, width),
-    out.size() == before.size() + 4 * width
-  require every data: List<u8> {
-    if out.begins(data) {
-      before.begins(data) and every k in 0..4 {
-        spells(data, before.size() + k * width, threads.at(done + k), width)
-      }
-    }
-  }
-
-  claim has_written(out, start, threads, done + 4, width)
-
-  prove every data: List<u8> {
-    every i in done..done + 4 {
-      if out.begins(data) { spells(data, start.size() + i * width, threads.at(i), width) }
-    }
-  } by {
-    cases i - done
-  }
-}
-
 // The first `count` threads as one number.
 spec fn joined(threads: [u8], count: Int, width: ThreadBits) -> u64 {
   require count <= threads.size
@@ -158,18 +128,14 @@ proof fn joined_fits(threads: [u8], count: Int, width: ThreadBits) {
   claim joined(threads, count, width) < 1 << (count * width)
 
   if count > 0 { joined_fits(threads, count - 1, width) }
-  cases count
 }
 
 proof fn spells_four(data: [u8], at: Int, threads: [u8], width: ThreadBits) {
   require threads.size == 4, width <= 8, every thread in threads { thread < 1 << width }
   require spells(data, at, Int(joined(threads, 4, width)), 4 * width)
 
-  claim every k, thread in threads { spells(data, at + k * width, thread, width) } by { cases k }
+  claim every k, thread in threads { spells(data, at + k * width, thread, width) }
 
-  joined_fits(threads, 3, width)
-  joined_fits(threads, 2, width)
-  joined_fits(threads, 1, width)
   bit_stream.spells_both(data, at, joined(threads, 3, width), 3 * width, threads[3], width)
   bit_stream.spells_both(data, at, joined(threads, 2, width), 2 * width, threads[2], width)
   bit_stream.spells_both(data, at, joined(threads, 1, width), width, threads[1], width)
@@ -179,6 +145,4 @@ proof fn count_starts_with_one(data: [u8], at: Int, count: Int) {
   require spells_count(data, at, count)
 
   claim 1 <= digits(count) <= 57 and bits.bit_at(data, at + digits(count) - 1) == 1
-
-  prove has_bit(u64(count), digits(count) - 1)
 }

@@ -48,48 +48,11 @@ spec fn are_keys(keys: [u8], size: Int, rows: Matrix, start: Int, end: Int) -> B
   }
 }
 
-proof fn splits_by_blocks(
-  firsts: [Size],
-  before: [Size],
-  keys: [u8],
-  size: Int,
-  rows: Matrix,
-  start: Int,
-  middle: Int,
-  end: Int,
-) {
-  require start <= middle <= end, is_split(firsts, before, keys, size)
-  require is_grouping(before, rows, start, middle), are_keys(keys, size, rows, middle, end)
-
-  claim is_grouping(firsts, rows, start, end)
-
-  prove every a in 0..rows.width {
-    every b in 0..rows.width {
-      agree(rows, a, b, start, end)
-        == (agree(rows, a, b, start, middle) and agree(rows, a, b, middle, end))
-    }
-  }
-}
-
 proof fn firsts_are_keys(keys: [u8], firsts: [Size], rows: Matrix, start: Int, end: Int) {
   require is_grouping(firsts, rows, start, end)
   require every x, first in firsts { has_le64(keys, 8 * x, u64(first)) }
 
   claim are_keys(keys, 8, rows, start, end)
-
-  prove every a in 0..rows.width {
-    every b in 0..rows.width { have_one_key(keys, 8, a, b) == (firsts[a] == firsts[b]) }
-  } by {
-    words_are_keys(keys, a, u64(firsts[a]), b, u64(firsts[b]))
-  }
-}
-
-proof fn words_are_keys(keys: [u8], a: Int, a_word: u64, b: Int, b_word: u64) {
-  require has_le64(keys, 8 * a, a_word), has_le64(keys, 8 * b, b_word)
-
-  claim have_one_key(keys, 8, a, b) == (a_word == b_word)
-
-  prove have_one_key(keys, 8, a, b) == every i in 0..8 { keys[8 * a + i] == keys[8 * b + i] }
 }
 
 proof fn columns_are_keys(keys: [u8], rows: Matrix, area: Area, block: Int) {
@@ -112,13 +75,6 @@ proof fn columns_are_keys(keys: [u8], rows: Matrix, area: Area, block: Int) {
     if agree(rows, a, b, block, block + 1) {
       matrix.same_bits(key_of(keys, size, a), key_of(keys, size, b))
     }
-
-    if have_one_key(keys, size, a, b) {
-      prove every y in area.top..area.bottom { rows.at(a, y) == rows.at(b, y) } by {
-        prove matrix.is_set(key_of(keys, size, a), y - area.top) == rows.at(a, y)
-        prove matrix.is_set(key_of(keys, size, b), y - area.top) == rows.at(b, y)
-      }
-    }
   }
 }
 
@@ -131,7 +87,5 @@ proof fn column_is_key(keys: [u8], rows: Matrix, area: Area, x: Int) {
   claim key.size == size
   claim every y in 0..8 * size {
     matrix.is_set(key, y) == (area.top + y < area.bottom and rows.at(x, area.top + y))
-  } by {
-    prove key[y / 8] == transposition.column_byte(rows, x, area.top + 8 * (y / 8), area.bottom)
   }
 }

@@ -53,7 +53,6 @@ proof fn one_more_row(
   claim is_loaded(squares, source, at, top, bottom, i + 1)
 
   prove every j in 0..i { 0 <= j ^ 7 < 64 and j ^ 7 != i ^ 7 }
-  prove every j in 0..i { squares[j ^ 7] == before[j ^ 7] }
 }
 
 // Whether this is row `a` of the squares, once their blocks of 8 by 8 bits have traded places.
@@ -120,10 +119,8 @@ proof fn turns(
     }
   } by {
     line = line_of(source, left / 8, top + y, bottom)
-    prove 0 <= y ^ 7 < 64 and 0 <= (x % 64) ^ 7 < 64
     transposed_bit(squares, loaded, x / 64, (x % 64) ^ 7, y ^ 7)
     loaded_bit(loaded[y ^ 7], line, x)
-    prove matrix.is_set(line, x) == (top + y < bottom and source.at(left + x, top + y))
   }
 }
 
@@ -132,7 +129,6 @@ proof fn loaded_bit(words: [u64; line_words], line: [u8], x: Int) {
 
   claim has_bit(words[x / 64], (x % 64) ^ 7) == matrix.is_set(line, x)
 
-  prove byte_in(words[x / 64], x % 64 / 8) == (line.get(x / 8) else 0)
   prove has_bit(words[x / 64], (x % 64) ^ 7)
     == has_bit(byte_in(words[x / 64], x % 64 / 8), 7 - x % 8) by bits
 }
@@ -157,36 +153,4 @@ proof fn turned_byte(
   }
 
   matrix.same_byte(byte_in(word, i), column_byte(source, left + x, top + 8 * i, bottom))
-}
-
-// Writing more of one column's row leaves the others alone.
-proof fn one_more_line(
-  before: [u8],
-  out: [u8],
-  source: Matrix,
-  area: Area,
-  x: Int,
-  at: Int,
-  size: Int,
-) {
-  stride = matrix.size_for(area.bottom - area.top)
-  start = x * stride + at
-
-  require 0 <= x < area.right - area.left, 0 <= at, 0 <= size, at + size <= stride
-  require out.size == before.size, start + size <= out.size
-  require every column in 0..area.right - area.left {
-    has_column(before, source, area, column, if column < x { at + size } else { at })
-  }
-
-  require every i in 0..out.size { start <= i < start + size or out[i] == before[i] }
-  require every i in 0..size {
-    out[start + i] == column_byte(source, area.left + x, area.top + 8 * (at + i), area.bottom)
-  }
-
-  claim every column in 0..area.right - area.left {
-    has_column(out, source, area, column, if column <= x { at + size } else { at })
-  } by {
-    if column < x { mul_monotonic(column + 1, x, stride) }
-    if column > x { mul_monotonic(x + 1, column, stride) }
-  }
 }
