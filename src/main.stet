@@ -68,6 +68,7 @@ fn pack(input: Path?, out: Path?) fails Failure {
   refuse_to_overwrite(input, out)
   design = read_design(input)
   outline = packed.outline_of(design)
+  prove outline.is_of(design)  // `encode` relies on the two belonging together.
   file = packed.encode(outline, design)
   output.save(out, file) catch e { fail lost_output(e) }
 
