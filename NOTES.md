@@ -27,6 +27,7 @@
   end with spaces and comments.
 - Only the crossings are kept, and not a picture's comments or padding bits, or a grid's choice of
   characters and line endings.
+- A file that becomes shorter while it's being read is refused, as one that can't be read.
 - An existing output file is replaced, but an output that's the named input is refused.
 - A pattern that's too short to save space is listed thread by thread.
 - The report only says how many times smaller the packed file is if that's at least 1.1.
