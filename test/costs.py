@@ -1,0 +1,47 @@
+#!/usr/bin/env python3
+"""Checks that awkward designs don't cost the built program, $PROGRAM, far more than easy ones.
+
+Each is compared with an easy design on the same machine, by the processor's time and not the
+clock's, so a slow or busy machine doesn't matter.
+"""
+import os
+import random
+import subprocess
+
+rng = random.Random(1)
+
+
+def pack(ends, picks, rows):
+    """Returns the seconds and the megabytes that it takes to pack these rows."""
+    with open("design.pbm", "wb") as file:
+        file.write(b"P4\n%d %d\n" % (ends, picks))
+        file.writelines(rows)
+
+    child = subprocess.Popen([os.environ["PROGRAM"], "pack", "design.pbm", "-o", "-"],
+                             stdout=subprocess.DEVNULL, stderr=subprocess.PIPE, text=True)
+    report = child.stderr.read()
+    _, status, usage = os.wait4(child.pid, 0)
+    assert status == 0, report
+    os.remove("design.pbm")
+    return usage.ru_utime + usage.ru_stime, usage.ru_maxrss / 1024
+
+
+def check_flaws():
+    """Any flaw in a long weave takes about as long as one stray pick does."""
+    picks = 3_000_000
+
+    def seconds_for(weft):
+        return pack(8, len(weft), [weft])[0]
+
+    before, after = b"ab" * (picks // 5), b"ab" * (3 * picks // 10)
+    easy = seconds_for(before + b"z" + after)
+
+    def check(name, weft):
+        seconds = seconds_for(weft)
+        print(f"{name}: {seconds:.2f} s, against {easy:.2f} s")
+        assert seconds < 8 * easy, f"{name} is too slow"
+
+    check("a plain weave with a doubled pick", before + b"a" + after)
+
+
+check_flaws()
