@@ -26,8 +26,17 @@ def pack(ends, picks, rows):
     return usage.ru_utime + usage.ru_stime, usage.ru_maxrss / 1024
 
 
+FLAWS = {
+    "a stray pick": lambda weft, at: weft[:at] + b"z" + weft[at:],
+    "a doubled pick": lambda weft, at: weft[:at + 1] + weft[at:],
+    "a dropped pick": lambda weft, at: weft[:at] + weft[at + 1:],
+    "a swap": lambda weft, at: weft[:at] + weft[at:at + 2][::-1] + weft[at + 2:],
+    "a turn": lambda weft, at: weft[:at] + weft[at:][::-1],
+}
+
+
 def check_flaws():
-    """Any flaw in a long weave takes about as long as one stray pick does."""
+    """A long weave with any few flaws takes about as long as one with a stray pick."""
     picks = 3_000_000
 
     def seconds_for(weft):
@@ -40,6 +49,13 @@ def check_flaws():
         seconds = seconds_for(weft)
         print(f"{name}: {seconds:.2f} s, against {easy:.2f} s")
         assert seconds < 8 * easy, f"{name} is too slow"
+
+    for motif in (b"ab", b"abc", b"aab", b"aabb", b"abcb", b"ababc"):
+        for name, add_flaw in FLAWS.items():
+            weft = motif * (picks // len(motif))
+            for _ in range(rng.randint(1, 3)):
+                weft = add_flaw(weft, rng.randrange(picks))
+            check(f"{motif.decode()} with {name}", weft)
 
     check("a plain weave with a doubled pick", before + b"a" + after)
 
