@@ -51,18 +51,24 @@ fn choose_by_class(found: [List<Candidate>], length: Size, width: ThreadBits) ->
 
 fn class_of(length: Size) -> Int { u64(length).bit_width() }
 
+// The words from `first` to `last`.
+type Span { first: Size, last: Size }
+
 type Chooser {
   length: Size,
   width: ThreadBits,
   queue: Heap<Candidate>,
-  taken: List<u64>,  // a bit for each thread that's in a chosen candidate
+  taken: List<u64>,   // a bit for each thread that's in a chosen candidate
+  spans: List<Span>,  // for each word, those that can be skipped with it if it's full
   chosen: List<Candidate> = [],
   shortest_tie: Size? = none,  // the least length at which one was chosen over another shape
 }
 
 fn Chooser.new(take found: List<Candidate>, length: Size, width: ThreadBits) -> Chooser {
   queue = Heap.of(found, is_better)
-  Chooser { length, width, queue, taken: List.filled(length / 64 + 1, u64(0)) }
+  taken = List.filled(length / 64 + 1, u64(0))
+  spans = List.filled_by(taken.size, word => Span { first: word, last: word })
+  Chooser { length, width, queue, taken, spans }
 }
 
 // Queues a candidate, unless all of it is taken.
@@ -95,7 +101,7 @@ inline fn Chooser.first_free(self, candidate: Candidate) -> Size {
   var word = candidate.start / 64
   var free = ~@taken[word] & bits_from(candidate.start)
   while free == 0 and 64 * (word + 1) < candidate.end {
-    word += 1
+    word = @spans[word].last + 1
     free = ~@taken[word]
   }
 
@@ -107,7 +113,7 @@ fn Chooser.free_end(self, candidate: Candidate) -> Size {
   var word = candidate.end / 64
   var free = ~@taken[word] & ~bits_from(candidate.end)
   while free == 0 {
-    word -= 1
+    word = @spans[word].first - 1
     free = ~@taken[word]
   }
 
@@ -121,6 +127,7 @@ fn Chooser.choose(edit self, candidate: Candidate) {
   } else {
     @taken[start / 64] |= bits_from(start)
     @taken[start / 64 + 1..end / 64].fill(u64.max_value())
+    @spans[start / 64 + 1..end / 64].fill(Span { first: start / 64 + 1, last: end / 64 - 1 })
     @taken[end / 64] |= ~bits_from(end)
   }
 
