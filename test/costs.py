@@ -1,8 +1,8 @@
 #!/usr/bin/env python3
 """Checks that awkward designs don't cost the built program, $PROGRAM, far more than easy ones.
 
-Each is compared with an easy design on the same machine, by the processor's time and not the
-clock's, so a slow or busy machine doesn't matter.
+Times are the processor's and not the clock's, and are compared with an easy design's, so a slow or
+busy machine doesn't matter.
 """
 import os
 import random
@@ -60,4 +60,24 @@ def check_flaws():
     check("a plain weave with a doubled pick", before + b"a" + after)
 
 
+def check_memory():
+    """Memory goes by the size of the distinct picks, and not by the file's."""
+
+    def check(ends, gap):
+        # A figure of 12 MB comes first, and then a ground with a new pick after each gap.
+        size = ends // 8
+        figure, picks = 12_000_000 // size, 250_000_000 // size
+        ground = rng.randbytes(size)
+        rows = (rng.randbytes(size) if y < figure or y % gap == 0 else ground for y in range(picks))
+        megabytes = pack(ends, picks, rows)[1]
+        distinct = (figure + (picks - figure) / gap) * size / 2**20
+        name = f"{ends:,} ends with a new pick in every {gap:,}"
+        print(f"{name}: {megabytes:.0f} MB, for {distinct:.0f} MB of distinct picks")
+        assert megabytes < 1.5 * distinct + 60 + 4 * os.cpu_count(), f"{name} takes too much memory"
+
+    check(12_000, 500)
+
+
+# A child's peak memory starts from this script's, so that's measured while it's still small.
+check_memory()
 check_flaws()
