@@ -75,7 +75,9 @@ def check_memory():
         print(f"{name}: {megabytes:.0f} MB, for {distinct:.0f} MB of distinct picks")
         assert megabytes < 1.5 * distinct + 60 + 4 * os.cpu_count(), f"{name} takes too much memory"
 
-    check(12_000, 500)
+    for ends in (5_000, 12_000):
+        for gap in (1, 2, 10, 500, 100_000):
+            check(ends, gap)
 
 
 # A child's peak memory starts from this script's, so that's measured while it's still small.
