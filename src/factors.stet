@@ -233,6 +233,14 @@ fn add_fresh(edit fresh: Groups, row: [u8], hash: u64, room: Size) -> Size {
   fresh.add_hashed(row, hash)
 }
 
+// The Factorizer may keep all the room that `add_fresh` made, so this gives back what's unused,
+// unless that's too little to be worth a copy.
+pub fn Batch.shrink(edit self) {
+  claim identical(self, old self)
+
+  if 8 * @fresh.distinct.height() <= 7 * @max_size { @fresh.shrink() }
+}
+
 pub fn Factorizer.add_batch(edit self, take batch: Batch) {
   require batch.known_count <= @lifts.distinct.height()
   proved require @knows(batch)

@@ -107,6 +107,7 @@ pub fn Groups.merge(edit self, take other: Groups) -> List<Size> {
 }
 
 pub fn Groups.reserve(edit self, rows: Size) { @distinct.reserve(rows) }
+pub fn Groups.shrink(edit self) { @distinct.shrink() }
 
 pub fn Groups.into_distinct(take self) -> Matrix { take @distinct }
 

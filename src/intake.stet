@@ -134,5 +134,6 @@ fn Rows.read_batch(self, file: io.File, first: Size, end: Size, known: Factorize
     }
   }
 
+  batch.shrink()
   batch
 }

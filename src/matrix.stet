@@ -196,6 +196,13 @@ pub fn Matrix.reserve(edit self, rows: Size) {
   @blocks.push(block)
 }
 
+// Gives back the room that no row has used.
+pub fn Matrix.shrink(edit self) {
+  claim identical(self, old self)
+
+  for edit block in @blocks { block.shrink_to_fit() }
+}
+
 // Returns the matrix whose row y is this one's row `rows[y]`. A row may be used any number of
 // times.
 pub fn Matrix.with_rows(take self, rows: [Size]) -> Matrix {
