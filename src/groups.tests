@@ -55,3 +55,13 @@ test "rows that have a single bit spread over the buckets" {
 
   expect buckets.size > 1800  // A random hash would fill about 1,860.
 }
+
+test "rows that only differ in every 512th end have different hashes" {
+  var hashes = Set<u64>()
+  for choice in 0..1 << 12 {
+    row = List.filled_by(12 * 64, i => if i % 64 == 0 { u8((choice >> (i / 64)) & 1) } else { 0 })
+    hashes.add(hash_of(row))
+  }
+
+  expect hashes.size == 1 << 12
+}
