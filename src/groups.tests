@@ -65,3 +65,23 @@ test "rows that only differ in every 512th end have different hashes" {
 
   expect hashes.size == 1 << 12
 }
+
+test "evenly spaced stripes don't make rows share a hash" (ground: u8, first: u8, breadth: u16) {
+  (count, spacing) = (each(7, 10), each(8, 64, 100, 128, 256, 512, 1024))
+  (start, end) = each((0, spacing), (Int(first), Int(first) + 1 + Int(breadth) % spacing))
+
+  // There's a row for each choice of the stripes in which the ground is turned over.
+  var rows: List<List<u8>> = [List.filled(matrix.size_for((count - 1) * spacing + end), ground)]
+  for stripe in 0..count {
+    var mask = List.filled(rows[0].size, u8(0))
+    for x in stripe * spacing + start..stripe * spacing + end {
+      mask[x / 8] |= matrix.column_bit(x)
+    }
+
+    rows.append(rows.map(row => List.filled_by(row.size, i => row[i] ^ mask[i])))
+  }
+
+  var counts = Map<u64, Int>()
+  for row in rows { counts.increment(hash_of(row)) }
+  expect counts.values().max() is some(1 | 2)  // Two may meet by chance.
+}
