@@ -220,13 +220,15 @@ pub inline fn hash_of(row: [u8]) -> u64 {
   if row.size >= stripe_size { return hash_of_long(row) }
   if row.size < 8 { return mix(mix(row.load_le64_padded())) }
 
-  var hash = row.load_le64(row.size - 8)
+  // `mix` leaves a word of all zeros or all ones as it is, so this starts from a key.
+  var hash = keys[0] ^ row.load_le64(row.size - 8)
   for word in 0..(row.size - 1) / 8 { hash = mix(hash) ^ row.load_le64(8 * word) }
   mix(mix(hash))
 }
 
 // As in XXH3, each vector lane sums the products of its words' halves, after a key is mixed in.
-// The keys change at every stripe, so that the order of the stripes matters.
+// The keys change at every stripe, so that the order of the stripes matters. They take a xorshift's
+// steps, since with even ones, changes to stripes 1 and 4 would sum to the same as to 2 and 3.
 simd fn hash_of_long(row: [u8]) -> u64 {
   require row.size >= stripe_size
 
@@ -236,7 +238,8 @@ simd fn hash_of_long(row: [u8]) -> u64 {
     for k in 0..8 {
       word = stripe.load_le64(8 * k) ^ stripe_keys[k]
       sums[k] +%= (word & 0xffff_ffff) *% (word >> 32) +% word
-      stripe_keys[k] +%= keys[k]
+      stripe_keys[k] ^= stripe_keys[k] <<% 7
+      stripe_keys[k] ^= stripe_keys[k] >> 9
     }
   }
 

@@ -27,7 +27,7 @@ test "different rows with one hash stay apart" {
   var groups = Groups.new(128)
   for _ in 0..2 {
     for n in 0..100 {
-      row = bytes_of([mix(u64(n)), u64(n)])  // The first word cancels the last one's hash.
+      row = bytes_of([mix(keys[0] ^ u64(n)), u64(n)])  // The first word cancels the last's hash.
       expect hash_of(row) == 0
       expect groups.add(row) == n
     }
