@@ -191,6 +191,12 @@ test "wrong file names are refused" with scenarios {
   })
 }
 
+test "an output whose name is too long is one that can't be written" with scenarios {
+  with_tool(() => {
+    expect run_command("pack twill.txt -o {"x".repeat(300)}").exit_code == 3
+  })
+}
+
 test "whatever fails, an output is the old file or the new one" with scenarios {
   command = each("pack twill.txt -o dot.txt", "unpack packed -o dot.txt")
   with_tool(() => {
