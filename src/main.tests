@@ -197,6 +197,18 @@ test "an output whose name is too long is one that can't be written" with scenar
   })
 }
 
+test "the exit code says whether the input or the output has the bad name" with scenarios {
+  (command, input) = each(("pack", "twill.txt"), ("unpack", "packed"))
+  name = each("x/y", "dot.txt/y", ".", "x".repeat(300), "x/".repeat(3000), "locked/file")
+  with_tool(() => {
+    _ = run_command("pack twill.txt -o packed")
+    write_file("locked/file", twill)
+    scenarios.main_host().edit_disk(disk => { disk.denied = ["locked", "locked/file"] })
+    expect run_command("{command} {name} -o dot.txt").exit_code == 2
+    expect run_command("{command} {input} -o {name}").exit_code == 3
+  })
+}
+
 test "whatever fails, an output is the old file or the new one" with scenarios {
   command = each("pack twill.txt -o dot.txt", "unpack packed -o dot.txt")
   with_tool(() => {
