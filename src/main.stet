@@ -118,7 +118,10 @@ fn read_packed(input: Path?) -> (Packed, Size) fails Failure {
 
 fn refuse_to_overwrite(input: Path?, out: Path?) fails Failure {
   (some(from), some(to)) = (input, out) else return
-  if (io.is_same_file(from, to) catch e { fail unreadable(e) }) {
+
+  // Once the input has been looked up, a failure to compare them is the output's.
+  _ = io.stat(from) catch e { fail unreadable(e) }
+  if (io.is_same_file(from, to) catch e { fail lost_output(e) }) {
     fail Failure { fault: :bad_file, message: "{to} is both the input and the output" }
   }
 }

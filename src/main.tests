@@ -191,12 +191,6 @@ test "wrong file names are refused" with scenarios {
   })
 }
 
-test "an output whose name is too long is one that can't be written" with scenarios {
-  with_tool(() => {
-    expect run_command("pack twill.txt -o {"x".repeat(300)}").exit_code == 3
-  })
-}
-
 test "the exit code says whether the input or the output has the bad name" with scenarios {
   (command, input) = each(("pack", "twill.txt"), ("unpack", "packed"))
   name = each("x/y", "dot.txt/y", ".", "x".repeat(300), "x/".repeat(3000), "locked/file")
