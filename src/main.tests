@@ -136,6 +136,7 @@ test "a bad picture is refused" with scenarios {
   (input, message) = each(
     ("P5 1 1 255 x", bad_header),
     ("P4 -1 1 x", bad_header),
+    ("P48 1 x", bad_header),
     ("P4 99999999999999999999 1 x", bad_header),
     ("P4 0 1 ", "it has no crossings"),
     ("P1 1 0 ", "it has no crossings"),
