@@ -123,6 +123,16 @@ test "a picture may have comments, and pixels that look like spaces or comments"
   })
 }
 
+test "a picture's header is only read if spaces or comments end its three fields" with scenarios {
+  var gaps: List<Text> = [" ", " ", " "]
+  gap = each(" ", "\t", "\r\n", "#\n", " # 1\r ", "", "x", ",", "x ")
+  gaps[each(0..3)] = gap
+  with_tool(() => {
+    result = run_command("pack - -o packed", input: "P1{gaps[0]}2{gaps[1]}1{gaps[2]}10")
+    expect result.exit_code == if gap is "" | "x" | "," | "x " { 1 } else { 0 }
+  })
+}
+
 test "a picture's padding doesn't tell identical picks apart" with scenarios {
   with_tool(() => {
     _ = run_command("pack - -o clean", input: "P4 4 2 00")
