@@ -49,6 +49,8 @@ fn read_header(edit input: io.Reader) -> (Bool, Size, Size) {
   is_raw = input.buffered().starts_with("P4")
   if not (is_raw or input.buffered().starts_with("P1")) { fail BadPicture.bad_header }
   input.skip(2)
+  gap = next_char(edit input) else fail BadPicture.cut_short
+  if not gap.is_space() { fail BadPicture.bad_header }
 
   ends = read_number(edit input)
   picks = read_number(edit input)
