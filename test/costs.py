@@ -11,19 +11,21 @@ import subprocess
 rng = random.Random(1)
 
 
-def pack(ends, picks, rows):
-    """Returns the seconds and the megabytes that it takes to pack these rows."""
-    with open("design.pbm", "wb") as file:
-        file.write(b"P4\n%d %d\n" % (ends, picks))
-        file.writelines(rows)
-
-    child = subprocess.Popen([os.environ["PROGRAM"], "pack", "design.pbm", "-o", "-"],
+def measure(arguments, exit_code=0, stdin=None):
+    """Returns the seconds and the megabytes that a run takes."""
+    child = subprocess.Popen([os.environ["PROGRAM"], *arguments.split()], stdin=stdin,
                              stdout=subprocess.DEVNULL, stderr=subprocess.PIPE, text=True)
     report = child.stderr.read()
     _, status, usage = os.wait4(child.pid, 0)
-    assert status == 0, report
-    os.remove("design.pbm")
+    assert os.waitstatus_to_exitcode(status) == exit_code, report
     return usage.ru_utime + usage.ru_stime, usage.ru_maxrss / 1024
+
+
+def pack(ends, picks, rows):
+    with open("design", "wb") as file:
+        file.write(b"P4\n%d %d\n" % (ends, picks))
+        file.writelines(rows)
+    return measure("pack design -o -")
 
 
 FLAWS = {
@@ -80,6 +82,22 @@ def check_memory():
             check(ends, gap)
 
 
+def check_wrong_files():
+    """A large file of the wrong kind is refused without being read into memory."""
+
+    def check(command, start):
+        with open("wrong", "wb") as file:
+            file.write(start)
+            file.truncate(400_000_000)
+        with open("wrong", "rb") as file:
+            megabytes = measure(command, exit_code=1, stdin=file)[1]
+        os.remove("wrong")
+        assert megabytes < 100, f"{command} takes {megabytes:.0f} MB to refuse {start}"
+
+    check("show wrong", b"P4\n8000 400000\n")
+
+
 # A child's peak memory starts from this script's, so that's measured while it's still small.
+check_wrong_files()
 check_memory()
 check_flaws()
