@@ -94,7 +94,12 @@ def check_wrong_files():
         os.remove("wrong")
         assert megabytes < 100, f"{command} takes {megabytes:.0f} MB to refuse {start}"
 
-    check("show wrong", b"P4\n8000 400000\n")
+    for name in ("wrong", "-"):
+        for start in (b"", b"BM", b"WEAV\1", b"P5\n", b"#!", b"\xef\xbb\xbfx"):
+            check(f"pack {name} -o -", start)
+        for start in (b"", b"P4\n8000 400000\n", b"#.\n"):
+            check(f"show {name}", start)
+            check(f"unpack {name} -o -", start)
 
 
 # A child's peak memory starts from this script's, so that's measured while it's still small.
