@@ -41,11 +41,12 @@ pub fn Input.large_file(self) -> read io.File? {
   if (@reader.size() else 0) >= 2 * @batch_size { @file } else { none }
 }
 
-// Returns all of a packed file, in pieces for `packed.decode`.
+// Returns all of a packed file, in pieces for `packed.decode`. It refuses another kind unread.
 pub fn Input.read_packed(take self) -> List<List<u8>> {
+  _ = @reader.fill(packed.max_header_size)
+  if not @reader.buffered().starts_with(packed.magic) { fail packed.Refusal.not_packed }
   if @large_file() is none { return [(take @reader).read_all()] }
 
-  _ = @reader.fill(packed.max_header_size)
   size = @reader.size() else panic("a large file has a size")
   first_bytes = @reader.buffered().first_items(packed.max_header_size)
   bounds = packed.piece_bounds(first_bytes, size, batches_per_piece * @batch_size)

@@ -110,7 +110,13 @@ fn read_either_format(take input: Input) -> Factors {
 
 // Returns the design, and the size of its file.
 fn read_packed(input: Path?) -> (Packed, Size) fails Failure {
-  pieces = intake.open(input).read_packed() catch e { fail unreadable(e) }
+  pieces = intake.open(input).read_packed() catch e {
+    fail match e {
+      io.Error(error) => unreadable(error)
+      packed.Refusal(refusal) => bad_input(input, refusal.message)
+    }
+  }
+
   file_size = pieces.sum(piece => piece.size)
   design = packed.decode(pieces) catch refusal { fail bad_input(input, refusal.message) }
   (design, file_size)

@@ -21,7 +21,7 @@ import ./packer
 import ./sequence { Part, are_below, are_sound, threads_of }
 import ./sequence_code
 
-const magic = "WEAV"
+pub const magic = "WEAV"
 const version: u8 = 1
 
 // This many bytes always hold the magic, the version and the four numbers.

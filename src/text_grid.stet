@@ -1,5 +1,6 @@
 // Reads and writes a design as text, with a line for each pick and a character for each crossing.
 // It's # or 1 where the lengthwise thread is on top, and . or 0 where the crosswise one is.
+import io
 import system
 import ./factors { Factorizer, Factors }
 import ./intake { Input }
@@ -25,6 +26,7 @@ BadGrid is Shown {
 }
 
 pub fn read_design(take input: Input) -> Factors {
+  refuse_other_kinds(edit input.reader)
   var factorizer = read_even_lines(edit input), row = List<u8>()
   var ends = factorizer?.ends() else 0, picks = factorizer?.picks() else 0
   var line_number = picks
@@ -52,6 +54,15 @@ pub fn read_design(take input: Input) -> Factors {
   })
 
   (factorizer else fail BadGrid.empty).finish()
+}
+
+// Lines are read whole, and another kind of file may be one huge line. So this checks its start.
+fn refuse_other_kinds(edit input: io.Reader) {
+  byte_order_mark = "\u{feff}"
+  _ = input.fill(byte_order_mark.size + 1)
+  start = input.buffered().strip_prefix(byte_order_mark) else input.buffered()
+  column = start.find_where(c => not is_crossing(c)) else return
+  if start[column] is not '\r' | '\n' { fail BadGrid.not_a_crossing(1, column + 1) }
 }
 
 // Reads a large file's lines for as long as they have the first one's length and ending.
