@@ -3,7 +3,7 @@ import server/scenarios {
   CommandResult, check_all_or_nothing, check_concurrent, read_file, read_file_bytes, run_command,
   write_file,
 }
-import ./samples { grid_of, noise, plain_picture, plain_text }
+import ./samples { drawn, forged, grid_of, listed, noise, plain_picture, plain_text }
 
 const twill = "##..##..##\n.##..##..#\n..##..##..\n#..##..##.\n##..##..##\n"
 
@@ -177,6 +177,17 @@ test "a damaged packed file is refused, and the output is left alone" with scena
     expect run_command("unpack twill.txt -o dot.txt")
       == refused(1, "twill.txt: it isn't a packed design")
     expect read_file("dot.txt") == "#\n"
+  })
+}
+
+test "a file with two shafts for identical ends isn't reported, but can be repacked"
+    with scenarios {
+  with_tool(() => {
+    write_file("forged", forged(listed([0, 1]), listed([0]), drawn(["#", "#"])))
+    expect run_command("show forged")
+      == refused(1, "forged: it has shafts or lifts to spare, so unpack it and pack it again")
+    expect run_command("unpack forged -o design") == CommandResult {}
+    expect run_command("pack design -o packed").stderr.contains("shafts: 1\n")
   })
 }
 

@@ -1,9 +1,13 @@
 // Grids for the other tests.
+import crc
+import leb128
 import random
+import ./bit_stream { Writer }
 import ./columns { Band, Columns }
 import ./factors { Factorizer, Factors }
 import ./matrix { Matrix }
 import ./sequence { Part, Turn }
+import ./sequence_code
 import ./threads { Threads }
 
 // Builds a matrix one bit at a time.
@@ -130,3 +134,19 @@ pub fn striped(length: Size, group_count: Size, max_motif: Size, seed: u64) -> L
 pub fn listed(threads: [Size]) -> Part { :listed(Threads.of(threads)) }
 pub fn repeat(body: List<Part>, length: Size) -> Part { :repeat(Frozen.of(body), length) }
 pub fn reversal(body: List<Part>, turn: Turn) -> Part { :reversal(Frozen.of(body), turn) }
+
+// A packed file with a good checksum, which `pack` may never write. The table has a row for each
+// shaft.
+pub fn forged(warp: Part, weft: Part, crossings: Matrix) -> List<u8> {
+  (shafts, lifts) = (crossings.height(), crossings.width)
+  var file = concat(["WEAV", [1]]), sequences = Writer.new()
+  for count in [sequence.length_of([warp]), sequence.length_of([weft]), shafts, lifts] {
+    leb128.put(edit file, u64(count))
+  }
+
+  sequence_code.write(edit sequences, [warp], shafts)
+  sequence_code.write(edit sequences, [weft], lifts)
+  file.extend(sequences.finish())
+  for shaft in 0..shafts { file.extend(crossings.row(shaft)) }
+  concat([file, crc.crc32c(0, file).le_bytes()])
+}
