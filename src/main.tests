@@ -1,9 +1,13 @@
 // These tests run the real main on a simulated machine.
+import random
 import server/scenarios {
   CommandResult, check_all_or_nothing, check_concurrent, read_file, read_file_bytes, run_command,
   write_file,
 }
-import ./samples { drawn, forged, grid_of, listed, noise, plain_picture, plain_text }
+import ./samples {
+  drawn, forged, grid_of, listed, noise, plain_picture, plain_text, repeat, reversal,
+}
+import ./sequence { Part }
 
 const twill = "##..##..##\n.##..##..#\n..##..##..\n#..##..##.\n##..##..##\n"
 
@@ -188,6 +192,30 @@ test "a file with two shafts for identical ends isn't reported, but can be repac
       == refused(1, "forged: it has shafts or lifts to spare, so unpack it and pack it again")
     expect run_command("unpack forged -o design") == CommandResult {}
     expect run_command("pack design -o packed").stderr.contains("shafts: 1\n")
+  })
+}
+
+// It has every kind of part, and may leave some groups out.
+fn any_sequence(group_count: Size, seed: u64) -> Part {
+  var rng = random.new(seed)
+  groups = List.filled_by(4, _ => Size(rng.below(group_count)))
+  repeat([listed(groups[..2]), reversal([:straight(groups[2], groups[3])], :point)], 12)
+}
+
+test "show reports just the files with the fewest shafts and lifts" (seed: u64) with scenarios {
+  (shafts, lifts) = (each(1..=4), each(1..=4))
+  (warp, weft) = (any_sequence(shafts, seed +% 1), any_sequence(lifts, seed +% 2))
+  crossings = noise(lifts, shafts, seed)
+  (ends, picks) = (sequence.expand([warp]).list(), sequence.expand([weft]).list())
+  columns = ends.map(shaft => picks.map(lift => crossings.bit(lift, shaft)))
+  rows = picks.map(lift => ends.map(shaft => crossings.bit(lift, shaft)))
+  with_tool(() => {
+    result = run_command("show -", input: forged(warp, weft, crossings))
+    if Set.of(columns).size == shafts and Set.of(rows).size == lifts {
+      expect result.exit_code == 0 and result.stdout.contains("shafts: {shafts}\nlifts:  {lifts}\n")
+    } else {
+      expect result.exit_code == 1 and result.stdout == ""
+    }
   })
 }
 
