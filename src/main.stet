@@ -9,6 +9,7 @@ import ./output
 import ./packed { Packed }
 import ./pbm
 import ./report
+import ./spares
 import ./text_grid
 
 // Every file is written by `output.save`, which is all or nothing.
@@ -85,6 +86,10 @@ fn unpack(input: Path?, out: Path?, as_text: Bool) fails Failure {
 
 fn show(input: Path?, with_draft: Bool) fails Failure {
   (design, file_size) = read_packed(input)
+  if spares.are_in(design) {
+    fail bad_input(input, "it has shafts or lifts to spare, so unpack it and pack it again")
+  }
+
   io.with_stdout(add => {
     add("{report.summary(design.outline, file_size)}\n")
     if with_draft { report.write_draft(design, add) }
