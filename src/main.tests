@@ -219,6 +219,15 @@ test "show reports just the files with the fewest shafts and lifts" (seed: u64) 
   })
 }
 
+test "a fabric that's too large for any file is refused" with scenarios {
+  (ends, picks) = (1 << 56, 1 << 56)
+  file = forged(repeat([listed([0])], ends), repeat([listed([0])], picks), drawn(["#"]))
+  with_tool(() => {
+    expect run_command("unpack - --text -o dot.txt", input: file)
+      == refused(3, "couldn't write the output: the design is too large for any file")
+  })
+}
+
 test "a wrong command line is refused" with scenarios {
   with_tool(() => {
     for command in ["", "weave", "pack twill.txt", "show"] {
