@@ -9,11 +9,18 @@ import ./output
 import ./packed { Packed }
 import ./pbm
 import ./report
+import ./sequence
 import ./spares
 import ./text_grid
 
 // Every file is written by `output.save`, which is all or nothing.
 claim never uses files except [files.read, output.save]
+
+// No design is rebuilt unless its crossings can be counted, so its file's offsets can't overflow.
+claim before Packed.unpack(design) {
+  sequence.threads_of(design.outline.warp).size * sequence.threads_of(design.outline.weft).size
+    <= Size.largest()
+}
 
 // Packs a weaving design as its distinct threads, a crossing table and two sequences of repeats.
 // A file named - is standard input or output.
