@@ -78,7 +78,7 @@ fn pack(input: Path?, out: Path?) fails Failure {
   outline = packed.outline_of(design)
   prove outline.is_of(design)  // `encode` relies on the two belonging together.
   file = packed.encode(outline, design)
-  output.save(out, file) catch e { fail lost_output(e) }
+  output.save(out, file) catch e { fail lost_output(e.unquoted()) }
 
   // This goes to standard error, since the packed file may be on standard output.
   io.print_error(report.summary(outline, file.size()))
@@ -86,9 +86,14 @@ fn pack(input: Path?, out: Path?) fails Failure {
 
 fn unpack(input: Path?, out: Path?, as_text: Bool) fails Failure {
   refuse_to_overwrite(input, out)
-  design = read_packed(input).0.unpack()
-  file = if as_text { Contents { rows: design, form: :text } } else { pbm.contents_of(design) }
-  output.save(out, file) catch e { fail lost_output(e) }
+  (design, _) = read_packed(input)
+  if design.outline.crossing_count() > Size.largest() {
+    fail lost_output("the design is too large for any file")
+  }
+
+  rows = design.unpack()
+  file = if as_text { Contents { rows, form: :text } } else { pbm.contents_of(rows) }
+  output.save(out, file) catch e { fail lost_output(e.unquoted()) }
 }
 
 fn show(input: Path?, with_draft: Bool) fails Failure {
@@ -101,7 +106,7 @@ fn show(input: Path?, with_draft: Bool) fails Failure {
     add("{report.summary(design.outline, file_size)}\n")
     if with_draft { report.write_draft(design, add) }
   }) catch e {
-    fail lost_output(e)
+    fail lost_output(e.unquoted())
   }
 }
 
@@ -139,7 +144,7 @@ fn refuse_to_overwrite(input: Path?, out: Path?) fails Failure {
 
   // Once the input has been looked up, a failure to compare them is the output's.
   _ = io.stat(from) catch e { fail unreadable(e) }
-  if (io.is_same_file(from, to) catch e { fail lost_output(e) }) {
+  if (io.is_same_file(from, to) catch e { fail lost_output(e.unquoted()) }) {
     fail Failure { fault: :bad_file, message: "{to} is both the input and the output" }
   }
 }
@@ -153,6 +158,6 @@ fn unreadable(error: io.Error) -> Failure {
   Failure { fault: :bad_file, message: error.unquoted() }
 }
 
-fn lost_output(error: io.Error) -> Failure {
-  Failure { fault: :lost_output, message: "couldn't write the output: {error.unquoted()}" }
+fn lost_output(problem: Str) -> Failure {
+  Failure { fault: :lost_output, message: "couldn't write the output: {problem}" }
 }

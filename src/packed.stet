@@ -33,6 +33,7 @@ pub data Outline { shafts: Size, lifts: Size, warp: List<Part>, weft: List<Part>
 // The table has a row for each shaft, and a column for each lift.
 pub type Packed { pub readonly outline: Outline, pub readonly crossings: Matrix }
   claim @crossings.height() == @outline.shafts and @crossings.width == @outline.lifts
+  claim are_sound(@outline.warp) and are_sound(@outline.weft)
   claim are_below(threads_of(@outline.warp), @outline.shafts)
   claim are_below(threads_of(@outline.weft), @outline.lifts)
 
@@ -44,6 +45,9 @@ pub table Refusal | message: Str {
 
 pub fn Outline.ends(self) -> Size { sequence.length_of(@warp) }
 pub fn Outline.picks(self) -> Size { sequence.length_of(@weft) }
+
+// A small file can describe a fabric with more crossings than an Int can count.
+pub fn Outline.crossing_count(self) -> i128 { i128(@ends()) * @picks() }
 
 // Whether it has the design's counts, and parts that stand for its two sequences.
 pub spec fn Outline.is_of(self, design: Factors) -> Bool {

@@ -8,8 +8,7 @@ import ./threads { Threads }
 pub fn summary(design: Outline, file_size: Size) -> Text {
   require file_size > 0
 
-  // A small file can describe a fabric with more crossings than an Int can count.
-  grid_size = (i128(design.ends()) * design.picks() + 7) / 8
+  grid_size = (design.crossing_count() + 7) / 8
   ratio = F64(grid_size) / F64(file_size)
   saving = if ratio >= 1.1 { ", {ratio.to_fixed(1).with_commas()} times smaller" } else { "" }
   [
