@@ -73,6 +73,14 @@ test "a file that shrinks while it's read is refused" {
   expect pbm.read_design(input) fails io.Error { reason: :busy, .. }
 }
 
+test "a packed file that shrinks while it's read is unreadable, and not damaged" {
+  io.save("packed", packed.magic.repeat(10_000))
+  var input = open("packed")
+  input.batch_size = each(16, batch_size)
+  io.open_to_write("packed").resize(39_999)
+  expect input.read_packed() fails io.Error { reason: :busy, .. }
+}
+
 test "a row that's wider than a piece of the picture is read whole" {
   design = noise(8 * 32 * 1024 + 9, 2, 1)
   expect outcome(plain_picture(design), batch_size) == :factors(factorize(design))

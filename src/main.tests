@@ -161,6 +161,7 @@ test "a bad picture is refused" with scenarios {
     ("P1 2 2 101", "the picture is cut short"),
     ("P4 9999999999999999 9999999999999999 x", "the picture is cut short"),
     ("P4 8 1\r\nx", "there's more after the picture's last row"),
+    ("P4 8 1 x\n", "there's more after the picture's last row"),
     ("P1 1 1 1 P1 1 1 0", "there's more after the picture's last row"),
   )
 
@@ -244,6 +245,9 @@ test "wrong file names are refused" with scenarios {
     expect run_command("unpack x -o y") == refused(2, "x: no such file or folder")
     expect run_command("pack twill.txt -o ./twill.txt")
       == refused(2, "./twill.txt is both the input and the output")
+    _ = run_command("pack twill.txt -o packed")
+    expect run_command("unpack packed -o packed")
+      == refused(2, "packed is both the input and the output")
     expect run_command("pack twill.txt -o x/y")
       == refused(3, "couldn't write the output: x/y: no such file or folder")
     expect read_file("twill.txt") == twill

@@ -10,10 +10,12 @@ cmp twill.txt again.txt
 "$PROGRAM" unpack twill.weave -o - | "$PROGRAM" pack - -o - | cmp twill.weave -
 
 # An output that can't be written is an error.
-code=0
-"$PROGRAM" unpack twill.weave -o - > /dev/full 2> err || code=$?
-test "$code" = 3
-grep -q "couldn't write the output" err
+for command in "pack twill.txt -o -" "unpack twill.weave -o -" "show twill.weave"; do
+  code=0
+  "$PROGRAM" $command > /dev/full 2> err || code=$?
+  test "$code" = 3
+  grep -q "couldn't write the output" err
+done
 
 # A pipe that's named like a file is read in order.
 cat twill.txt | "$PROGRAM" pack /dev/stdin -o - | "$PROGRAM" unpack /dev/stdin --text -o - |
