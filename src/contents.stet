@@ -13,7 +13,11 @@ pub type Form = bits | text
 // The head, a line for each row, and perhaps the checksum of those.
 pub data Contents { head: List<u8> = [], rows: Columns, form: Form, has_checksum: Bool = false }
 
-pub fn Contents.size(self) -> Int { @body_size() + Int(@has_checksum) * checksum.size }
+pub fn Contents.size(self) -> Int {
+  claim result == @bytes().size
+
+  @body_size() + Int(@has_checksum) * checksum.size
+}
 
 // Returns the size without the checksum.
 pub fn Contents.body_size(self) -> Int { @head.size + @rows.height() * @line_size() }
@@ -55,6 +59,24 @@ pub proof fn has_rows_as_bits(file: Contents, y: Int) {
   }
 
   mul_monotonic(y + 1, file.rows.height(), size)
+}
+
+// After the head, a file of text has each row's crossings, and then a line ending.
+pub proof fn has_rows_as_text(file: Contents, y: Int) {
+  width = file.rows.width()
+  start = file.head.size + y * (width + 1)
+
+  require file.form is :text, 0 <= y < file.rows.height()
+
+  claim file.body().size == file.head.size + file.rows.height() * (width + 1)
+  claim every x in 0..=width {
+    file.body().get(start + x)
+      == if x == width { '\n' } else if file.rows.at(x, y) { '#' } else { '.' }
+  } by {
+    index_splits(y, x, width + 1)
+  }
+
+  mul_monotonic(y + 1, file.rows.height(), width + 1)
 }
 
 // Fills `out` with the body's bytes from `start` on. Returns their share of the checksum, if any.

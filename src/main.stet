@@ -73,6 +73,8 @@ fn run(command: Command) fails Failure {
 }
 
 fn pack(input: Path?, out: Path?) fails Failure {
+  claim before output.save(to, _, _) { refuse_to_overwrite(input, to) returned _ }
+
   refuse_to_overwrite(input, out)
   design = read_design(input)
   outline = packed.outline_of(design)
@@ -85,6 +87,8 @@ fn pack(input: Path?, out: Path?) fails Failure {
 }
 
 fn unpack(input: Path?, out: Path?, as_text: Bool) fails Failure {
+  claim before output.save(to, _, _) { refuse_to_overwrite(input, to) returned _ }
+
   refuse_to_overwrite(input, out)
   (design, _) = read_packed(input)
   if design.outline.crossing_count() > Size.largest() {

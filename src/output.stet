@@ -50,6 +50,10 @@ fn write_and_publish(draft: OpenFile, file: Contents, piece_size: Size) fails Fs
     last OpenFile.sync returned _ and JobQueue.written_size returned file.body_size()
   }
 
+  // Nothing is written after that sync, and success means that the file has its name.
+  claim before OpenFile.write_at(_, _, _) { not OpenFile.sync called }
+  claim if succeeds { Disk.publish returned :done }
+
   // This is only for speed. If there's really no room, a write will say so.
   _ = Disk.reserve(draft, 0, file.size())
 
