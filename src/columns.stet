@@ -121,9 +121,7 @@ pub simd fn Columns.copy_rows(self, first: Size, edit out: [u8], edit band: Band
     while at + short_row_size <= out.size {
       invariant y >= first and at == (y - first) * size and @has_rows(out, first, at)
 
-      spec before = out
       out[at..at + short_row_size].copy_from(@kept[@order.get(y) * size..][..short_row_size])
-      proof one_more_row(self, before, out, first, y)
       (y, at) = (y + 1, at + size)
     }
   }
@@ -173,6 +171,8 @@ fn keep(source: Matrix, is_kept: [Bool]) -> (List<u8>, List<Int>) {
   var starts = List.filled(source.width, not_kept), bounds = List<Int>(), total = 0
   for column in 0..source.width {
     invariant total == size_before(is_kept, column, size) and starts.size == source.width
+
+    // Each kept column starts where the earlier ones end.
     invariant every x, start in starts {
       start == if x < column and is_kept[x] { size_before(is_kept, x, size) } else { not_kept }
     }

@@ -169,7 +169,6 @@ pub simd fn Batch.add_picks(edit self, rows: [u8], known: Factorizer) {
   var last_seen = [0; 256]  // for each lift's lowest byte, the pick at which it was last looked up
   while y < lifts.size {
     invariant y <= lifts.size and lifts.size == rows.size / size
-    invariant identical(@known, old @known) and @weft == old @weft
     invariant @fresh.distinct.starts_with(old @fresh.distinct)
     invariant every i in 0..y { @is_lift_for(lifts[i], rows.chunk(i, size)) }
     invariant @fresh.distinct.height() <= @weft.size() + y

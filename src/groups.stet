@@ -71,8 +71,6 @@ pub fn Groups.merge(edit self, take other: Groups) -> List<Size> {
 
   var groups = List<Size>(), fresh = List<Size>()
   for i, link in other.links {
-    invariant groups.size == i
-
     // The fresh rows get the next numbers, in order.
     invariant every k, j in fresh {
       j < i and groups[j] == @links.size + k and every l in 0..k { fresh[l] < j }

@@ -144,9 +144,7 @@ pub fn Threads.reserve(edit self, more: Size) {
 
 pub fn Threads.append(edit self, more: Threads) {
   claim @size() == old @size() + more.size()
-  claim every i in 0..old @size() { @at(i) == (old self).at(i) } by {
-    same_bytes(@planes, i, old @planes, i, 8)
-  }
+  claim every i in 0..old @size() { @at(i) == (old self).at(i) }
 
   claim every i in old @size()..@size() { @at(i) == more.at(i - old @size()) } by {
     same_bytes(@planes, i, more.planes, i - old @size(), 8)

@@ -50,14 +50,3 @@ proof fn sizes_grow(is_kept: [Bool], a: Int, b: Int, size: Size) {
 
   if a < b { sizes_grow(is_kept, a, b - 1, size) }
 }
-
-proof fn one_more_row(rows: Columns, before: [u8], out: [u8], first: Int, y: Int) {
-  size = matrix.size_for(rows.width())
-  at = (y - first) * size
-
-  require y >= first, rows.has_rows(before, first, at), 0 <= at, at + size <= out.size
-  require every i in 0..at { out[i] == before[i] }
-  require every i in 0..size { out[at + i] == rows.byte(i, y) }
-
-  claim rows.has_rows(out, first, at + size)
-}
