@@ -1,27 +1,7 @@
 # Notes
 
 ## Open questions about the spec
-- **Which files does the mill have?** The spec names no format. The command reads PBM bitmaps, which
-  most picture programs can write, and grids of text.
-- **Which way do the threads run?** A column is taken to be a lengthwise (warp) thread and a row a
-  crosswise (weft) one, as in a weaver's drawdown. A design that's stored sideways gets its number
-  of shafts and its number of lifts swapped.
-- **Does a thread that's never lifted need a shaft?** It's counted as needing one, so the number of
-  shafts is always the number of different columns.
-- **Must a cut-off text grid be noticed?** It doesn't state its height, so one that has lost whole
-  lines, or is cut within its first, is packed as a smaller design. Refusing it would need a stated
-  size, as a picture has.
-- **Should Ctrl-C clean up?** A run that's interrupted leaves the old output whole, and beside it a
-  hidden file, up to the new one's full size, until that output is next written. Handling the signal
-  would remove it at once.
-- **May the output replace a file that's given as standard input?** `pack - -o d < d` does, and keeps
-  all its crossings. It could be refused, as a named input is.
-- **Do files come from people who might be hostile?** It's assumed that they don't. The hash has no
-  secret, so a picture that's made to defeat it takes quadratic time: 7 s for 1.3 MB. A random seed
-  for each run would stop that. A tiny packed file can also stand for a fabric that fills the memory
-  or the disk, which only a limit on a design's size would stop.
-- **Does a packed file have to be the smallest possible?** It isn't always, and a motif that comes
-  back later is stored again. Referring back to one would need a new version of the format.
+None.
 
 ## Rules that must always hold
 1. I get back every crossing of my design exactly as it was.
@@ -31,19 +11,30 @@
 5. A malformed design, or a packed file that's damaged or cut short, is refused and isn't turned
    into some other fabric.
 6. A run that fails never leaves a file of mine half written.
+7. When I stop a run, my folder has the old output or the whole new one, and nothing else from that
+   run.
+8. When I tell a run to stop, it stops promptly, and my shell can tell that it was stopped.
 
 ## Other rules
+- A design is a PBM picture or a text grid, and its columns are the ends.
+- An end that's never lifted counts as a shaft, so there's a shaft for each different column.
 - Shafts and lifts are numbered from 1, in the order in which they first appear from the top left.
 - A design needs at least one crossing, and all its picks have the same length.
+- A text grid is as high as the lines that it has, so one that has lost whole lines, or is cut
+  within its first, packs as a smaller design.
 - A text grid may end with blank lines, but can't have one before a pick.
 - A picture with anything after its last row, such as a second picture, is refused. A P1 picture may
   end with spaces and comments.
 - Only the crossings are kept, and not a picture's comments or padding bits, or a grid's choice of
   characters and line endings.
 - A file that becomes shorter while it's being read is refused, as one that can't be read.
-- An existing output file is replaced, but an output that's the named input is refused.
+- An existing output file is replaced, but an output that's the named input is refused. It may
+  replace a file that's given as standard input.
 - `show` refuses a packed file with a shaft or lift that's unused or just like another. `pack` never
   writes one, and `unpack` accepts it, so that it can be packed again.
-- `unpack` refuses a design of more than 2^56 crossings, as an output that can't be written.
+- Files don't come from hostile people, so a design's size has no limit, except that `unpack`
+  refuses more than 2^56 crossings, as an output that can't be written.
+- A packed file needn't be the smallest possible. Its bytes may differ between versions, as where
+  ties between patterns go by another fixed rule, so long as older files still open.
 - A pattern that's too short to save space is listed thread by thread.
 - The report only says how many times smaller the packed file is if that's at least 1.1.

@@ -90,6 +90,33 @@ test "a text grid may end its lines in any of the usual ways" with scenarios {
   })
 }
 
+test "a text grid is as high as its lines, and is refused if a later one is cut" with scenarios {
+  with_tool(() => {
+    write_file("short.txt", "##..##\n.##..#\n..##..")
+    short = run_command("pack short.txt -o packed")
+    expect short.exit_code == 0 and short.stdout == "" and short.stderr.contains("picks:  3\n")
+
+    write_file("cut.txt", "#.#.#.\n.#.#.#\n#.#")
+    expect run_command("pack cut.txt -o packed")
+      == refused(1, "cut.txt: line 3 has 3 crossings, but line 1 has 6")
+    expect run_command("unpack packed --text -o -")
+      == CommandResult { stdout: "##..##\n.##..#\n..##..\n" }
+
+    one_line = run_command("pack - -o packed", input: "##..#")
+    expect one_line.exit_code == 0 and one_line.stdout == ""
+    expect one_line.stderr.contains("picks:  1\n")
+    expect run_command("unpack packed --text -o -") == CommandResult { stdout: "##..#\n" }
+  })
+}
+
+test "ends that are never lifted count as a shaft" with scenarios {
+  with_tool(() => {
+    write_file("idle.txt", "#..#.\n.#..#\n#..#.\n")
+    result = run_command("pack idle.txt -o packed")
+    expect result.exit_code == 0 and result.stdout == "" and result.stderr.contains("shafts: 3\n")
+  })
+}
+
 test "a bad text grid is refused, and says where" with scenarios {
   (input, message) = each(
     ("", "it has no crossings"),

@@ -21,6 +21,11 @@ done
 cat twill.txt | "$PROGRAM" pack /dev/stdin -o - | "$PROGRAM" unpack /dev/stdin --text -o - |
   cmp twill.txt -
 
+# The output may replace a file that's given as standard input.
+cp twill.txt both
+"$PROGRAM" pack - -o both < both
+cmp twill.weave both
+
 # A large output goes through a link, keeps a file's mode, and leaves nothing behind if it fails.
 yes '##..##..##.' | head -n 400000 > long.txt
 "$PROGRAM" pack long.txt -o long.weave
