@@ -2,6 +2,7 @@
 import crc
 import server/scenarios {
   CommandResult, check_all_or_nothing, check_concurrent, read_file_bytes, run_command,
+  set_disk_fault, start_command,
 }
 import system { FakeDisk }
 import ./samples { drawn, noise, plain_text, rows_of }
@@ -79,4 +80,19 @@ test "a sync that fails partway fails the save, though the last one would pass"
 
   save("cloth", stripes(), piece_size: 8)
   expect io.read("cloth") == "#.\n.#\n".repeat(50)
+}
+
+// Every file on the machine's disk, hidden or not.
+fn all_files() -> Map<Text, List<u8>> { scenarios.main_host().edit_disk(disk => copy disk.files) }
+
+test "Ctrl-C during a large save leaves no hidden file" with scenarios {
+  with_tool(() => {
+    before = all_files()
+    set_disk_fault(:slow(200ms))
+    run = start_command("new 600")
+    scenarios.wait(100ms)
+    run.signal(:int)
+    expect run.wait_for_exit(1s) == 130
+    expect all_files().keys() == before.keys()
+  })
 }
