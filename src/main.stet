@@ -1,7 +1,8 @@
 // The command line of weave, which packs and unpacks weaving designs.
 import cli
 import io
-import system
+import sockets
+import system { Disk }
 import ./contents { Contents }
 import ./factors { Factors }
 import ./intake { Input }
@@ -15,6 +16,9 @@ import ./text_grid
 
 // Every file is written by `output.save`, which is all or nothing.
 claim never uses files except [files.read, output.save]
+
+// A large output is only begun while signals are caught, so a run that's stopped can remove it.
+claim before Disk.draft(_, _, _, _) inside sockets.until_signal { true }
 
 // No design is rebuilt unless its crossings can be counted, so its file's offsets can't overflow.
 claim before Packed.unpack(design) {

@@ -1,10 +1,12 @@
 // These tests save a small file in tiny pieces, so that it takes the path of a large one.
 import crc
+import file_details
 import server/scenarios {
   CommandResult, check_all_or_nothing, check_concurrent, read_file_bytes, run_command,
   set_disk_fault, start_command,
 }
 import system { FakeDisk }
+import unix { SignalKind }
 import ./samples { drawn, noise, plain_text, rows_of }
 import ./threads { Threads }
 
@@ -18,6 +20,11 @@ fn save_noise() -> u8 {
   0
 }
 
+fn saved_noise(height: Size) -> List<u8> {
+  text = plain_text(noise(11, height, 1), "#", ".")
+  concat([text, crc.crc32c(0, text).le_bytes()])
+}
+
 fn with_tool(scene: fn()) {
   scenarios.run(save_noise, autostart: false, files: [("old", "old"), ("folder/file", "")], scene)
 }
@@ -26,8 +33,7 @@ test "a file that's written by several threads has all its bytes" with scenarios
   (name, height) = (each("new", "old"), each(1, 2, 20, 600))
   with_tool(() => {
     expect run_command("{name} {height}") == CommandResult {}
-    text = plain_text(noise(11, height, 1), "#", ".")
-    expect read_file_bytes(name) == concat([text, crc.crc32c(0, text).le_bytes()])
+    expect read_file_bytes(name) == saved_noise(height)
   })
 }
 
@@ -94,5 +100,34 @@ test "Ctrl-C during a large save leaves no hidden file" with scenarios {
     run.signal(:int)
     expect run.wait_for_exit(1s) == 130
     expect all_files().keys() == before.keys()
+  })
+}
+
+test "a save that's stopped at any time leaves just the old file or the new one" with scenarios {
+  signal = each(SignalKind.int, SignalKind.term, SignalKind.hup)
+  (name, target) =
+    each(("new", "new"), ("old", "old"), ("link", "folder/file"), ("link", "folder/new"))
+
+  (height, syncs_done) = (each(1, 600), each(0..4))
+  with_tool(() => {
+    if name == "link" {
+      scenarios.main_host().run_function(() => {
+        file_details.make_symlink(system.any_path(target), "link") catch e { panic("{e}") }
+      })
+    }
+
+    before = all_files()
+    var after = copy before
+    after[target] = saved_noise(height)
+
+    // Only syncs take any time here, so the signal comes during each of them in turn.
+    set_disk_fault(:slow(200ms))
+    run = start_command("{name} {height}")
+    scenarios.wait(100ms + 200ms * syncs_done)
+    if run.exit_code() == 0 and syncs_done > 0 { return }
+
+    run.signal(signal)
+    expect run.wait_for_exit(1s) == Int(signal.exit_code()) and run.stderr() == ""
+    expect all_files() == before or all_files() == after
   })
 }
