@@ -30,6 +30,9 @@ None.
 - A file that becomes shorter while it's being read is refused, as one that can't be read.
 - An existing output file is replaced, but an output that's the named input is refused. It may
   replace a file that's given as standard input.
+- A run that's stopped prints no message. What it has already sent to standard output, a pipe, a
+  device or an open descriptor such as /dev/fd/3 stays sent, even if that leads to a file.
+- A signal that was ignored when the run started stays ignored, as SIGINT is after a script's `&`.
 - `show` refuses a packed file with a shaft or lift that's unused or just like another. `pack` never
   writes one, and `unpack` accepts it, so that it can be packed again.
 - Files don't come from hostile people, so a design's size has no limit, except that `unpack`

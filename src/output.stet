@@ -8,25 +8,46 @@ import system { Disk, FsError, OpenFile }
 import ./checksum
 import ./columns { Band }
 import ./contents { Contents }
+import ./stopping
 
 // The system takes one write of a file at a time, so a second writer makes its piece meanwhile, and
 // a third thread syncs. More of either is no faster.
 const thread_count = 3
 const pieces_per_sync = 8
 
-// Writes to standard output if there's no path.
+// Some disks take as long to reserve space as to write it, and can't be stopped meanwhile.
+const reserve_size = 32 << 20
+
+// Writes to standard output if there's no path. If the run is told to stop, this doesn't return.
 pub fn save(out: Path?, file: Contents, piece_size: Size = contents.piece_size) fails io.Error {
   require piece_size > 0
 
-  if out is some(path) and file.size() > 2 * piece_size and save_large(path, file, piece_size) {
-    return
+  if out is some(path) and not is_stream(path) {
+    stopping.cancel_at_signal(() => save_file(path, file, piece_size))
+  } else {
+    io.save_or_print(out, add => file.write(add, piece_size))
   }
+}
 
-  io.save_or_print(out, add => file.write(add, piece_size))
+// A stream gets no hidden file, and may block for ever. If the lookup fails, the save says why.
+fn is_stream(path: Path) -> Bool {
+  existing = io.stat(path) catch _ { return false }
+  existing is some(stat) and stat.kind is :pipe | :socket | :char_device
+}
+
+fn save_file(path: Path, file: Contents, piece_size: Size) fails io.Error {
+  if file.size() > 2 * piece_size and save_large(path, file, piece_size) { return }
+
+  io.save_or_print(path, add => {
+    file.write(piece => {
+      stopping.check() catch reason { fail io.error(path, reason) }
+      add(piece)
+    }, piece_size)
+  })
 }
 
 // Takes the same steps as `io.save`. It returns false, having done nothing, if it can't start a
-// plain file there, since `io.save_or_print` knows what to do about links, pipes and refusals.
+// plain file there, since `io.save_or_print` knows what to do about links and refusals.
 fn save_large(path: Path, file: Contents, piece_size: Size) -> Bool {
   existing = io.stat_no_follow(path) catch _ { return false }
   if existing is some(stat) and stat.kind != :file { return false }
@@ -54,9 +75,7 @@ fn write_and_publish(draft: OpenFile, file: Contents, piece_size: Size) fails Fs
   claim before OpenFile.write_at(_, _, _) { not OpenFile.sync called }
   claim if succeeds { Disk.publish returned :done }
 
-  // This is only for speed. If there's really no room, a write will say so.
-  _ = Disk.reserve(draft, 0, file.size())
-
+  reserve(draft, file.size())
   with Jobs = JobQueue { sync_size: pieces_per_sync * piece_size } {
     cores.each(thread_count, _ => work(draft, file, piece_size))
 
@@ -71,6 +90,14 @@ fn write_and_publish(draft: OpenFile, file: Contents, piece_size: Size) fails Fs
     :failed(reason) => fail reason
     :canceled => fail FsError.canceled
     :timed_out | :malformed => fail FsError.other
+  }
+}
+
+// This is only for speed. If there's really no room, a write will say so.
+fn reserve(draft: OpenFile, size: Int) fails FsError {
+  for at in 0..size by reserve_size {
+    stopping.check()
+    if Disk.reserve(draft, at, min(reserve_size, size - at)) is :failed(_) { return }
   }
 }
 
@@ -136,6 +163,7 @@ fn write_stretch(
 
   var done = start, share = u32(0)
   while done < end {
+    stopping.check()
     edit bytes = buffer.first_items(end - done)
     share ^= file.fill(done, edit bytes, edit band)
     draft.write_at(done, bytes)

@@ -5,6 +5,7 @@ import server/scenarios {
   CommandResult, check_all_or_nothing, check_concurrent, read_file_bytes, run_command,
   set_disk_fault, start_command,
 }
+import sockets { FakeSignals }
 import system { FakeDisk }
 import unix { SignalKind }
 import ./samples { drawn, noise, plain_text, rows_of }
@@ -78,7 +79,7 @@ fn stripes() -> Contents {
 }
 
 test "a sync that fails partway fails the save, though the last one would pass"
-    with Fs, Disk, FileInfo, FileControl = FakeDisk.new() {
+    with Fs, Disk, FileInfo, FileControl = FakeDisk.new(), Signals = FakeSignals.new() {
   io.save("cloth", "old")
   Disk.sync.answer_next(:failed(:full))
   expect save("cloth", stripes(), piece_size: 8) fails io.Error { reason: :full, .. }
@@ -88,8 +89,16 @@ test "a sync that fails partway fails the save, though the last one would pass"
   expect io.read("cloth") == "#.\n.#\n".repeat(50)
 }
 
-// Every file on the machine's disk, hidden or not.
-fn all_files() -> Map<Text, List<u8>> { scenarios.main_host().edit_disk(disk => copy disk.files) }
+// The contents of every file, hidden or not. Folders and links have none.
+fn all_files() -> Map<Text, List<u8>?> {
+  entries = scenarios.main_host().run_function(() => {
+    io.walk(".", _ => true) catch e { panic("{e}") }
+  })
+
+  Map.of(entries, entry => {
+    (entry.name, if entry.stat.kind is :file { read_file_bytes(entry.name) } else { none })
+  })
+}
 
 test "Ctrl-C during a large save leaves no hidden file" with scenarios {
   with_tool(() => {
