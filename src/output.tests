@@ -140,3 +140,22 @@ test "a save that's stopped at any time leaves just the old file or the new one"
     expect all_files() == before or all_files() == after
   })
 }
+
+// How many pieces of the real size an ordinary disk takes in a second.
+const pieces_per_second = 100_000_000 / contents.piece_size
+
+// Reserved space reads as zeros, and text has none.
+fn pieces_in_hidden_file() -> Int {
+  hidden = all_files().filter_map((name, bytes) => if name.starts_with(".") { bytes } else { none })
+  hidden.sum(bytes => bytes.count(byte => byte != 0)) / 8
+}
+
+test "writing doesn't run far ahead of a disk that has stalled" with scenarios {
+  with_tool(() => {
+    set_disk_fault(:slow(10s))
+    run = start_command("new 600")
+    scenarios.wait(1s)
+    expect 0 < pieces_in_hidden_file() <= pieces_per_second
+    run.signal(:kill)
+  })
+}
