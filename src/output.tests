@@ -159,3 +159,23 @@ test "writing doesn't run far ahead of a disk that has stalled" with scenarios {
     run.signal(:kill)
   })
 }
+
+// A signal can't interrupt a sync. The shortest of these files is one job, and the others several.
+test "no sync of a large file has more than a second's work" with scenarios {
+  height = each(500, 1100, 2500)
+  with_tool(() => {
+    set_disk_fault(:slow(1s))
+    run = start_command("new {height}")
+    scenarios.wait(500ms)
+
+    var pieces_before = 0
+    while run.exit_code() is none {
+      pieces = pieces_in_hidden_file()
+      expect pieces - pieces_before <= pieces_per_second
+      pieces_before = pieces
+      scenarios.wait(1s)
+    }
+
+    expect run.exit_code() == 0 and read_file_bytes("new") == saved_noise(height)
+  })
+}
