@@ -5,6 +5,8 @@
 import cores
 import io
 import system { Disk, FsError, OpenFile }
+import tasks
+import ./backlog { Backlog, Unsynced }
 import ./checksum
 import ./columns { Band }
 import ./contents { Contents }
@@ -13,7 +15,6 @@ import ./stopping
 // The system takes one write of a file at a time, so a second writer makes its piece meanwhile, and
 // a third thread syncs. More of either is no faster.
 const thread_count = 3
-const pieces_per_sync = 8
 
 // Some disks take as long to reserve space as to write it, and can't be stopped meanwhile.
 const reserve_size = 32 << 20
@@ -76,7 +77,7 @@ fn write_and_publish(draft: OpenFile, file: Contents, piece_size: Size) fails Fs
   claim if succeeds { Disk.publish returned :done }
 
   reserve(draft, file.size())
-  with Jobs = JobQueue { sync_size: pieces_per_sync * piece_size } {
+  with Jobs = JobQueue {}, Unsynced = Backlog.new() {
     cores.each(thread_count, _ => work(draft, file, piece_size))
 
     // Reserved space reads as zeros, so a piece that was skipped wouldn't show in the file's size.
@@ -126,10 +127,6 @@ fn work(draft: OpenFile, file: Contents, piece_size: Size) fails FsError {
         share = write_stretch(draft, file, start, end, edit buffer, edit band)
         Jobs.end_write(end - start, share)
       }
-      :sync => {
-        if Disk.sync(draft, whole: false) is :failed(reason) { fail reason }
-        Jobs.end_sync()
-      }
       :stop => return
     }
   }
@@ -163,11 +160,12 @@ fn write_stretch(
 
   var done = start, share = u32(0)
   while done < end {
-    stopping.check()
     edit bytes = buffer.first_items(end - done)
     share ^= file.fill(done, edit bytes, edit band)
     draft.write_at(done, bytes)
     done += bytes.size
+    Unsynced.add_piece()
+    keep_pace(draft)
   }
 
   share
@@ -178,15 +176,27 @@ spec fn has_written(start: Int, end: Int) -> Bool {
     or (last OpenFile.write_at(_, at, piece) returned _ and at + piece.size == end)
 }
 
-type Job = write(start: Int, end: Int) | sync | stop
+// Syncs or waits until this thread may write another piece, and fails if the run is to stop.
+fn keep_pace(draft: OpenFile) fails FsError {
+  loop {
+    stopping.check()
+    match Unsynced.next() {
+      :write => return
+      :sync => {
+        if Disk.sync(draft, whole: false) is :failed(reason) { fail reason }
+        Unsynced.end_sync()
+      }
+      :wait => { _ = tasks.sleep(1ms) }
+    }
+  }
+}
 
-// `given` and `synced` are how many bytes had been given out, now and when the last sync began.
+type Job = write(start: Int, end: Int) | stop
+
+// `given` is how many bytes have been given out.
 type JobQueue {
-  sync_size: Int,
   given: Int = 0,
-  synced: Int = 0,
   written: Int = 0,
-  is_syncing: Bool = false,
   sum: u32 = 0,
   stretches: ProofOnly<List<(Int, Int)>> = proof_only([]),  // those that have been given out
 }
@@ -196,7 +206,7 @@ type JobQueue {
   }
   claim every method except [next] { @stretches == old @stretches }
 
-locked port Jobs = JobQueue { next, end_sync, end_write, written_size, checksum }
+locked port Jobs = JobQueue { next, end_write, written_size, checksum }
 
 fn JobQueue.next(edit self, file: Contents, piece_size: Size) -> Job {
   claim @stretches
@@ -208,19 +218,12 @@ fn JobQueue.next(edit self, file: Contents, piece_size: Size) -> Job {
   claim if result is :write(start, end) { start < end <= file.body_size() }
 
   if @given >= file.body_size() { return :stop }
-  if not @is_syncing and @given - @synced >= @sync_size {
-    @is_syncing = true
-    @synced = @given
-    return :sync
-  }
 
   start = @given
   @given = file.next_break((start + 1).round_up(piece_size))
   @stretches = proof_only(@stretches + [(start, @given)])
   :write(start, @given)
 }
-
-fn JobQueue.end_sync(edit self) { @is_syncing = false }
 
 fn JobQueue.end_write(edit self, size: Int, share: u32) {
   @written += size

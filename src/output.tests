@@ -54,17 +54,16 @@ test "two large saves at once act as if one ran after the other" with scenarios 
   with_tool(() => check_concurrent("old 7", "old 3"))
 }
 
-test "jobs follow one another to the file's end, between syncs" (head: u8, piece: u8, rows: u16) {
+test "jobs follow one another to the file's end" (head: u8, piece: u8, rows: u16) {
   design = noise(9, 1 + rows % 1200, 1)
   file = Contents { head: List.filled(head, u8(0)), rows: rows_of(design), form: :bits }
-  var queue = JobQueue { sync_size: 100 }, covered = 0
+  var queue = JobQueue {}, covered = 0
   loop {
     match queue.next(file, 1 + Int(piece)) {
       :write(start, end) => {
         expect covered == start < end
         covered = end
       }
-      :sync => queue.end_sync()
       :stop => break
     }
   }
