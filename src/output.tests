@@ -46,8 +46,21 @@ test "a large file is refused where a small one is, in the same words" with scen
   })
 }
 
+test "a large file is refused behind a link as a small one is" with scenarios {
+  target = each("folder", "missing/file", "old/file", "new/", "old/", "link")
+  with_tool(() => {
+    make_link(target)
+    refusal = run_command("link 1")
+    expect refusal.exit_code == 3 and run_command("link 20") == refusal
+  })
+}
+
 test "whatever fails, a large file is the old one or the new one" with scenarios {
-  with_tool(() => check_all_or_nothing("old 7"))
+  name = each("old", "link")
+  with_tool(() => {
+    make_link("folder/file")
+    check_all_or_nothing("{name} 7")
+  })
 }
 
 test "two large saves at once act as if one ran after the other" with scenarios {
@@ -99,6 +112,12 @@ fn all_files() -> Map<Text, List<u8>?> {
   })
 }
 
+fn make_link(target: Str) {
+  scenarios.main_host().run_function(() => {
+    file_details.make_symlink(system.any_path(target), "link") catch e { panic("{e}") }
+  })
+}
+
 test "Ctrl-C during a large save leaves no hidden file" with scenarios {
   with_tool(() => {
     before = all_files()
@@ -118,12 +137,7 @@ test "a save that's stopped at any time leaves just the old file or the new one"
 
   (height, syncs_done) = (each(1, 600), each(0..4))
   with_tool(() => {
-    if name == "link" {
-      scenarios.main_host().run_function(() => {
-        file_details.make_symlink(system.any_path(target), "link") catch e { panic("{e}") }
-      })
-    }
-
+    if name == "link" { make_link(target) }
     before = all_files()
     var after = copy before
     after[target] = saved_noise(height)
@@ -161,10 +175,11 @@ test "writing doesn't run far ahead of a disk that has stalled" with scenarios {
 
 // A signal can't interrupt a sync. The shortest of these files is one job, and the others several.
 test "no sync of a large file has more than a second's work" with scenarios {
-  height = each(500, 1100, 2500)
+  (name, height) = (each("new", "link"), each(500, 1100, 2500))
   with_tool(() => {
+    make_link("new")
     set_disk_fault(:slow(1s))
-    run = start_command("new {height}")
+    run = start_command("{name} {height}")
     scenarios.wait(500ms)
 
     var pieces_before = 0
