@@ -3,6 +3,7 @@
 // A large file takes as long to reach the disk as to be copied to the system. So its space is
 // reserved first, and then two threads write its pieces while a third syncs those that are written.
 import cores
+import file_details
 import io
 import system { Disk, FsError, OpenFile }
 import tasks
@@ -23,21 +24,23 @@ const reserve_size = 32 << 20
 pub fn save(out: Path?, file: Contents, piece_size: Size = contents.piece_size) fails io.Error {
   require piece_size > 0
 
-  if out is some(path) and not is_stream(path) {
-    stopping.cancel_at_signal(() => save_file(path, file, piece_size))
+  if out is some(path) and plain_target(path) is some(target) {
+    stopping.cancel_at_signal(() => save_file(path, target, file, piece_size))
   } else {
     io.save_or_print(out, add => file.write(add, piece_size))
   }
 }
 
-// A stream gets no hidden file, and may block for ever. If the lookup fails, the save says why.
-fn is_stream(path: Path) -> Bool {
-  existing = io.stat(path) catch _ { return false }
-  existing is some(stat) and stat.kind is :pipe | :socket | :char_device
+// Returns the plain file that a save would replace or create, behind any links. Anything else gets
+// no hidden file: it's either a stream, which may block for ever, or a name that the save refuses.
+fn plain_target(path: Path) -> Path? {
+  target = file_details.resolve_link(path) catch _ { return none }
+  existing = io.stat_no_follow(target) catch _ { return none }
+  if existing is some(stat) and stat.kind != :file { none } else { target }
 }
 
-fn save_file(path: Path, file: Contents, piece_size: Size) fails io.Error {
-  if file.size() > 2 * piece_size and save_large(path, file, piece_size) { return }
+fn save_file(path: Path, target: Path, file: Contents, piece_size: Size) fails io.Error {
+  if file.size() > 2 * piece_size and save_large(target, file, piece_size) { return }
 
   io.save_or_print(path, add => {
     file.write(piece => {
@@ -48,11 +51,8 @@ fn save_file(path: Path, file: Contents, piece_size: Size) fails io.Error {
 }
 
 // Takes the same steps as `io.save`. It returns false, having done nothing, if it can't start a
-// plain file there, since `io.save_or_print` knows what to do about links and refusals.
+// hidden file there, since `io.save_or_print` knows how to word the refusal.
 fn save_large(path: Path, file: Contents, piece_size: Size) -> Bool {
-  existing = io.stat_no_follow(path) catch _ { return false }
-  if existing is some(stat) and stat.kind != :file { return false }
-
   name = path.name() else return false
   if path.display().ends_with("/") { return false }
   :ok(folder) = Disk.open_to_change(:path(path)) else return false
