@@ -2,7 +2,7 @@
 import cli
 import io
 import sockets
-import system { Disk }
+import system
 import ./contents { Contents }
 import ./factors { Factors }
 import ./intake { Input }
@@ -17,8 +17,9 @@ import ./text_grid
 // Every file is written by `output.save`, which is all or nothing.
 claim never uses files except [files.read, output.save]
 
-// A large output is only begun while signals are caught, so a run that's stopped can remove it.
-claim before Disk.draft(_, _, _, _) inside sockets.until_signal { true }
+// A plain file is only saved while signals are caught, so a run that's stopped can clean up.
+claim before output.save_file(_, _, _, _) inside sockets.until_signal { true }
+claim before output.save_large(_, _, _) inside sockets.until_signal { true }
 
 // No design is rebuilt unless its crossings can be counted, so its file's offsets can't overflow.
 claim before Packed.unpack(design) {

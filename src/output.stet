@@ -53,6 +53,9 @@ fn save_file(path: Path, target: Path, file: Contents, piece_size: Size) fails i
 // Takes the same steps as `io.save`. It returns false, having done nothing, if it can't start a
 // hidden file there, since `io.save_or_print` knows how to word the refusal.
 fn save_large(path: Path, file: Contents, piece_size: Size) -> Bool {
+  // However it ends, the hidden file has become the output, or else it's removed.
+  claim after Disk.draft returned :ok(_) { Disk.publish returned :done or Disk.unlink called }
+
   name = path.name() else return false
   if path.display().ends_with("/") { return false }
   :ok(folder) = Disk.open_to_change(:path(path)) else return false
