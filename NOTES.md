@@ -1,7 +1,11 @@
 # Notes
 
 ## Open questions about the spec
-None.
+- Is a line such as `Color=1` in a loom file's `[THREADING]`, or in another section of lists,
+  malformed, or is it a key to skip? For now a key there is skipped if it starts with a letter, and
+  any other has to be a number.
+- Is a line such as `[see below` malformed in a section that's skipped? For now it's skipped too.
+- Does a treadling that uses no treadle need a `[TIEUP]`? For now it doesn't.
 
 ## Rules that must always hold
 1. I get back every crossing of my design exactly as it was.
@@ -14,9 +18,12 @@ None.
 7. When I stop a run, my folder has the old output or the whole new one, and nothing else from that
    run.
 8. When I tell a run to stop, it stops promptly, and my shell can tell that it was stopped.
+9. A loom file packs to exactly the same bytes as the grid that it weaves.
+10. A loom file that I write weaves exactly my design, with no shaft to spare.
+11. A loom file that I write is refused if it's cut short anywhere.
 
 ## Other rules
-- A design is a PBM picture or a text grid, and its columns are the ends.
+- A design is a PBM picture, a text grid or a loom file (WIF), and its columns are the ends.
 - An end that's never lifted counts as a shaft, so there's a shaft for each different column.
 - Shafts and lifts are numbered from 1, in the order in which they first appear from the top left.
 - A design needs at least one crossing, and all its picks have the same length.
@@ -27,14 +34,21 @@ None.
   end with spaces and comments.
 - Only the crossings are kept, and not a picture's comments or padding bits, or a grid's choice of
   characters and line endings.
+- A loom file's numbers are decimal digits with no sign, up to 2^56, and `07` is the same as `7`.
+  `Shafts` and `Treadles` may be 0. A list can't have an empty item, or a 0 beside another item.
+- A loom file's section is empty if it has only blank lines and comments. Such a one doesn't count
+  as coming twice.
+- A tie-up's line for a treadle that no pick uses is checked like any other.
+- A lift plan and a treadling have to agree even on shafts that have no ends.
+- A loom file with several faults is refused for just one, which needn't be the earliest.
 - A file that becomes shorter while it's being read is refused, as one that can't be read.
 - An existing output file is replaced, but an output that's the named input is refused. It may
   replace a file that's given as standard input.
 - A run that's stopped prints no message. What it has already sent to standard output, a pipe, a
   device or an open descriptor such as /dev/fd/3 stays sent, even if that leads to a file.
 - A signal that was ignored when the run started stays ignored, as SIGINT is after a script's `&`.
-- `show` refuses a packed file with a shaft or lift that's unused or just like another. `pack` never
-  writes one, and `unpack` accepts it, so that it can be packed again.
+- `show` and `unpack --wif` refuse a packed file with a shaft or lift that's unused or just like
+  another. `pack` never writes one, and any other `unpack` accepts it, so it can be packed again.
 - Files don't come from hostile people, so a design's size has no limit, except that `unpack`
   refuses more than 2^56 crossings, as an output that can't be written.
 - A packed file needn't be the smallest possible. Its bytes may differ between versions, as where
