@@ -9,20 +9,20 @@ import ./matrix { Matrix }
 import ./shafts
 import ./threads { Threads }
 
-// The crossing table has a row for each shaft, which is column `first_ends[shaft]` of `lifts`.
+// The crossing table has a row for each shaft, which is column `first_ends[shaft]` of `lifts`. That
+// needn't have a column for an end that's like an earlier one.
 pub type Factors {
   pub readonly lifts: Matrix,        // the distinct picks
-  pub readonly first_ends: Threads,  // the first end on each shaft
+  pub readonly first_ends: Threads,  // the column of the first end on each shaft
   pub readonly warp: Threads,        // the shaft of each end
   pub readonly weft: Threads,        // the lift of each pick
 }
-  claim @first_ends.size() <= @warp.size() == @lifts.width and @lifts.height() <= @weft.size()
+  claim @first_ends.size() <= @warp.size() and @lifts.height() <= @weft.size()
   claim @warp.is_below(@first_ends.size()) and @weft.is_below(@lifts.height())
+  claim @first_ends.is_below(@lifts.width)
 
   // No shaft is left empty, and no lift unused.
-  claim every shaft in 0..@first_ends.size() {
-    @first_ends.at(shaft) < @warp.size() and @warp.at(@first_ends.at(shaft)) == shaft
-  }
+  claim every shaft in 0..@first_ends.size() { @warp.has(shaft) }
   claim every lift in 0..@lifts.height() { @weft.has(lift) }
 
 pub spec fn Factors.has_crossings(self) -> Bool { @warp.size() > 0 and @weft.size() > 0 }
@@ -38,6 +38,25 @@ pub spec fn Factors.at(self, x: Int, y: Int) -> Bool { @crossing(@warp.at(x), @w
 pub fn Factors.into_table(take self) -> Columns {
   Factors { lifts, first_ends, .. } = take self
   Columns.new(lifts, first_ends)
+}
+
+// Returns the design whose end x is this one's `ends[x]`, and whose pick y is its `picks[y]`.
+pub fn Factors.spread(take self, ends: [Size], picks: [Size]) -> Factors {
+  proved require uses_all(ends, @warp.size()), uses_all(picks, @weft.size())
+
+  Factors { lifts, first_ends, warp, weft } = take self
+  Factors { lifts, first_ends, warp: in_order(warp, ends), weft: in_order(weft, picks) }
+}
+
+// Whether the order has each number below `count`, and no other.
+pub spec fn uses_all(order: [Size], count: Int) -> Bool {
+  count <= order.size
+    and (every number in order { number < count })
+    and every number in 0..count { order.has(number) }
+}
+
+fn in_order(threads: Threads, order: [Size]) -> Threads {
+  Threads.of(order.map(i => threads.get(i)))
 }
 
 // Takes a design one pick at a time, and keeps only the distinct ones.

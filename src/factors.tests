@@ -60,3 +60,13 @@ test "one wrong crossing in a plain weave gets a shaft and a lift of its own" {
   expect found.first_ends.size() == 3 and found.lifts.height() == 3
   expect rebuild(found) == design
 }
+
+test "a design that's spread has the factors of the larger grid" (seed: u64) {
+  small = noise(4, 3, seed)
+  ends: List<Size> = [0, 0, 1, 2, 1, 3, 0, 3, 2]
+  picks: List<Size> = [0, 1, 0, 2, 2, 1]
+  spread = factorize(small).spread(ends, picks)
+  whole = factorize(grid_of(ends.size, picks.size, (x, y) => small.bit(ends[x], picks[y])))
+  expect spread.warp == whole.warp and spread.weft == whole.weft
+  expect table_of(spread) == table_of(whole)
+}
