@@ -6,6 +6,7 @@ import ./bit_stream { Writer }
 import ./columns { Band, Columns }
 import ./factors { Factorizer, Factors }
 import ./matrix { Matrix }
+import ./packed
 import ./sequence { Part, Turn }
 import ./sequence_code
 import ./threads { Threads }
@@ -39,6 +40,12 @@ pub fn factorize(design: Matrix) -> Factors {
   var factorizer = Factorizer.new(design.width)
   for y in 0..design.height() { factorizer.add_pick(design.row(y)) }
   factorizer.finish()
+}
+
+pub fn packed_bytes(factors: Factors) -> List<u8> {
+  var file = List<u8>()
+  packed.encode(packed.outline_of(factors), factors).write(piece => file.extend(piece))
+  file
 }
 
 pub fn rows_of(grid: Matrix) -> Columns {
@@ -128,6 +135,14 @@ pub fn striped(length: Size, group_count: Size, max_motif: Size, seed: u64) -> L
 
   threads.truncate(length)
   threads
+}
+
+// Short lists of numbers from 1 to `highest`, which may be empty, unsorted or have repeats.
+pub fn random_lists(count: Size, highest: Size, edit rng: random.Rng) -> List<List<Size>> {
+  max_size = 1 + rng.below(4)
+  List.filled_by(count, _ => {
+    List.filled_by(rng.below(max_size + 1), _ => Size(1 + rng.below(highest)))
+  })
 }
 
 // These build parts from plain lists.
