@@ -42,8 +42,8 @@ pub fn is_loom_file(edit input: io.Reader) -> Bool {
 pub type Section { name: [u8], line: Int, body: [u8] }
 
 pub type Sections {
-  all: List<Section>,      // those that aren't empty
-  odd_heading_line: Int?,  // the first that starts with [ but isn't a heading
+  all: List<Section>,                   // those that aren't empty
+  pub readonly odd_heading_line: Int?,  // the first that starts with [ but isn't a heading
 }
 
 pub data Entry { line: Int, key: [u8], value: [u8] }
