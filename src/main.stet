@@ -13,6 +13,8 @@ import ./report
 import ./sequence
 import ./spares
 import ./text_grid
+import ./wif
+import ./wif_sections
 
 // Every file is written by `output.save`, which is all or nothing.
 claim never uses files except [files.read, output.save]
@@ -30,7 +32,7 @@ claim before Packed.unpack(design) {
 // Packs a weaving design as its distinct threads, a crossing table and two sequences of repeats.
 // A file named - is standard input or output.
 type Command =
-  | pack(design: cli.FileOrDash, PackOptions)      // pack a PBM picture or a text grid
+  | pack(design: cli.FileOrDash, PackOptions)      // pack a PBM picture, text grid or WIF file
   | unpack(packed: cli.FileOrDash, UnpackOptions)  // rebuild a design
   | show(packed: cli.FileOrDash, ShowOptions)      // report a packed design's size and shafts
 
@@ -120,17 +122,19 @@ fn show(input: Path?, with_draft: Bool) fails Failure {
 }
 
 fn read_design(input: Path?) -> Factors fails Failure {
-  read_either_format(intake.open(input)) catch e {
+  read_any_format(intake.open(input)) catch e {
     fail match e {
       io.Error(error) => unreadable(error)
       pbm.BadPicture(problem) => bad_input(input, problem.message)
       text_grid.BadGrid(problem) => bad_input(input, "{problem}")
+      wif_sections.BadLoomFile(problem) => bad_input(input, problem.message)
     }
   }
 }
 
-fn read_either_format(take input: Input) -> Factors {
+fn read_any_format(take input: Input) -> Factors {
   if pbm.is_picture(edit input.reader) { return pbm.read_design(input) }
+  if wif_sections.is_loom_file(edit input.reader) { return wif.read_design(input) }
   text_grid.read_design(input)
 }
 

@@ -198,6 +198,54 @@ test "a bad picture is refused" with scenarios {
   })
 }
 
+const customers_twill = "[WIF]\nVersion=1.1\n[WEAVING]\nShafts=7\n[WARP]\nThreads=7\n"
+  + "[WEFT]\nThreads=6\n[THREADING]\n1=5\n2=4\n3=3\n4=2\n5=1\n6=4\n7=6\n"
+  + "[LIFTPLAN]\n1=1,4,5\n2=3,4\n3=2,3\n4=0\n5=1,2,5\n6=7,5,4,1\n"
+
+test "a loom file is packed and reported as its grid is" with scenarios {
+  grid = "##..##.\n.##..#.\n..##...\n.......\n#..##..\n##..##.\n"
+  with_tool(() => {
+    write_file("twill.wif", customers_twill)
+    result = run_command("pack twill.wif -o twill.weave")
+    expect result.exit_code == 0 and result.stdout == "" and result.stderr.contains("shafts: 5\n")
+    expect run_command("pack - -o grid.weave", input: grid) == result
+    expect read_file_bytes("twill.weave") == read_file_bytes("grid.weave")
+  })
+}
+
+test "an untidy loom file with a sinking shed is read" with scenarios {
+  cord =
+    "\u{feff}; from a customer\r\n\r\n[wif]\r\nversion=1.1\r\n[Notes]\r\nCôtelé, second try\r\n"
+      + "[Treadling]\r\n2 = 2\r\n1 = 1\r\n3 = 1, 3 ; two feet\r\n4 =\r\n[LiftPlan]\r\n"
+      + "[TieUp]\r\n1=1\r\n2=2,3,2\r\n3=3\r\n"
+      + "[Weaving]\r\nrising shed = No\r\nshafts=3\r\ntreadles=4\r\n"
+      + "[Warp]\r\nThreads=5\r\nColor=1\r\n[Weft]\r\nThreads=4\r\n"
+      + "[Threading]\r\n1=1\r\n2=2\r\n3=3\r\n4=1, 2\r\n5=0\r\n"
+  with_tool(() => {
+    expect round_trip(cord) == ".##.#\n#...#\n.#..#\n#####\n"
+    expect run_command("pack - -o cord.weave", input: cord).stderr.contains("lifts:  4\n")
+  })
+}
+
+test "a bad loom file is refused, and the output is left alone" with scenarios {
+  start = "[WEAVING]\nShafts=2\nTreadles=2\n[WARP]\nThreads=2\n[WEFT]\nThreads="
+  (rest, message) = each(
+    ("4\n[THREADING]\n1=1\n2=2\n[LIFTPLAN]\n1=1\n2=2\n", "pick 3 is missing from [LIFTPLAN]"),
+    ("2\n[THREADING]\n1=1\n2=3\n[LIFTPLAN]\n1=1\n2=2\n", "line 10: shaft 3 isn't from 1 to 2"),
+    (
+      "3\n[THREADING]\n1=1\n2=2\n[LIFTPLAN]\n1=1\n2=2\n3=1,2\n"
+        + "[TIEUP]\n1=2\n2=1\n[TREADLING]\n1=2\n2=2\n3=1,2\n",
+      "pick 2: [LIFTPLAN] and [TREADLING] move different shafts",
+    ),
+  )
+
+  with_tool(() => {
+    write_file("bad.wif", start + rest)
+    expect run_command("pack bad.wif -o dot.txt") == refused(1, "bad.wif: {message}")
+    expect read_file("dot.txt") == "#\n"
+  })
+}
+
 test "a damaged packed file is refused, and the output is left alone" with scenarios {
   with_tool(() => {
     _ = run_command("pack twill.txt -o packed")
