@@ -87,7 +87,7 @@ fn pack(input: Path?, out: Path?) fails Failure {
   outline = packed.outline_of(design)
   prove outline.is_of(design)  // `encode` relies on the two belonging together.
   file = packed.encode(outline, design)
-  output.save(out, file) catch e { fail lost_output(e.unquoted()) }
+  output.save(out, :rows(file)) catch e { fail lost_output(e.unquoted()) }
 
   // This goes to standard error, since the packed file may be on standard output.
   io.print_error(report.summary(outline, file.size()))
@@ -104,7 +104,7 @@ fn unpack(input: Path?, out: Path?, as_text: Bool) fails Failure {
 
   rows = design.unpack()
   file = if as_text { Contents { rows, form: :text } } else { pbm.contents_of(rows) }
-  output.save(out, file) catch e { fail lost_output(e.unquoted()) }
+  output.save(out, :rows(file)) catch e { fail lost_output(e.unquoted()) }
 }
 
 fn show(input: Path?, with_draft: Bool) fails Failure {

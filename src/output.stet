@@ -2,6 +2,8 @@
 //
 // A large file takes as long to reach the disk as to be copied to the system. So its space is
 // reserved first, and then two threads write its pieces while a third syncs those that are written.
+// A loom file's size isn't known beforehand, so one thread writes it in order, and syncs as it
+// goes.
 import cores
 import file_details
 import io
@@ -12,6 +14,7 @@ import ./checksum
 import ./columns { Band }
 import ./contents { Contents }
 import ./stopping
+import ./wif_writer { LoomFile }
 
 // The system takes one write of a file at a time, so a second writer makes its piece meanwhile, and
 // a third thread syncs. More of either is no faster.
@@ -20,8 +23,24 @@ const thread_count = 3
 // Some disks take as long to reserve space as to write it, and can't be stopped meanwhile.
 const reserve_size = 32 << 20
 
+pub type Output = rows(Contents) | loom(LoomFile)
+
+fn Output.write<E>(self, add: fn([u8]) fails E, piece_size: Size) {
+  match self {
+    :rows(file) => file.write(add, piece_size)
+    :loom(file) => file.write(add, piece_size)
+  }
+}
+
+fn Output.may_be_large(self, piece_size: Size) -> Bool {
+  match self {
+    :rows(file) => file.size() > 2 * piece_size
+    :loom(_) => true
+  }
+}
+
 // Writes to standard output if there's no path. If the run is told to stop, this doesn't return.
-pub fn save(out: Path?, file: Contents, piece_size: Size = contents.piece_size) fails io.Error {
+pub fn save(out: Path?, file: Output, piece_size: Size = contents.piece_size) fails io.Error {
   require piece_size > 0
 
   if out is some(path) and plain_target(path) is some(target) {
@@ -39,8 +58,8 @@ fn plain_target(path: Path) -> Path? {
   if existing is some(stat) and stat.kind != :file { none } else { target }
 }
 
-fn save_file(path: Path, target: Path, file: Contents, piece_size: Size) fails io.Error {
-  if file.size() > 2 * piece_size and save_large(target, file, piece_size) { return }
+fn save_file(path: Path, target: Path, file: Output, piece_size: Size) fails io.Error {
+  if file.may_be_large(piece_size) and save_large(target, file, piece_size) { return }
 
   io.save_or_print(path, add => {
     file.write(piece => {
@@ -52,7 +71,7 @@ fn save_file(path: Path, target: Path, file: Contents, piece_size: Size) fails i
 
 // Takes the same steps as `io.save`. It returns false, having done nothing, if it can't start a
 // hidden file there, since `io.save_or_print` knows how to word the refusal.
-fn save_large(path: Path, file: Contents, piece_size: Size) -> Bool {
+fn save_large(path: Path, file: Output, piece_size: Size) -> Bool {
   // However it ends, the hidden file has become the output, or else it's removed.
   claim after Disk.draft returned :ok(_) { Disk.publish returned :done or Disk.unlink called }
 
@@ -69,23 +88,22 @@ fn save_large(path: Path, file: Contents, piece_size: Size) -> Bool {
   true
 }
 
-fn write_and_publish(draft: OpenFile, file: Contents, piece_size: Size) fails FsError {
-  // It's only published once the threads have reported all of its body, and it has been synced.
+fn write_and_publish(draft: OpenFile, file: Output, piece_size: Size) fails FsError {
+  // It's only published once its writers have reported all of its body, and it has been synced.
   claim before Disk.publish(_, _, _) {
-    last OpenFile.sync returned _ and JobQueue.written_size returned file.body_size()
+    last OpenFile.sync returned _ and match file {
+      :rows(rows) => JobQueue.written_size returned rows.body_size()
+      :loom(_) => write_in_order returned _
+    }
   }
 
   // Nothing is written after that sync, and success means that the file has its name.
   claim before OpenFile.write_at(_, _, _) { not OpenFile.sync called }
   claim if succeeds { Disk.publish returned :done }
 
-  reserve(draft, file.size())
-  with Jobs = JobQueue {}, Unsynced = Backlog.new() {
-    cores.each(thread_count, _ => work(draft, file, piece_size))
-
-    // Reserved space reads as zeros, so a piece that was skipped wouldn't show in the file's size.
-    if Jobs.written_size() != file.body_size() { panic("part of the output wasn't written") }
-    if file.has_checksum { draft.write_at(file.body_size(), Jobs.checksum().le_bytes()) }
+  match file {
+    :rows(rows) => write_on_threads(draft, rows, piece_size)
+    :loom(loom) => write_in_order(draft, loom, piece_size)
   }
 
   draft.sync()
@@ -94,6 +112,29 @@ fn write_and_publish(draft: OpenFile, file: Contents, piece_size: Size) fails Fs
     :failed(reason) => fail reason
     :canceled => fail FsError.canceled
     :timed_out | :malformed => fail FsError.other
+  }
+}
+
+fn write_on_threads(draft: OpenFile, file: Contents, piece_size: Size) fails FsError {
+  reserve(draft, file.size())
+  with Jobs = JobQueue {}, Unsynced = Backlog.new() {
+    cores.each(thread_count, _ => work(draft, file, piece_size))
+
+    // Reserved space reads as zeros, so a piece that was skipped wouldn't show in the file's size.
+    if Jobs.written_size() != file.body_size() { panic("part of the output wasn't written") }
+    if file.has_checksum { draft.write_at(file.body_size(), Jobs.checksum().le_bytes()) }
+  }
+}
+
+fn write_in_order(draft: OpenFile, file: LoomFile, piece_size: Size) fails FsError {
+  var done = 0
+  with Unsynced = Backlog.new() {
+    file.write(piece => {
+      draft.write_at(done, piece)
+      done += piece.size
+      Unsynced.add_piece()
+      keep_pace(draft)
+    }, piece_size)
   }
 }
 

@@ -8,7 +8,8 @@ import server/scenarios {
 import sockets { FakeSignals }
 import system { FakeDisk }
 import unix { SignalKind }
-import ./samples { drawn, noise, plain_text, rows_of }
+import ./packed
+import ./samples { drawn, factorize, noise, packed_bytes, plain_text, rows_of }
 import ./threads { Threads }
 
 // Saves as many rows of noise as its second argument says.
@@ -16,7 +17,7 @@ fn save_noise() -> u8 {
   [name, height] = Env.args() else return 2
   design = noise(11, height.to_int() else return 2, 1)
   file = Contents { rows: rows_of(design), form: :text, has_checksum: true }
-  save("{name}", file, piece_size: 8) catch e { return io.report(3, "{e}") }
+  save("{name}", :rows(file), piece_size: 8) catch e { return io.report(3, "{e}") }
 
   0
 }
@@ -94,10 +95,10 @@ test "a sync that fails partway fails the save, though the last one would pass"
     with Fs, Disk, FileInfo, FileControl = FakeDisk.new(), Signals = FakeSignals.new() {
   io.save("cloth", "old")
   Disk.sync.answer_next(:failed(:full))
-  expect save("cloth", stripes(), piece_size: 8) fails io.Error { reason: :full, .. }
+  expect save("cloth", :rows(stripes()), piece_size: 8) fails io.Error { reason: :full, .. }
   expect io.read("cloth") == "old" and io.list_names(".") == ["cloth"]
 
-  save("cloth", stripes(), piece_size: 8)
+  save("cloth", :rows(stripes()), piece_size: 8)
   expect io.read("cloth") == "#.\n.#\n".repeat(50)
 }
 
@@ -209,4 +210,56 @@ test "space is reserved in steps, and not once the save is canceled"
   reserve(file.handle, 80 << 20)
   expect Disk.reserve.calls.map(call => (call.args.at >> 20, call.args.count >> 20))
     == [(0, 32), (32, 32), (64, 16)]
+}
+
+fn noisy_loom_file(picks: Size) -> LoomFile {
+  design = packed.decode([packed_bytes(factorize(noise(5, picks, 1)))]) catch _ {
+    panic("it's sound")
+  }
+
+  LoomFile.new(design, :lift_plan)
+}
+
+// Saves a loom file with as many picks as its second argument says.
+fn save_loom_file() -> u8 {
+  [name, picks] = Env.args() else return 2
+  file = noisy_loom_file(picks.to_int() else return 2)
+  save("{name}", :loom(file), piece_size: 1) catch e { return io.report(3, "{e}") }
+
+  0
+}
+
+fn with_loom_tool(scene: fn()) {
+  scenarios.run(save_loom_file, autostart: false, files: [("old", "old")], scene)
+}
+
+test "a loom file that's saved in many pieces has all its bytes" with scenarios {
+  var whole = List<u8>()
+  noisy_loom_file(40).write(piece => whole.extend(piece), contents.piece_size)
+  with_loom_tool(() => {
+    expect run_command("old 40") == CommandResult {}
+    expect read_file_bytes("old") == whole
+  })
+}
+
+test "whatever fails, a loom file is the old one or the new one" with scenarios {
+  with_loom_tool(() => check_all_or_nothing("old 4"))
+}
+
+test "two saves of a loom file at once act as if one ran after the other" with scenarios {
+  with_loom_tool(() => check_concurrent("old 4", "old 2"))
+}
+
+test "a loom file waits for a slow disk, and leaves nothing if it's stopped" with scenarios {
+  signal = each(SignalKind.int, SignalKind.term, SignalKind.hup)
+  with_loom_tool(() => {
+    before = all_files()
+    set_disk_fault(:slow(200ms))
+    run = start_command("old 600")
+    scenarios.wait(100ms)
+    expect 0 < pieces_in_hidden_file() <= pieces_per_second
+    run.signal(signal)
+    expect run.wait_for_exit(1s) == Int(signal.exit_code()) and run.stderr() == ""
+    expect all_files() == before
+  })
 }
