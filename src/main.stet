@@ -6,7 +6,7 @@ import system
 import ./contents { Contents }
 import ./factors { Factors }
 import ./intake { Input }
-import ./output
+import ./output { Output }
 import ./packed { Packed }
 import ./pbm
 import ./report
@@ -15,6 +15,7 @@ import ./spares
 import ./text_grid
 import ./wif
 import ./wif_sections
+import ./wif_writer { Layout, LoomFile }
 
 // Every file is written by `output.save`, which is all or nothing.
 claim never uses files except [files.read, output.save]
@@ -43,6 +44,20 @@ data PackOptions {
 data UnpackOptions {
   out: cli.FileOrDash,  // where to write the design
   text: Bool,           // write a text grid instead of a PBM picture
+  wif: Bool,            // write a loom file (WIF), with a lift plan
+  tieup: Bool,          // with --wif, write a tie-up and a treadling instead
+}
+  where not (wif and text), "--wif can't be used with --text",
+    wif or not tieup, "--tieup needs --wif"
+
+type Format = picture | text | loom(Layout)
+
+fn UnpackOptions.format(self) -> Format {
+  if @wif {
+    return :loom(if @tieup { :tieup } else { :lift_plan })
+  }
+
+  if @text { :text } else { :picture }
 }
 
 data ShowOptions {
@@ -74,7 +89,7 @@ fn main() -> u8 {
 fn run(command: Command) fails Failure {
   match command {
     :pack(design, options) => pack(design.path(), options.out.path())
-    :unpack(file, options) => unpack(file.path(), options.out.path(), options.text)
+    :unpack(file, options) => unpack(file.path(), options.out.path(), options.format())
     :show(file, options) => show(file.path(), options.draft)
   }
 }
@@ -93,7 +108,7 @@ fn pack(input: Path?, out: Path?) fails Failure {
   io.print_error(report.summary(outline, file.size()))
 }
 
-fn unpack(input: Path?, out: Path?, as_text: Bool) fails Failure {
+fn unpack(input: Path?, out: Path?, format: Format) fails Failure {
   claim before output.save(to, _, _) { refuse_to_overwrite(input, to) returned _ }
 
   refuse_to_overwrite(input, out)
@@ -102,17 +117,21 @@ fn unpack(input: Path?, out: Path?, as_text: Bool) fails Failure {
     fail lost_output("the design is too large for any file")
   }
 
-  rows = design.unpack()
-  file = if as_text { Contents { rows, form: :text } } else { pbm.contents_of(rows) }
-  output.save(out, :rows(file)) catch e { fail lost_output(e.unquoted()) }
+  file: Output = match format {
+    :picture => :rows(pbm.contents_of(design.unpack()))
+    :text => :rows(Contents { rows: design.unpack(), form: :text })
+    :loom(layout) => {
+      refuse_spares(input, design)
+      :loom(LoomFile.new(design, layout))
+    }
+  }
+
+  output.save(out, file) catch e { fail lost_output(e.unquoted()) }
 }
 
 fn show(input: Path?, with_draft: Bool) fails Failure {
   (design, file_size) = read_packed(input)
-  if spares.are_in(design) {
-    fail bad_input(input, "it has shafts or lifts to spare, so unpack it and pack it again")
-  }
-
+  refuse_spares(input, design)
   io.with_stdout(add => {
     add("{report.summary(design.outline, file_size)}\n")
     if with_draft { report.write_draft(design, add) }
@@ -150,6 +169,12 @@ fn read_packed(input: Path?) -> (Packed, Size) fails Failure {
   file_size = pieces.sum(piece => piece.size)
   design = packed.decode(pieces) catch refusal { fail bad_input(input, refusal.message) }
   (design, file_size)
+}
+
+fn refuse_spares(input: Path?, design: Packed) fails Failure {
+  if spares.are_in(design) {
+    fail bad_input(input, "it has shafts or lifts to spare, so unpack it and pack it again")
+  }
 }
 
 fn refuse_to_overwrite(input: Path?, out: Path?) fails Failure {

@@ -213,6 +213,34 @@ test "a loom file is packed and reported as its grid is" with scenarios {
   })
 }
 
+test "a design is written as a loom file, in either layout" with scenarios {
+  start = "[WIF]\nVersion=1.1\nDate=April 20, 1997\nDevelopers=weave\nSource Program=weave\n"
+    + "[CONTENTS]\nWEAVING=true\nWARP=true\nWEFT=true\nTHREADING=true\n"
+  middle = "[WEAVING]\nShafts=5\nTreadles=5\nRising Shed=true\n[WARP]\nThreads=7\n"
+    + "[WEFT]\nThreads=6\n[THREADING]\n1=1\n2=2\n3=3\n4=4\n5=1\n6=2\n7=5\n"
+  lifts = "1=1,2\n2=2,3\n3=3,4\n4=0\n5=1,4\n"
+  treadling = "[TREADLING]\n1=1\n2=2\n3=3\n4=4\n5=5\n6=1\n"
+  (options, file) = each(
+    ("--wif", "{start}LIFTPLAN=true\n{middle}[LIFTPLAN]\n{lifts}6=1,2\n"),
+    ("--wif --tieup", "{start}TIEUP=true\nTREADLING=true\n{middle}[TIEUP]\n{lifts}{treadling}"),
+  )
+
+  with_tool(() => {
+    _ = run_command("pack - -o twill.weave", input: customers_twill)
+    expect run_command("unpack twill.weave {options} -o -") == CommandResult { stdout: file }
+    expect run_command("unpack twill.weave {options} -o twill.wif") == CommandResult {}
+    expect read_file("twill.wif") == file
+  })
+}
+
+test "a lift plan has a treadle for each shaft, and a tie-up for each lift" with scenarios {
+  with_tool(() => {
+    _ = run_command("pack - -o packed", input: "#.\n.#\n##\n")
+    expect run_command("unpack packed --wif -o -").stdout.contains("Shafts=2\nTreadles=2\n")
+    expect run_command("unpack packed --wif --tieup -o -").stdout.contains("Shafts=2\nTreadles=3\n")
+  })
+}
+
 test "an untidy loom file with a sinking shed is read" with scenarios {
   cord =
     "\u{feff}; from a customer\r\n\r\n[wif]\r\nversion=1.1\r\n[Notes]\r\nCôtelé, second try\r\n"
@@ -266,6 +294,10 @@ test "a file with two shafts for identical ends isn't reported, but can be repac
     write_file("forged", forged(listed([0, 1]), listed([0]), drawn(["#", "#"])))
     expect run_command("show forged")
       == refused(1, "forged: it has shafts or lifts to spare, so unpack it and pack it again")
+    for options in ["--wif", "--wif --tieup"] {
+      expect run_command("unpack forged {options} -o -") == run_command("show forged")
+    }
+
     expect run_command("unpack forged -o design") == CommandResult {}
     expect run_command("pack design -o packed").stderr.contains("shafts: 1\n")
   })
@@ -314,6 +346,16 @@ test "a wrong command line is refused" with scenarios {
   })
 }
 
+test "options that don't go together are refused" with scenarios {
+  options = each("--wif --text", "--tieup", "--tieup --text", "--wif --tieup --text")
+  with_tool(() => {
+    _ = run_command("pack twill.txt -o packed")
+    result = run_command("unpack packed {options} -o dot.txt")
+    expect result.exit_code == 2 and result.stderr.contains("--wif")
+    expect read_file("dot.txt") == "#\n"
+  })
+}
+
 test "wrong file names are refused" with scenarios {
   with_tool(() => {
     expect run_command("pack x -o y") == refused(2, "x: no such file or folder")
@@ -330,7 +372,7 @@ test "wrong file names are refused" with scenarios {
 }
 
 test "the exit code says whether the input or the output has the bad name" with scenarios {
-  (command, input) = each(("pack", "twill.txt"), ("unpack", "packed"))
+  (command, input) = each(("pack", "twill.txt"), ("unpack", "packed"), ("unpack --wif", "packed"))
   name = each("x/y", "dot.txt/y", ".", "x".repeat(300), "x/".repeat(3000), "locked/file")
   with_tool(() => {
     _ = run_command("pack twill.txt -o packed")
