@@ -10,7 +10,8 @@ cmp twill.txt again.txt
 "$PROGRAM" unpack twill.weave -o - | "$PROGRAM" pack - -o - | cmp twill.weave -
 
 # An output that can't be written is an error.
-for command in "pack twill.txt -o -" "unpack twill.weave -o -" "show twill.weave"; do
+for command in "pack twill.txt -o -" "unpack twill.weave -o -" "unpack twill.weave --wif -o -" \
+  "show twill.weave"; do
   code=0
   "$PROGRAM" $command > /dev/full 2> err || code=$?
   test "$code" = 3

@@ -51,12 +51,12 @@ def stop(run, number):
     assert run.wait(MAX_SECONDS) == -number, (run, number)
 
 
-def check_large_output(number, name, target, old):
-    """It doesn't finish 1.2 GB of text first."""
+def check_large_output(number, name, target, command, old):
+    """It doesn't finish a gigabyte of text first."""
     if old:
         target.write_bytes(old)
     before = names()
-    with running(f"unpack cloth.weave --text -o {name}") as run:
+    with running(f"{command} -o {name}") as run:
         wait_for_hidden_file(run)
         time.sleep(rng.choice((0, 0.02)))
         stop(run, number)
@@ -104,7 +104,7 @@ def check_before_writing(number):
 
 
 PRINTS = ("pack noise -o -", "unpack cloth.weave -o -", "unpack cloth.weave -o /dev/stdout",
-          "show noise.weave --draft")
+          "unpack figure.weave --wif -o -", "show noise.weave --draft")
 
 
 def check_unread_pipes(number):
@@ -151,6 +151,7 @@ def check_nohup():
 rng = random.Random(1)
 pack("cloth", 12_000, rng.randbytes(1_500 * 20) * 5_000)
 pack("noise", 8_000, rng.randbytes(16_000_000))
+pack("figure", 4_000, rng.randbytes(500 * 20) * 6_000)
 pack("dot", 8, b"x")
 os.mkdir("far")
 os.symlink("far/out", "link")
@@ -163,7 +164,8 @@ for number in SIGNALS:
     check_unread_pipes(number)
     for name, target in (("out", Path("out")), ("link", Path("far/out"))):
         for old in (None, b"old"):
-            check_large_output(number, name, target, old)
+            for command in ("unpack cloth.weave --text", "unpack figure.weave --wif"):
+                check_large_output(number, name, target, command, old)
         for design in ("dot", "noise"):
             check_late_signal(number, name, target, f"pack {design}", f"{design}.weave")
             check_late_signal(number, name, target, f"unpack {design}.weave", design)
