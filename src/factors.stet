@@ -34,6 +34,24 @@ pub spec fn Factors.crossing(self, shaft: Int, lift: Int) -> Bool {
 // What the crossing table has for end x's shaft and pick y's lift.
 pub spec fn Factors.at(self, x: Int, y: Int) -> Bool { @crossing(@warp.at(x), @weft.at(y)) }
 
+// Whether two threads share a shaft or a lift exactly when they're identical.
+pub spec fn Factors.is_grouped_exactly(self) -> Bool {
+  (every a in 0..@warp.size() {
+    every b in 0..@warp.size() { (@warp.at(a) == @warp.at(b)) == @are_ends_alike(a, b) }
+  })
+    and every a in 0..@weft.size() {
+      every b in 0..@weft.size() { (@weft.at(a) == @weft.at(b)) == @are_picks_alike(a, b) }
+    }
+}
+
+spec fn Factors.are_ends_alike(self, a: Int, b: Int) -> Bool {
+  every y in 0..@weft.size() { @at(a, y) == @at(b, y) }
+}
+
+spec fn Factors.are_picks_alike(self, a: Int, b: Int) -> Bool {
+  every x in 0..@warp.size() { @at(x, a) == @at(x, b) }
+}
+
 // Returns the crossing table, with a row for each shaft.
 pub fn Factors.into_table(take self) -> Columns {
   Factors { lifts, first_ends, .. } = take self
@@ -44,8 +62,53 @@ pub fn Factors.into_table(take self) -> Columns {
 pub fn Factors.spread(take self, ends: [Size], picks: [Size]) -> Factors {
   proved require uses_all(ends, @warp.size()), uses_all(picks, @weft.size())
 
+  claim result.warp.size() == ends.size and result.weft.size() == picks.size
+  claim every x, end in ends {
+    every y, pick in picks { result.at(x, y) == (old self).at(end, pick) }
+  }
+
+  claim if (old self).is_grouped_exactly() { result.is_grouped_exactly() } by {
+    spreading_keeps_groups(old self, result, ends, picks)
+  }
+
   Factors { lifts, first_ends, warp, weft } = take self
   Factors { lifts, first_ends, warp: in_order(warp, ends), weft: in_order(weft, picks) }
+}
+
+proof fn spreading_keeps_groups(small: Factors, large: Factors, ends: [Size], picks: [Size]) {
+  require uses_all(ends, small.warp.size()), uses_all(picks, small.weft.size())
+  require large.warp.size() == ends.size, large.weft.size() == picks.size
+  require every x, end in ends { large.warp.at(x) == small.warp.at(end) }
+  require every y, pick in picks { large.weft.at(y) == small.weft.at(pick) }
+  require every x, end in ends {
+    every y, pick in picks { large.at(x, y) == small.at(end, pick) }
+  }
+
+  claim if small.is_grouped_exactly() { large.is_grouped_exactly() }
+
+  prove every a in 0..ends.size {
+    every b in 0..ends.size {
+      large.are_ends_alike(a, b) == small.are_ends_alike(ends[a], ends[b])
+    }
+  } by {
+    if large.are_ends_alike(a, b) {
+      prove every y in 0..small.weft.size() { small.at(ends[a], y) == small.at(ends[b], y) } by {
+        prove picks.has(y)
+      }
+    }
+  }
+
+  prove every a in 0..picks.size {
+    every b in 0..picks.size {
+      large.are_picks_alike(a, b) == small.are_picks_alike(picks[a], picks[b])
+    }
+  } by {
+    if large.are_picks_alike(a, b) {
+      prove every x in 0..small.warp.size() { small.at(x, picks[a]) == small.at(x, picks[b]) } by {
+        prove ends.has(x)
+      }
+    }
+  }
 }
 
 // Whether the order has each number below `count`, and no other.
@@ -56,6 +119,11 @@ pub spec fn uses_all(order: [Size], count: Int) -> Bool {
 }
 
 fn in_order(threads: Threads, order: [Size]) -> Threads {
+  proved require uses_all(order, threads.size())
+
+  claim result.size() == order.size and every k, i in order { result.at(k) == threads.at(i) }
+  claim every i in 0..threads.size() { result.has(threads.at(i)) }
+
   Threads.of(order.map(i => threads.get(i)))
 }
 
@@ -357,6 +425,28 @@ spec fn is_numbering(first_ends: Threads, warp: Threads, firsts: [Size]) -> Bool
     and every shaft in 0..first_ends.size() {
       first_ends.at(shaft) < warp.size() and warp.at(first_ends.at(shaft)) == shaft
     }
+}
+
+// What `finish` claims by the design's crossings holds by the factors' own.
+pub proof fn finishing_groups_exactly(design: Factorizer, found: Factors) {
+  (ends, picks) = (design.ends(), design.picks())
+
+  require found.warp.size() == ends, found.weft.size() == picks
+  require every x in 0..ends {
+    every y in 0..picks { found.at(x, y) == design.at(x, y) }
+  }
+
+  claim every a in 0..ends {
+    every b in 0..ends {
+      found.are_ends_alike(a, b) == every y in 0..picks { design.at(a, y) == design.at(b, y) }
+    }
+  }
+
+  claim every a in 0..picks {
+    every b in 0..picks {
+      found.are_picks_alike(a, b) == every x in 0..ends { design.at(x, a) == design.at(x, b) }
+    }
+  }
 }
 
 proof fn distinct_picks_decide(design: Factorizer, a: Int, b: Int) {

@@ -3,7 +3,8 @@
 import ./checksum
 import ./columns { Band, Columns }
 import ./contents { Contents }
-import ./factors { Factorizer }
+import ./draft { Draft }
+import ./factors { Factorizer, Factors }
 import ./joining { joined, offset }
 import ./packed
 import ./sequence { threads_of }
@@ -17,7 +18,31 @@ pub fn pack_and_unpack(design: Factorizer, piece_size: Size) -> Columns {
     every y in 0..design.picks() { result.at(x, y) == design.at(x, y) }
   }
 
-  factors = (copy design).finish()
+  through_a_file((copy design).finish(), piece_size)
+}
+
+// The same holds for the cloth that a loom's draft weaves.
+pub fn pack_and_unpack_draft(loom: Draft, piece_size: Size) -> Columns {
+  require loom.ends.size() > 0, loom.picks.size() > 0
+
+  claim succeeds and result.width() == loom.ends.size() and result.height() == loom.picks.size()
+  claim succeeds and every x in 0..loom.ends.size() {
+    every y in 0..loom.picks.size() { result.at(x, y) == loom.at(x, y) }
+  }
+
+  through_a_file((copy loom).factors(), piece_size)
+}
+
+fn through_a_file(factors: Factors, piece_size: Size) -> Columns {
+  spec ends = factors.warp.size()
+  spec picks = factors.weft.size()
+  proved require factors.has_crossings()
+
+  claim succeeds and result.width() == ends and result.height() == picks
+  claim succeeds and every x in 0..ends {
+    every y in 0..picks { result.at(x, y) == factors.at(x, y) }
+  }
+
   outline = packed.outline_of(factors)
   file = bytes_of(packed.encode(outline, copy factors))
 
@@ -25,8 +50,8 @@ pub fn pack_and_unpack(design: Factorizer, piece_size: Size) -> Columns {
   bounds = packed.piece_bounds(file.first_items(packed.max_header_size), file.size, piece_size)
   decoded = packed.decode(cut(file, bounds))
   rows = (copy decoded).unpack()
-  prove every x in 0..design.ends() {
-    every y in 0..design.picks() { rows.at(x, y) == factors.at(x, y) }
+  prove every x in 0..ends {
+    every y in 0..picks { rows.at(x, y) == factors.at(x, y) }
   } by {
     (shaft, lift) = (factors.warp.at(x), factors.weft.at(y))
     prove threads_of(decoded.outline.warp)[x] == shaft
