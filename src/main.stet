@@ -30,6 +30,9 @@ claim before Packed.unpack(design) {
     <= Size.largest()
 }
 
+// A loom file is only made of a design that was found to have no shaft or lift to spare.
+claim before LoomFile.new(design, _) { spares.are_in(design) returned false }
+
 // Packs a weaving design as its distinct threads, a crossing table and two sequences of repeats.
 // A file named - is standard input or output.
 type Command =

@@ -49,11 +49,16 @@ pub type Sections {
 pub data Entry { line: Int, key: [u8], value: [u8] }
 
 pub fn Sections.of(file: [u8]) -> Sections fails BadLoomFile {
+  // A file that's cut within a line is refused.
+  claim if succeeds and not result.all.is_empty() { file.last() == '\n' }
+
   text = file.strip_prefix(byte_order_mark) else file
   var all = List<Section>(), odd_heading_line: Int? = none
   var name = text[..0], heading_line = 0, body_start = 0
   var line = 0, at = 0
   while at < text.size {
+    invariant (at == 0 and all.is_empty()) or (0 < at <= text.size and text[at - 1] == '\n')
+
     line += 1
     size = text[at..].find('\n')
       else fail bad_line(line, "it has no line break, so the file may be cut short")

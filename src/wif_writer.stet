@@ -4,7 +4,7 @@
 import ./columns { Band, Columns }
 import ./matrix
 import ./packed { Packed }
-import ./sequence
+import ./sequence { threads_of }
 import ./threads { Threads }
 
 // Until this many bytes of them are kept, each lift's list of shafts is kept for its later picks.
@@ -24,6 +24,19 @@ pub type LoomFile {
 }
 
 pub fn LoomFile.new(take design: Packed, layout: Layout) -> LoomFile {
+  // It has the design's two sequences, and each line's row is the table's for its lift.
+  claim result.warp.items() == threads_of(old design.outline.warp)
+  claim result.weft.items() == threads_of(old design.outline.weft)
+  claim result.raised.width() == old design.outline.shafts
+  claim result.raised.height()
+    == if layout is :tieup { old design.outline.lifts } else { result.weft.size() }
+  claim every y in 0..result.raised.height() {
+    lift = if layout is :tieup { y } else { result.weft.at(y) }
+    every shaft: Size {
+      result.raised.at(shaft, y) == (old design).crossings.at(lift, shaft)
+    }
+  }
+
   (warp, weft) = (sequence.expand(design.outline.warp), sequence.expand(design.outline.weft))
   lift_count = design.outline.lifts
   order = match layout {
@@ -109,11 +122,16 @@ fn LoomFile.add_tieup<E>(self, edit piece: Piece, add: fn([u8]) fails E) {
 fn LoomFile.raised_shafts(self, y: Size, edit band: Band) -> List<Size> {
   proved require @raised.may_use(band)
 
+  claim every shaft: Size { result.has(shaft) == @raised.at(shaft, y) }
+  claim @raised.may_use(band)
+
   @raised.reach(y, edit band)
-  set_columns(@raised.row(y, band))
+  columns_set_in(@raised.row(y, band))
 }
 
-fn set_columns(row: [u8]) -> List<Size> {
+fn columns_set_in(row: [u8]) -> List<Size> {
+  claim every x: Size { result.has(x) == matrix.is_set(row, x) }
+
   var found = List<Size>()
   for i, byte in row {
     if byte == 0 { continue }
