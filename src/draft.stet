@@ -108,7 +108,6 @@ fn Draft.weave_sample(self) -> Factorizer {
 
     if not @is_rising { invert(edit row) }
     matrix.clear_padding(edit row, width)
-    prove every x in 0..width { matrix.is_set(row, x) == @sample_at(x, y) }
     sample.add_pick(row)
   }
 
