@@ -223,7 +223,10 @@ fn noisy_loom_file(picks: Size) -> LoomFile {
 // Saves a loom file with as many picks as its second argument says.
 fn save_loom_file() -> u8 {
   [name, picks] = Env.args() else return 2
-  file = noisy_loom_file(picks.to_int() else return 2)
+  count = picks.to_int() else return 2
+  if count < 1 { return 2 }
+
+  file = noisy_loom_file(count)
   save("{name}", :loom(file), piece_size: 1) catch e { return io.report(3, "{e}") }
 
   0
