@@ -1,11 +1,8 @@
 # Notes
 
 ## Open questions about the spec
-- Is a line such as `Color=1` in a loom file's `[THREADING]`, or in another section of lists,
-  malformed, or is it a key to skip? For now a key there is skipped if it starts with a letter, and
-  any other has to be a number.
-- Is a line such as `[see below` malformed in a section that's skipped? For now it's skipped too.
-- Does a treadling that uses no treadle need a `[TIEUP]`? For now it doesn't.
+- Should `unpack --wif` give a sample of a packed file that has shafts or lifts to spare? The sample
+  itself would have none. For now it's refused, as the whole design is.
 
 ## Rules that must always hold
 1. I get back every crossing of my design exactly as it was.
@@ -21,6 +18,8 @@
 9. A loom file packs to exactly the same bytes as the grid that it weaves.
 10. A loom file that I write weaves exactly my design, with no shaft to spare.
 11. A loom file that I write is refused if it's cut short anywhere.
+12. A sample has exactly the crossings that my design has at those ends and picks.
+13. A range that doesn't fit my design is refused, and is never trimmed or filled out.
 
 ## Other rules
 - A design is a PBM picture, a text grid or a loom file (WIF), and its columns are the ends.
@@ -38,9 +37,18 @@
   `Shafts` and `Treadles` may be 0. A list can't have an empty item, or a 0 beside another item.
 - A loom file's section is empty if it has only blank lines and comments. Such a one doesn't count
   as coming twice.
+- In a loom file's section of lists, a key is skipped if it starts with a letter, as in `Color=1`.
+  Any other has to be a number.
+- A line such as `[see below` is skipped in a section that's skipped.
+- A treadling that uses no treadle needs no `[TIEUP]`.
 - A tie-up's line for a treadle that no pick uses is checked like any other.
 - A lift plan and a treadling have to agree even on shafts that have no ends.
 - A loom file with several faults is refused for just one, which needn't be the earliest.
+- A sample's loom file has just the shafts and lifts that the sample needs, numbered from its own top
+  left. Threads that only differ outside the sample share a group there.
+- In a range, `07` is the same as `7`, and a number of any length may be past the edge. If `--ends`
+  or `--picks` is given twice, the last one counts, as with `-o`.
+- A damaged packed file is refused even if the damage is outside the sample.
 - A file that becomes shorter while it's being read is refused, as one that can't be read.
 - An existing output file is replaced, but an output that's the named input is refused. It may
   replace a file that's given as standard input.
@@ -50,7 +58,8 @@
 - `show` and `unpack --wif` refuse a packed file with a shaft or lift that's unused or just like
   another. `pack` never writes one, and any other `unpack` accepts it, so it can be packed again.
 - Files don't come from hostile people, so a design's size has no limit, except that `unpack`
-  refuses more than 2^56 crossings, as an output that can't be written.
+  refuses more than 2^56 crossings, as an output that can't be written. For a sample, only its own
+  crossings count.
 - A packed file needn't be the smallest possible. Its bytes may differ between versions, as where
   ties between patterns go by another fixed rule, so long as older files still open.
 - A pattern that's too short to save space is listed thread by thread.
