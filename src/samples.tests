@@ -150,6 +150,23 @@ pub fn listed(threads: [Size]) -> Part { :listed(Threads.of(threads)) }
 pub fn repeat(body: List<Part>, length: Size) -> Part { :repeat(Frozen.of(body), length) }
 pub fn reversal(body: List<Part>, turn: Turn) -> Part { :reversal(Frozen.of(body), turn) }
 
+// Parts of every kind, with up to this many levels of bodies. They may leave some groups out.
+pub fn nested_parts(levels: Size, group_count: Size, edit rng: random.Rng) -> List<Part> {
+  List.filled_by(1 + rng.below(3), _ => match rng.below(if levels == 0 { 2 } else { 4 }) {
+    0 => listed(List.filled_by(1 + rng.below(4), _ => Size(rng.below(group_count))))
+    1 => {
+      first = rng.below(group_count)
+      Part.straight(first, (first - 4 + rng.below(9)).clamp(0, group_count - 1))
+    }
+    2 => {
+      body = nested_parts(levels - 1, group_count, edit rng)
+      period = sequence.length_of(body)
+      repeat(body, period + rng.below(2 * period))
+    }
+    else => reversal(nested_parts(levels - 1, group_count, edit rng), Turn.all[rng.below(2)])
+  })
+}
+
 // A packed file with a good checksum, which `pack` may never write. The table has a row for each
 // shaft.
 pub fn forged(warp: Part, weft: Part, crossings: Matrix) -> List<u8> {

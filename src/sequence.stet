@@ -200,6 +200,50 @@ fn finish_reversal(edit threads: List<u8>, start: Size, turn: Turn) {
   for i in reverse start..threads.size - turn.shared_threads { threads.push(threads[i]) }
 }
 
+// Returns the threads from `start` up to `end`, without expanding any others.
+pub fn threads_between(parts: [Part], start: Size, end: Size) -> List<Size> {
+  var found = List<Size>(), at: Size = 0
+  for i, part in parts {
+    if found.size == end - start { break }
+
+    length = length_of(parts[i..i + 1])
+    if start < at + length {
+      found.append(part.threads_between(max(start - at, 0), min(end - at, length)))
+    }
+
+    at += length
+  }
+
+  found
+}
+
+fn Part.threads_between(self, start: Size, end: Size) -> List<Size> {
+  match self {
+    :listed(threads) => List.filled_by(end - start, i => threads.get(start + i))
+    :straight(first, last) =>
+      List.filled_by(end - start, i => Size(first + (start + i) * (last - first).sign()))
+    :repeat(body, _) => repeated_between(body, start, end)
+    :reversal(body, turn) => turned_between(body, turn, start, end)
+  }
+}
+
+// It takes at most one copy of the body, which starts where `start` falls and wraps around.
+fn repeated_between(body: [Part], start: Size, end: Size) -> List<Size> {
+  period = length_of(body)
+  from = start % period
+  to = from + min(end - start, period)
+  cycle =
+    threads_between(body, from, min(to, period)) + threads_between(body, 0, max(to - period, 0))
+  List.filled_by(end - start, i => cycle[i % period])
+}
+
+fn turned_between(body: [Part], turn: Turn, start: Size, end: Size) -> List<Size> {
+  middle = length_of(body)
+  length = 2 * middle - turn.shared_threads
+  threads_between(body, min(start, middle), min(end, middle))
+    + threads_between(body, length - max(end, middle), length - max(start, middle)).reversed()
+}
+
 // Writes the parts as a planner would read them, with groups numbered from 1.
 pub fn notation(parts: [Part]) -> Text { parts.map(part => part.notation()).join(" ") }
 

@@ -1,4 +1,5 @@
-import ./samples { listed, repeat, reversal }
+import random
+import ./samples { listed, nested_parts, repeat, reversal }
 
 fn check(part: Part, text: Str, threads: [Size]) {
   expect notation([part]) == text
@@ -30,4 +31,33 @@ test "threads of more than a byte" {
   check(repeat([reversal([:straight(255, 256)], :mirror)], 5), "(mirror(256-257))x1+1", [
     255, 256, 256, 255, 255,
   ])
+}
+
+test "any stretch of threads is that of the whole sequence" (seed: u64) {
+  var rng = random.new(seed)
+  parts = nested_parts(3, 300, edit rng)
+  whole = expand(parts).list()
+  for start in 0..=whole.size {
+    end = start + rng.below(whole.size - start + 1)
+    expect threads_between(parts, start, end) == whole[start..end]
+  }
+}
+
+test "a stretch may start and stop anywhere around a turn or an incomplete repeat" {
+  inner = repeat([listed([0]), reversal([:straight(3, 1)], each(Turn.all))], 17)
+  parts: List<Part> = [listed([9]), reversal([listed([7]), inner], each(Turn.all)), listed([8])]
+  whole = expand(parts).list()
+  for end in 0..=whole.size {
+    for start in 0..=end {
+      expect threads_between(parts, start, end) == whole[start..end]
+    }
+  }
+}
+
+test "a stretch is found among more threads than memory can hold" {
+  var part = repeat([:straight(0, 2)], 1 << 20)
+  for _ in 0..30 { part = reversal([part], :mirror) }
+  parts = [repeat([part], 1 << 56)]
+  expect threads_between(parts, (1 << 55) - 3, (1 << 55) + 2) == [2, 1, 0, 0, 1]
+  expect threads_between(parts, (1 << 56) - 4, 1 << 56) == [0, 2, 1, 0]
 }
