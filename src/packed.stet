@@ -18,8 +18,10 @@ import ./factors { Factors }
 import ./joining { joined, offset }
 import ./matrix { Matrix }
 import ./packer
+import ./ranges { Span }
 import ./sequence { Part, are_below, are_sound, threads_of }
 import ./sequence_code
+import ./threads { Threads }
 
 pub const magic = "WEAV"
 const version: u8 = 1
@@ -84,6 +86,21 @@ pub fn Packed.unpack(take self) -> Columns {
   Packed { outline, crossings } = take self
   ends = crossings.with_rows(sequence.expand(outline.warp).list())
   Columns.new(ends, sequence.expand(outline.weft))
+}
+
+// Keeps just these ends and picks. The table stays whole, so it may have shafts and lifts to spare.
+pub fn Packed.cut(take self, ends: Span, picks: Span) -> Packed {
+  Packed { outline, crossings } = take self
+  Outline { shafts, lifts, warp, weft } = take outline
+  Packed {
+    outline: Outline { shafts, lifts, warp: cut_parts(warp, ends), weft: cut_parts(weft, picks) },
+    crossings,
+  }
+}
+
+fn cut_parts(take parts: List<Part>, span: Span) -> List<Part> {
+  if span.size() == sequence.length_of(parts) { return parts }
+  [:listed(Threads.of(sequence.threads_between(parts, span.start, span.end)))]
 }
 
 pub fn encode(outline: Outline, take design: Factors) -> Contents {

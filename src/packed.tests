@@ -1,4 +1,5 @@
-import ./samples { factorize, grid_of, matrix_of, noise, patterned }
+import random
+import ./samples { cropped, factorize, grid_of, matrix_of, noise, patterned, random_span }
 
 fn file_of(design: Matrix) -> List<u8> {
   factors = factorize(design)
@@ -53,6 +54,15 @@ test "a design comes back from its file" (ends: u8, picks: u8, seed: u64, is_noi
   (width, height) = (1 + Int(ends), 1 + Int(picks))
   design = if is_noise { noise(width, height, seed) } else { woven(width, height, seed) }
   expect matrix_of(decoded(file_of(design)).unpack()) == design
+}
+
+test "a sample has the design's crossings" (ends: u8, picks: u8, seed: u64, is_noise: Bool) {
+  (width, height) = (1 + Int(ends), 1 + 5 * Int(picks))
+  design = if is_noise { noise(width, height, seed) } else { woven(width, height, seed) }
+  var rng = random.new(seed)
+  (across, down) = (random_span(width, edit rng), random_span(height, edit rng))
+  sample = decoded(file_of(design)).cut(across, down)
+  expect matrix_of(sample.unpack()) == cropped(design, across, down)
 }
 
 test "a file that's cut short, has more added or has any bit flipped is refused" {

@@ -7,6 +7,7 @@ import ./columns { Band, Columns }
 import ./factors { Factorizer, Factors }
 import ./matrix { Matrix }
 import ./packed
+import ./ranges { Span }
 import ./sequence { Part, Turn }
 import ./sequence_code
 import ./threads { Threads }
@@ -34,6 +35,16 @@ pub fn noise(width: Size, height: Size, seed: u64) -> Matrix {
 // Each line is a pick, with # where the end is on top.
 pub fn drawn(lines: [Str]) -> Matrix {
   grid_of(lines[0].size, lines.size, (x, y) => lines[y][x] == '#')
+}
+
+pub fn cropped(design: Matrix, ends: Span, picks: Span) -> Matrix {
+  grid_of(ends.size(), picks.size(), (x, y) => design.bit(ends.start + x, picks.start + y))
+}
+
+// It has at least one thread, and often reaches an edge.
+pub fn random_span(count: Size, edit rng: random.Rng) -> Span {
+  start = if rng.below(4) == 0 { 0 } else { rng.below(count) }
+  Span { start, end: if rng.below(4) == 0 { count } else { start + 1 + rng.below(count - start) } }
 }
 
 pub fn factorize(design: Matrix) -> Factors {
