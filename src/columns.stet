@@ -106,6 +106,17 @@ pub inline fn Columns.row(self, y: Size, band: Band) -> [u8] {
   band.rows.chunk(column % band_width, size)
 }
 
+// Returns all the rows at once.
+pub fn Columns.to_matrix(self) -> Matrix {
+  var rows = Matrix.new(@width()), band = Band.new()
+  for y in 0..@height() {
+    @reach(y, edit band)
+    rows.push(@row(y, band))
+  }
+
+  rows
+}
+
 // Fills `out` with whole rows, from row `first` on.
 pub simd fn Columns.copy_rows(self, first: Size, edit out: [u8], edit band: Band) {
   spec row_size = matrix.size_for(@width())

@@ -72,6 +72,18 @@ pub fn outline_of(design: Factors) -> Outline {
   Outline { shafts, lifts, warp, weft }
 }
 
+// Its threads are just listed, with no search for repeats.
+pub fn Packed.of(take design: Factors) -> Packed {
+  outline = Outline {
+    shafts: design.first_ends.size(),
+    lifts: design.lifts.height(),
+    warp: [:listed(design.warp)],
+    weft: [:listed(design.weft)],
+  }
+
+  Packed { outline, crossings: design.into_table().to_matrix() }
+}
+
 // Returns the design, with a row for each pick.
 pub fn Packed.unpack(take self) -> Columns {
   spec warp = threads_of(old @outline.warp)
