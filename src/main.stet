@@ -9,6 +9,8 @@ import ./intake { Input }
 import ./output { Output }
 import ./packed { Packed }
 import ./pbm
+import ./ranges { Range, Span }
+import ./regrouping
 import ./report
 import ./sequence
 import ./spares
@@ -37,7 +39,7 @@ claim before LoomFile.new(design, _) { spares.are_in(design) returned false }
 // A file named - is standard input or output.
 type Command =
   | pack(design: cli.FileOrDash, PackOptions)      // pack a PBM picture, text grid or WIF file
-  | unpack(packed: cli.FileOrDash, UnpackOptions)  // rebuild a design
+  | unpack(packed: cli.FileOrDash, UnpackOptions)  // rebuild a design, or a sample of it
   | show(packed: cli.FileOrDash, ShowOptions)      // report a packed design's size and shafts
 
 data PackOptions {
@@ -49,6 +51,8 @@ data UnpackOptions {
   text: Bool,           // write a text grid instead of a PBM picture
   wif: Bool,            // write a loom file (WIF), with a lift plan
   tieup: Bool,          // with --wif, write a tie-up and a treadling instead
+  ends: Range?,         // write just these ends, or one, counting from 1 at the left
+  picks: Range?,        // write just these picks, or one, counting from 1 at the top
 }
   where not (wif and text), "--wif can't be used with --text",
     wif or not tieup, "--tieup needs --wif"
@@ -70,11 +74,15 @@ data ShowOptions {
 Command is cli.Cli
 ShowOptions is cli.Cli
 PackOptions is cli.Cli { out as "-o --out FILE" }
-UnpackOptions is cli.Cli { out as "-o --out FILE" }
+
+UnpackOptions is cli.Cli {
+  out as "-o --out FILE", ends as "--ends FIRST-LAST", picks as "--picks FIRST-LAST"
+}
 
 table Fault   | exit_code: u8 {
   bad_input   | 1
   bad_file    | 2
+  bad_range   | 2
   lost_output | 3
 }
 
@@ -92,7 +100,8 @@ fn main() -> u8 {
 fn run(command: Command) fails Failure {
   match command {
     :pack(design, options) => pack(design.path(), options.out.path())
-    :unpack(file, options) => unpack(file.path(), options.out.path(), options.format())
+    :unpack(file, options) =>
+      unpack(file.path(), options.out.path(), options.format(), options.ends, options.picks)
     :show(file, options) => show(file.path(), options.draft)
   }
 }
@@ -112,25 +121,49 @@ fn pack(input: Path?, out: Path?) fails Failure {
   io.print_error(report.summary(outline, file_size))
 }
 
-fn unpack(input: Path?, out: Path?, format: Format) fails Failure {
+fn unpack(input: Path?, out: Path?, format: Format, ends: Range?, picks: Range?) fails Failure {
   claim before output.save(to, _, _) { refuse_to_overwrite(input, to) returned _ }
 
   refuse_to_overwrite(input, out)
   (design, _) = read_packed(input)
-  if design.outline.crossing_count() > Size.largest() {
+  file = output_of(input, design, format, ends, picks)
+  output.save(out, file) catch e { fail lost_output(e.unquoted()) }
+}
+
+fn output_of(
+  input: Path?,
+  take design: Packed,
+  format: Format,
+  ends: Range?,
+  picks: Range?,
+) -> Output fails Failure {
+  across = fit(ends, design.outline.ends(), "end")
+  down = fit(picks, design.outline.picks(), "pick")
+  if i128(across.size()) * down.size() > Size.largest() {
     fail lost_output("the design is too large for any file")
   }
 
-  file: Output = match format {
-    :picture => :rows(pbm.contents_of(design.unpack()))
-    :text => :rows(Contents { rows: design.unpack(), form: :text })
+  match format {
+    :picture => :rows(pbm.contents_of(design.cut(across, down).unpack()))
+    :text => :rows(Contents { rows: design.cut(across, down).unpack(), form: :text })
     :loom(layout) => {
       refuse_spares(input, design)
-      :loom(LoomFile.new(design, layout))
+      if ends is none and picks is none { return :loom(LoomFile.new(design, layout)) }
+
+      sample = regrouping.regroup(design.cut(across, down))
+      if spares.are_in(sample) { panic("a regrouped sample has shafts or lifts to spare") }
+      :loom(LoomFile.new(sample, layout))
     }
   }
+}
 
-  output.save(out, file) catch e { fail lost_output(e.unquoted()) }
+fn fit(range: Range?, count: Size, noun: Str) -> Span fails Failure {
+  if ranges.span_of(range, count) is some(span) { return span }
+
+  // The count has no commas, since a range can't have any.
+  threads = if count == 1 { "1 {noun}" } else { "{count} {noun}s" }
+  message = "--{noun}s goes past the design's edge: it has {threads}"
+  fail Failure { fault: :bad_range, message }
 }
 
 fn show(input: Path?, with_draft: Bool) fails Failure {
