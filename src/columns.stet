@@ -108,8 +108,18 @@ pub inline fn Columns.row(self, y: Size, band: Band) -> [u8] {
 
 // Returns all the rows at once.
 pub fn Columns.to_matrix(self) -> Matrix {
+  claim result.width == @width() and result.height() == @height()
+  claim every y in 0..@height() {
+    every x in 0..@width() { result.at(x, y) == @at(x, y) }
+  }
+
   var rows = Matrix.new(@width()), band = Band.new()
   for y in 0..@height() {
+    invariant @may_use(band) and rows.width == @width() and rows.height() == y
+    invariant every done in 0..y {
+      every x in 0..@width() { matrix.is_set(rows.row(done), x) == @at(x, done) }
+    }
+
     @reach(y, edit band)
     rows.push(@row(y, band))
   }

@@ -137,6 +137,31 @@ fn output_of(
   ends: Range?,
   picks: Range?,
 ) -> Output fails Failure {
+  spec whole = old design
+  spec left = (ends?.first else 1) - 1
+  spec right = ends?.last else whole.warp().size
+  spec top = (picks?.first else 1) - 1
+  spec bottom = picks?.last else whole.weft().size
+
+  // A range is refused if it goes past the edge, and is never trimmed or filled out.
+  claim if right > whole.warp().size or bottom > whole.weft().size { fails }
+  claim if succeeds { result.size() == (right - left, bottom - top) }
+
+  // It has exactly the design's crossings at those ends and picks.
+  claim if succeeds {
+    every x in 0..right - left {
+      every y in 0..bottom - top { result.at(x, y) == whole.at(left + x, top + y) }
+    }
+  }
+
+  // Nothing else is refused, unless it's too large or is a loom file of a design with spares.
+  claim if fails {
+    right > whole.warp().size
+      or bottom > whole.weft().size
+      or (right - left) * (bottom - top) > Size.largest()
+      or (format is :loom(_) and spares.are_in returned true)
+  }
+
   across = fit(ends, design.outline.ends(), "end")
   down = fit(picks, design.outline.picks(), "pick")
   if i128(across.size()) * down.size() > Size.largest() {

@@ -25,6 +25,22 @@ const reserve_size = 32 << 20
 
 pub type Output = rows(Contents) | loom(LoomFile)
 
+// Its ends and its picks.
+pub spec fn Output.size(self) -> (Int, Int) {
+  match self {
+    :rows(file) => (file.rows.width(), file.rows.height())
+    :loom(file) => file.size()
+  }
+}
+
+// Whether it has end x on top of pick y.
+pub spec fn Output.at(self, x: Int, y: Int) -> Bool {
+  match self {
+    :rows(file) => file.rows.at(x, y)
+    :loom(file) => file.at(x, y)
+  }
+}
+
 fn Output.write<E>(self, add: fn([u8]) fails E, piece_size: Size) {
   match self {
     :rows(file) => file.write(add, piece_size)

@@ -72,8 +72,21 @@ pub fn outline_of(design: Factors) -> Outline {
   Outline { shafts, lifts, warp, weft }
 }
 
+pub spec fn Packed.warp(self) -> [Int] { threads_of(@outline.warp) }
+pub spec fn Packed.weft(self) -> [Int] { threads_of(@outline.weft) }
+
+// Whether end x lies on top of pick y.
+pub spec fn Packed.at(self, x: Int, y: Int) -> Bool {
+  0 <= x < @warp().size and 0 <= y < @weft().size and @crossings.at(@weft()[y], @warp()[x])
+}
+
 // Its threads are just listed, with no search for repeats.
 pub fn Packed.of(take design: Factors) -> Packed {
+  claim result.warp() == (old design).warp.items() and result.weft() == (old design).weft.items()
+  claim every x in 0..result.warp().size {
+    every y in 0..result.weft().size { result.at(x, y) == (old design).at(x, y) }
+  }
+
   outline = Outline {
     shafts: design.first_ends.size(),
     lifts: design.lifts.height(),
@@ -102,6 +115,15 @@ pub fn Packed.unpack(take self) -> Columns {
 
 // Keeps just these ends and picks. The table stays whole, so it may have shafts and lifts to spare.
 pub fn Packed.cut(take self, ends: Span, picks: Span) -> Packed {
+  proved require ends.end <= @warp().size, picks.end <= @weft().size
+
+  claim result.warp().size == ends.size() and result.weft().size == picks.size()
+  claim every x in 0..ends.size() {
+    every y in 0..picks.size() {
+      result.at(x, y) == (old self).at(ends.start + x, picks.start + y)
+    }
+  }
+
   Packed { outline, crossings } = take self
   Outline { shafts, lifts, warp, weft } = take outline
   Packed {
@@ -111,6 +133,10 @@ pub fn Packed.cut(take self, ends: Span, picks: Span) -> Packed {
 }
 
 fn cut_parts(take parts: List<Part>, span: Span) -> List<Part> {
+  proved require are_sound(parts), span.end <= threads_of(parts).size
+
+  claim are_sound(result) and threads_of(result) == threads_of(old parts)[span.start..span.end]
+
   if span.size() == sequence.length_of(parts) { return parts }
   [:listed(Threads.of(sequence.threads_between(parts, span.start, span.end)))]
 }

@@ -31,9 +31,19 @@ fn parse_number(text: [u8]) -> Int? {
   text.parse_digits(10) else Int.max_value()
 }
 
+pub spec fn is_past_edge(range: Range?, count: Int) -> Bool {
+  range is some(asked) and asked.last > count
+}
+
 // Returns where a range lies among this many threads, or none if it goes past their edge. With no
 // range, that's all of them.
 pub fn span_of(range: Range?, count: Size) -> Span? {
+  // It's refused exactly when it's past the edge, and is never trimmed or filled out.
+  claim (result is none) == is_past_edge(range, count)
+  claim if result is some(span) {
+    span.start + 1 == (range?.first else 1) and span.end == (range?.last else count) <= count
+  }
+
   Range { first, last } = range else return Span { start: 0, end: count }
   if last <= count { Span { start: first - 1, end: last } } else { none }
 }

@@ -200,12 +200,27 @@ fn finish_reversal(edit threads: List<u8>, start: Size, turn: Turn) {
   for i in reverse start..threads.size - turn.shared_threads { threads.push(threads[i]) }
 }
 
+// Whether it has exactly those of the threads from `start` up to `end`.
+pub spec fn is_stretch(stretch: [Size], threads: [Int], start: Int, end: Int) -> Bool {
+  0 <= start <= end <= threads.size
+    and stretch.size == end - start
+    and every i, thread in stretch { thread == threads[start + i] }
+}
+
 // Returns the threads from `start` up to `end`, without expanding any others.
 pub fn threads_between(parts: [Part], start: Size, end: Size) -> List<Size> {
+  proved require are_sound(parts), start <= end <= threads_of(parts).size
+
+  claim is_stretch(result, threads_of(parts), start, end)
+
   var found = List<Size>(), at: Size = 0
   for i, part in parts {
+    invariant at == threads_of(parts[..i]).size
+    invariant is_stretch(found, threads_of(parts), start, min(max(at, start), end))
+
     if found.size == end - start { break }
 
+    proof part_is_in_place(parts, i)
     length = length_of(parts[i..i + 1])
     if start < at + length {
       found.append(part.threads_between(max(start - at, 0), min(end - at, length)))
@@ -218,6 +233,10 @@ pub fn threads_between(parts: [Part], start: Size, end: Size) -> List<Size> {
 }
 
 fn Part.threads_between(self, start: Size, end: Size) -> List<Size> {
+  proved require @is_sound(), start <= end <= @threads().size
+
+  claim is_stretch(result, @threads(), start, end)
+
   match self {
     :listed(threads) => List.filled_by(end - start, i => threads.get(start + i))
     :straight(first, last) =>
@@ -229,6 +248,10 @@ fn Part.threads_between(self, start: Size, end: Size) -> List<Size> {
 
 // It takes at most one copy of the body, which starts where `start` falls and wraps around.
 fn repeated_between(body: [Part], start: Size, end: Size) -> List<Size> {
+  proved require are_sound(body), threads_of(body).size > 0, start <= end
+
+  claim is_stretch(result, repeated(threads_of(body), end), start, end)
+
   period = length_of(body)
   from = start % period
   to = from + min(end - start, period)
@@ -238,6 +261,11 @@ fn repeated_between(body: [Part], start: Size, end: Size) -> List<Size> {
 }
 
 fn turned_between(body: [Part], turn: Turn, start: Size, end: Size) -> List<Size> {
+  proved require are_sound(body), threads_of(body).size > 0
+  proved require start <= end <= turned(threads_of(body), turn).size
+
+  claim is_stretch(result, turned(threads_of(body), turn), start, end)
+
   middle = length_of(body)
   length = 2 * middle - turn.shared_threads
   threads_between(body, min(start, middle), min(end, middle))

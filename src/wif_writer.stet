@@ -23,6 +23,13 @@ pub type LoomFile {
   raised: Columns,  // a row of shafts for each line of the lift plan or the tie-up
 }
 
+pub spec fn LoomFile.size(self) -> (Int, Int) { (@warp.size(), @weft.size()) }
+
+// Whether end x's shaft is raised at pick y.
+pub spec fn LoomFile.at(self, x: Int, y: Int) -> Bool {
+  @raised.at(@warp.at(x), if @layout is :tieup { @weft.at(y) } else { y })
+}
+
 pub fn LoomFile.new(take design: Packed, layout: Layout) -> LoomFile {
   // It has the design's two sequences, and each line's row is the table's for its lift.
   claim result.warp.items() == threads_of(old design.outline.warp)
@@ -35,6 +42,11 @@ pub fn LoomFile.new(take design: Packed, layout: Layout) -> LoomFile {
     every shaft: Size {
       result.raised.at(shaft, y) == (old design).crossings.at(lift, shaft)
     }
+  }
+
+  // So it weaves the design.
+  claim every x in 0..result.warp.size() {
+    every y in 0..result.weft.size() { result.at(x, y) == (old design).at(x, y) }
   }
 
   (warp, weft) = (sequence.expand(design.outline.warp), sequence.expand(design.outline.weft))
