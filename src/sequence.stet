@@ -220,7 +220,6 @@ pub fn threads_between(parts: [Part], start: Size, end: Size) -> List<Size> {
 
     if found.size == end - start { break }
 
-    proof part_is_in_place(parts, i)
     length = length_of(parts[i..i + 1])
     if start < at + length {
       found.append(part.threads_between(max(start - at, 0), min(end - at, length)))

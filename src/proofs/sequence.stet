@@ -11,18 +11,6 @@ pub proof fn one_more_part(parts: [Part], i: Int) {
   claim threads_of(parts[..i + 1]) == threads_of(parts[..i]) + parts[i].threads()
 }
 
-proof fn part_is_in_place(parts: [Part], i: Int) {
-  require 0 <= i < parts.size
-
-  claim threads_of(parts[i..i + 1]) == parts[i].threads()
-  claim threads_of(parts[..i + 1]).size == threads_of(parts[..i]).size + parts[i].threads().size
-  claim threads_of(parts)
-    == threads_of(parts[..i]) + parts[i].threads() + threads_of(parts[i + 1..])
-
-  one_more_part(parts, i)
-  prove threads_of(parts) == threads_of(parts[..i + 1]) + threads_of(parts[i + 1..])
-}
-
 spec fn has_fields_below(part: Part, limit: Int) -> Bool {
   match part {
     :listed(listed) => listed.is_below(limit)
