@@ -57,3 +57,74 @@ A text grid that's cut at a line's end packs as a smaller design, as the owner h
 - 240 runs that were sent a signal at a random time. All ended within 0.21 s and left no other file.
 - Eleven awkward wefts of 4,000,000 picks each packed in under 1.5 s. From 100,000 ends by 2,000,000
   picks, with 200 to 1,900,000 lifts, a picture of 2,000 by 3,000 took under 0.1 s.
+
+## 2027-01-08, a second look, at 14988b3
+The code hasn't changed, so the bug and the questions above still stand. These three bugs are
+smaller, and none of them changes a crossing.
+
+### Bug: running out of memory leaves a hidden file of the output's full size
+
+    python3 -c "import sys; sys.stdout.buffer.write(b'P4 12000 400000\n' + b'U' * 1500 * 400000)" |
+      tmp/main pack - -o c.weave
+    (ulimit -v 80000; tmp/main unpack c.weave --text -o c.txt); ls -Ash
+
+**Right:** exit code 102, and the folder as it was. README.md lists running out of memory with the
+ordinary failures, and names only SIGKILL, a second Ctrl-C and a power cut as leaving the hidden
+file. The owner called the same leftover a fault in "Leave nothing behind when a run is stopped".
+
+**Seen,** in 5 runs of 5: exit code 102, and `.c.txt.045b179ae3dab8f4.saving~` takes 4.8 GB of the
+disk. The message doesn't mention it. An old output is unharmed. It also happens with `pack`, a
+picture or `--wif`, and under `ulimit -d`. The limit has to be within some 30 MB below what the run
+needs, so on another machine try limits in steps of 4,000.
+
+### Bug: a loom file is refused for a key that starts with an accented letter
+
+    (cat samples/twill.wif; echo Étiquette=1) | tmp/main pack - -o t.weave
+
+**Right:** it packs, as it does with `Etiquette=1`. NOTES.md skips a key that starts with a letter,
+and the ticket for loom files skips other keys "whatever bytes they hold".
+
+**Seen:** exit code 1, with `line 24: expected the pick's number`.
+
+### Bug: a figure that starts after a long plain ground takes more memory than README.md allows
+
+    python3 -c "import os; f = os.urandom(1500 * 700)
+    open('d.pbm', 'wb').write(b'P4 12000 400000\n' + (b'U' * 1500 * 42000 + f * 572)[:1500 * 400000])"
+    /usr/bin/time -f %MKB tmp/main pack d.pbm -o d.weave
+
+**Right:** at most about 46 MB, by the sum under "Speed", with its "up to 30 MB for reading". The
+distinct rows come to 1 MB.
+
+**Seen,** in 5 runs of 5: about 74 MB. The same figure with no ground before it takes 15 MB.
+
+### For the owner to decide
+6. **Ctrl-\ (SIGQUIT) leaves the hidden file too,** as does SIGXCPU, which a limit on processor time
+   sends. Each did in 10 runs of 10. The ticket names neither, but rule 7 says "when I stop a run",
+   and README.md's list of what may leave the file doesn't have them.
+7. **Two more slips reverse every crossing of a loom file,** with exit code 0, as in question 2. One
+   is a doubled or no-break space within `Rising Shed=false`. The other is a line such as `[x]=[y]`
+   just before it, which is taken for a heading.
+8. **A note can get a loom file refused.** Under `[NOTES]`, the lines `[Warp]` and `cotton` give
+   "[WARP] comes twice".
+9. **Exit code 3 doesn't always mean that the old output is still there.** If the disk fails at the
+   last step, the folder's sync, the run says "couldn't write the output", but the whole new file
+   has replaced the old.
+
+### Tried, with nothing wrong
+- 100,000 wefts made to trouble the search for repeats: words like Fibonacci's, reversals within
+  reversals, many ties, and lifts that share a lowest byte. None panicked or took 2 s, and all came
+  back exactly. The 1,667 long ones packed to the same bytes on one core as on four.
+- 30,000 loom files with one or two typing slips, against a separate reader in Python. The two
+  refused the same 24,891, and the rest packed to their grids' bytes.
+- 30,000 packed files with changed bits and a mended checksum. None panicked, and of those that
+  unpack, `show` refused just the ones with shafts or lifts to spare.
+- 1,000 designs packed by each of three older versions (474ff18, 1765234 and d367942) still open.
+- 27 large designs of awkward shapes, such as 40,000,000 ends, 16,900,000 lifts, and rows meant to
+  collide in the hash. All came back exactly, and the slowest packed in 9 s. Full-size loom files
+  with a shaft for each end, or a treadle for each pick, took under 3 s.
+- Reads, writes, syncs and renames that fail, syncs that stall first, and low limits on a file's size
+  or on open files. Each left the old output or the whole new one, and nothing else.
+- Stopping by `timeout`, by closing the terminal, by two signals at once, and while paused. Outputs
+  named through `./`, `..` and linked folders. An output keeps its permissions.
+- Input a byte at a time, and from a socket, a terminal or the middle of an open file. Standard
+  streams that are closed or don't block. A file on standard input that's cut while it's read.
