@@ -4,6 +4,7 @@ import server/scenarios {
   CommandResult, check_all_or_nothing, check_concurrent, read_file, read_file_bytes, run_command,
   write_file,
 }
+import sim
 import ./samples {
   cropped, drawn, forged, grid_of, listed, noise, patterned, plain_picture, plain_text, random_span,
   repeat, reversal,
@@ -272,6 +273,47 @@ test "a bad loom file is refused, and the output is left alone" with scenarios {
     write_file("bad.wif", start + rest)
     expect run_command("pack bad.wif -o dot.txt") == refused(1, "bad.wif: {message}")
     expect read_file("dot.txt") == "#\n"
+  })
+}
+
+// Saves a file in place, a second later, as `cp` would.
+fn overwrite(path: Path, contents: [u8]) {
+  scenarios.wait(1s)
+  scenarios.main_host().run_function(() => {
+    {
+      file = io.open_to_write(path)
+      file.resize(0)
+      file.write_at(0, contents)
+    } catch e {
+      panic("{e}")
+    }
+  })
+}
+
+// Packs "design" as "out", and pauses for `meanwhile` before this file operation, if it gets there.
+fn pack_with_pause(operation: Int, meanwhile: concurrent fn()) -> (CommandResult, Bool) {
+  (result, pause) = sim.pause_at_file_operation(
+    operation,
+    1m,
+    () => run_command("pack design -o out"),
+    _ => meanwhile(),
+  )
+
+  (result, pause is not none)
+}
+
+test "a white picture that's overwritten with a black one isn't packed with both" with scenarios {
+  operation = each(1..=20)
+  with_tool(() => {
+    write_file("design", "P1 200 200\n" + "0".repeat(40_000))
+    (result, _) =
+      pack_with_pause(operation, () => overwrite("design", "P1 200 200\n" + "1".repeat(40_000)))
+    if result.exit_code == 0 {
+      expect result.stderr.contains("shafts: 1\nlifts:  1\n")
+    } else {
+      expect result == refused(2, "design: it changed while it was being read")
+      expect read_file_bytes("out") is none
+    }
   })
 }
 
