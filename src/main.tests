@@ -317,6 +317,55 @@ test "a white picture that's overwritten with a black one isn't packed with both
   })
 }
 
+type DesignFormat = raw_picture | plain_picture | text | loom
+
+// A design with this digit for every crossing. With 100 picks or more, it takes several reads.
+fn solid(format: DesignFormat, digit: Str, picks: Size) -> Text {
+  match format {
+    :raw_picture => "P4 480 {picks}\n" + digit.repeat(60 * picks)
+    :plain_picture => "P1 60 {picks}\n" + digit.repeat(60 * picks)
+    :text => "{digit.repeat(60)}\n".repeat(picks)
+    :loom => "[WEAVING]\nShafts=1\n[WARP]\nThreads=1\n[WEFT]\nThreads={picks}\n[THREADING]\n1=1\n"
+      + "[LIFTPLAN]\n"
+      + List.filled_by(picks, y => "{y + 1}={digit.pad_start(60)}\n").join("")
+  }
+}
+
+test "whenever a design is saved, it packs as the old one or the new one, or is refused"
+    with scenarios {
+  format = each(DesignFormat.all)
+  before = solid(format, "0", 200)
+  after = each(
+    solid(format, "1", 200),
+    solid(format, "1", 300),
+    solid(format, "1", 100),
+    solid(format, "x", 200),
+    "",
+  )
+
+  with_tool(() => {
+    undisturbed = [after, before].map(design => {
+      write_file("design", design)
+      write_file("out", "old")
+      (run_command("pack design -o out"), read_file_bytes("out"))
+    })
+
+    var outcomes = List<(CommandResult, List<u8>?)>()
+    loop {
+      write_file("design", before)
+      write_file("out", "old")
+      (result, has_paused) = pack_with_pause(outcomes.size + 1, () => overwrite("design", after))
+      if not has_paused { break }
+      outcomes.push((result, read_file_bytes("out")))
+    }
+
+    // The save comes before the reads, then among them, and then after them.
+    outcomes.dedup()
+    refusal = refused(2, "design: it changed while it was being read")
+    expect outcomes == [undisturbed[0], (refusal, some(copy "old".bytes)), undisturbed[1]]
+  })
+}
+
 test "a damaged packed file is refused, and the output is left alone" with scenarios {
   with_tool(() => {
     _ = run_command("pack twill.txt -o packed")
