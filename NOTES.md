@@ -20,6 +20,7 @@
 11. A loom file that I write is refused if it's cut short anywhere.
 12. A sample has exactly the crossings that my design has at those ends and picks.
 13. A range that doesn't fit my design is refused, and is never trimmed or filled out.
+14. A design whose file changes size or time while it's read is never packed as a mixture.
 
 ## Other rules
 - A design is a PBM picture, a text grid or a loom file (WIF), and its columns are the ends.
@@ -49,7 +50,9 @@
 - In a range, `07` is the same as `7`, and a number of any length may be past the edge. If `--ends`
   or `--picks` is given twice, the last one counts, as with `-o`.
 - A damaged packed file is refused even if the damage is outside the sample.
-- A file that becomes shorter while it's being read is refused, as one that can't be read.
+- A packed file that becomes shorter while it's being read is refused, as one that can't be read.
+- A design counts as being read until its threads have been grouped, so a save just after its last
+  byte was read may be refused too.
 - An existing output file is replaced, but an output that's the named input is refused. It may
   replace a file that's given as standard input.
 - A run that's stopped prints no message. What it has already sent to standard output, a pipe, a

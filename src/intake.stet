@@ -1,4 +1,4 @@
-// Reads a large file on all cores.
+// Reads an input, on all cores if it's a large file.
 //
 // A design's rows are read for as long as they're evenly spaced and well formed. Whatever is left,
 // including any mistake, is for the format's own reader. That goes in rounds. Each core looks up a
@@ -6,6 +6,7 @@
 // lifts get the same numbers as from one reader.
 import cores
 import io
+import system { FileTime }
 import ./factors { Batch, Factorizer }
 import ./matrix
 import ./packed
@@ -27,13 +28,43 @@ const huge_page_threshold = 10 << 20
 const first_round_batches = 4
 const max_round_batches = 64
 
-// The reader only works while its file is open. Standard input has none.
-pub data Input { reader: io.Reader, file: io.File?, batch_size: Size = batch_size }
+// The reader only works while its file is open.
+pub data Input { reader: io.Reader, file: read io.File?, batch_size: Size = batch_size }
 
-// Reads standard input if there's no path.
-pub fn open(path: Path?) -> Input {
-  file = io.open(path else return Input { reader: io.stdin(), file: none })
-  Input { reader: file.reader(), file }
+pub data Changed {}
+
+// Opens standard input if there's no path, and returns none if that has to be read in order.
+pub fn open(path: Path?) -> io.File? {
+  if path is some(named) { io.open(named) } else { io.open_stdin() }
+}
+
+pub fn Input.of(file: io.File?) -> Input {
+  opened = file else return Input { reader: io.stdin(), file: none }
+  Input { reader: opened.reader(), file: opened }
+}
+
+// Fails with `Changed` if the file's size or time changes before `parse` is done. That overrides
+// its own failure, since a mixture of two good files may be malformed.
+pub fn read_unchanged<T: Owned, E>(
+  path: Path?,
+  parse: fn(take Input) -> T fails E | io.Error,
+) -> T {
+  file = open(path)
+  before = version_of(file)
+  parsed = parse(Input.of(file)) catch e {
+    if version_of(file) != before { fail Changed {} }
+    fail e
+  }
+
+  if version_of(file) != before { fail Changed {} }
+  parsed
+}
+
+// A pipe has none, since its time changes with each write. Standard input may be a plain file even
+// if it has to be read in order, as when it's open for writing too.
+fn version_of(file: io.File?) -> (Int, FileTime)? {
+  stat = if file is some(opened) { opened.stat() } else { try io.stat("/dev/stdin") }
+  if stat.kind is :file { (stat.size, stat.modified) } else { none }
 }
 
 // Returns the file if it can be read at any offset, and is large enough to be worth the cores.

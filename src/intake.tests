@@ -12,7 +12,8 @@ type Outcome = factors(Factors) | refused(Text)
 
 fn outcome(bytes: [u8], size: Size) -> Outcome {
   io.save("design", bytes)
-  var input = open("design")
+  opened = open("design")
+  var input = Input.of(opened)
   input.batch_size = size
   is_picture = pbm.is_picture(edit input.reader)
   :factors(if is_picture { pbm.read_design(input) } else { text_grid.read_design(input) }) catch e {
@@ -67,7 +68,8 @@ test "an irregular file ends the same way in batches" (at: u16, size: u8, is_tex
 test "a file that shrinks while it's read is refused" {
   picture = plain_picture(woven(16, 100, 1))
   io.save("design", picture)
-  var input = open("design")
+  opened = open("design")
+  var input = Input.of(opened)
   input.batch_size = 16
   io.open_to_write("design").resize(picture.size - each(1, 2, 100))
   expect pbm.read_design(input) fails io.Error { reason: :busy, .. }
@@ -75,7 +77,8 @@ test "a file that shrinks while it's read is refused" {
 
 test "a packed file that shrinks while it's read is unreadable, and not damaged" {
   io.save("packed", packed.magic.repeat(10_000))
-  var input = open("packed")
+  opened = open("packed")
+  var input = Input.of(opened)
   input.batch_size = each(16, batch_size)
   io.open_to_write("packed").resize(39_999)
   expect input.read_packed() fails io.Error { reason: :busy, .. }
@@ -99,7 +102,8 @@ test "a large packed file is read in pieces that make up all of it" (size: u8) {
   var file = List<u8>()
   packed.encode(packed.outline_of(factors), factors).write(piece => file.extend(piece))
   io.save("packed", file)
-  var input = open("packed")
+  opened = open("packed")
+  var input = Input.of(opened)
   input.batch_size = 1 + size % 50
   pieces = input.read_packed()
   expect pieces.size > 2 and pieces.flatten() == file

@@ -26,6 +26,9 @@ claim never uses files except [files.read, output.save]
 claim before output.save_file(_, _, _, _) inside sockets.until_signal { true }
 claim before output.save_large(_, _, _) inside sockets.until_signal { true }
 
+// A design is only read while its file is watched for a change.
+claim before read_any_format(_) inside intake.read_unchanged { true }
+
 // No design is rebuilt unless its crossings can be counted, so its file's offsets can't overflow.
 claim before Packed.unpack(design) {
   sequence.threads_of(design.outline.warp).size * sequence.threads_of(design.outline.weft).size
@@ -203,9 +206,10 @@ fn show(input: Path?, with_draft: Bool) fails Failure {
 }
 
 fn read_design(input: Path?) -> Factors fails Failure {
-  read_any_format(intake.open(input)) catch e {
+  intake.read_unchanged(input, read_any_format) catch e {
     fail match e {
       io.Error(error) => unreadable(error)
+      intake.Changed(_) => changed_input(input)
       pbm.BadPicture(problem) => bad_input(input, problem.message)
       text_grid.BadGrid(problem) => bad_input(input, "{problem}")
       wif_sections.BadLoomFile(problem) => bad_input(input, problem.message)
@@ -221,7 +225,7 @@ fn read_any_format(take input: Input) -> Factors {
 
 // Returns the design, and the size of its file.
 fn read_packed(input: Path?) -> (Packed, Size) fails Failure {
-  pieces = intake.open(input).read_packed() catch e {
+  pieces = Input.of(intake.open(input)).read_packed() catch e {
     fail match e {
       io.Error(error) => unreadable(error)
       packed.Refusal(refusal) => bad_input(input, refusal.message)
@@ -250,8 +254,15 @@ fn refuse_to_overwrite(input: Path?, out: Path?) fails Failure {
 }
 
 fn bad_input(input: Path?, problem: Str) -> Failure {
-  name = if input is some(path) { "{path}" } else { "standard input" }
-  Failure { fault: :bad_input, message: "{name}: {problem}" }
+  Failure { fault: :bad_input, message: "{name_of(input)}: {problem}" }
+}
+
+fn changed_input(input: Path?) -> Failure {
+  Failure { fault: :bad_file, message: "{name_of(input)}: it changed while it was being read" }
+}
+
+fn name_of(input: Path?) -> Text {
+  if input is some(path) { "{path}" } else { "standard input" }
 }
 
 fn unreadable(error: io.Error) -> Failure {
