@@ -276,6 +276,26 @@ test "a bad loom file is refused, and the output is left alone" with scenarios {
   })
 }
 
+// These are eleven lines, which only lack [WEAVING].
+const three_ends =
+  "[WARP]\nThreads=3\n[WEFT]\nThreads=2\n" + "[THREADING]\n1=1\n2=2\n3=2\n[LIFTPLAN]\n1=1\n2=0\n"
+
+test "a slip at Rising Shed is refused" with scenarios {
+  weaving = "[WEAVING]\nShafts=2\n"
+  misspelled = "expected just Rising Shed, with one plain space"
+  (file, message) = each(
+    ("{weaving}RisingShed=false\n{three_ends}", "line 3: {misspelled}"),
+    ("{three_ends}{weaving}rising\u{a0}shed=false\n", "line 14: {misspelled}"),
+    ("{weaving}Rising Shed=false\nRising  Shed=false\n{three_ends}", "line 4: {misspelled}"),
+    ("{weaving}[x]=[y]\nRising Shed=false\n{three_ends}", "line 3: expected key=value"),
+  )
+
+  with_tool(() => {
+    write_file("draft.wif", file)
+    expect run_command("pack draft.wif -o cloth.weave") == refused(1, "draft.wif: {message}")
+  })
+}
+
 // Saves a file in place, a second later, as `cp` would.
 fn overwrite(path: Path, contents: [u8]) {
   scenarios.wait(1s)
