@@ -1,5 +1,5 @@
 import random
-import ./samples { drawn, factorize, grid_of, packed_bytes, random_lists, rebuild }
+import ./samples { drawn, each_sequence, factorize, grid_of, packed_bytes, random_lists, rebuild }
 
 // These are lines 1 to 10, and the others have three lines each.
 const start = "[WEAVING]\nShafts=3\nTreadles=3\n[WARP]\nThreads=2\n[WEFT]\nThreads=02\n"
@@ -49,6 +49,50 @@ test "a draft may have no shafts or treadles" {
 test "each word for the shed is known" {
   for i, word in ["true", "YES", "On", "1", "False", "no", "OFF", "0"] {
     expect parse(whole.replace("Shafts", "Rising Shed={word}\nShafts")).is_rising == (i < 4)
+  }
+}
+
+// How a file is read with these lines first in [WEAVING], from line 2 on.
+fn shed_after(lines: [u8]) -> Text {
+  loom = parse(concat(["[WEAVING]\n", lines, whole.trim_prefix("[WEAVING]")])) catch e {
+    return "refused at {e.message.cut(':').0}"
+  }
+
+  if loom.is_rising { "rising" } else { "sinking" }
+}
+
+test "no stray bytes among its letters make a sinking shed rise" (seed: u64) {
+  var rng = random.new(seed), key = copy each("Rising Shed", "RISINGshed").bytes
+  for _ in 0..rng.below(4) {
+    stray = if rng.below(2) == 0 { u8(' ') } else { u8(rng.below(256)) }
+    ends_key = stray is '=' | ';' | '\n'
+    if not (stray.is_letter() or ends_key) { key.insert(rng.below(key.size + 1), stray) }
+  }
+
+  is_exact = key.trim_chars(spaces).lower_ascii() == "rising shed"
+  expect shed_after(concat([key, "=false"]))
+    == if is_exact { "sinking" } else { "refused at line 2" }
+}
+
+test "a key with other letters, or in another section, isn't taken for the shed" {
+  for key in ["Rising Shed Note", "Rising", "Rising Sheds", "Shed Rising"] {
+    expect shed_after("{key}=false") == "rising"
+  }
+
+  for heading in ["[WARP]\n", "[LIFTPLAN]\n"] {
+    expect is_plain_weave(whole.replace(heading, "{heading}RisingShed=false\n"))
+  }
+}
+
+test "only one name in one pair of brackets starts a section" {
+  for length in 0..=6 {
+    each_sequence(length, 4, choices => {
+      line = "[" + choices.map(i => ["[", "]", "x", "="][i]).join("")
+      is_heading = line.size > 2 and line.ends_with("]") and line.count("[") == line.count("]") == 1
+      file = whole.replace("[WARP]", "{line}\nRising Shed=false\n[WARP]")
+      expect refusal(file) == if is_heading { none } else { "line 4: expected key=value" }
+      expect refusal("{whole}[NOTES]\n{line}\nanything\n") is none
+    })
   }
 }
 
