@@ -40,7 +40,7 @@
   as coming twice.
 - In a loom file's section of lists, a key is skipped if it starts with a letter, as in `Color=1`.
   Any other has to be a number.
-- A line such as `[see below` is skipped in a section that's skipped.
+- A line such as `[see below` or `[x]=[y]` is skipped in a section that's skipped.
 - A treadling that uses no treadle needs no `[TIEUP]`.
 - A tie-up's line for a treadle that no pick uses is checked like any other.
 - A lift plan and a treadling have to agree even on shafts that have no ends.

@@ -55,12 +55,25 @@ fn read_count(sections: Sections, kind: Kind) -> Count fails BadLoomFile {
 
 // Returns whether the ends that move rise.
 fn read_shed(sections: Sections) -> Bool fails BadLoomFile {
-  entry = sections.needed("WEAVING").find("Rising Shed") else return true
+  weaving = sections.needed("WEAVING")
+  for other in weaving.entries() {
+    if is_mistyped_shed(other.key) {
+      fail bad_line(other.line, "expected just Rising Shed, with one plain space")
+    }
+  }
+
+  entry = weaving.find("Rising Shed") else return true
   match entry.value.utf8_lossy().lower_ascii() {
     "true" | "yes" | "on" | "1" => true
     "false" | "no" | "off" | "0" => false
     else => fail bad_line(entry.line, "expected true or false")
   }
+}
+
+// Skipping such a key, like any other that's unknown, could reverse every crossing.
+fn is_mistyped_shed(key: [u8]) -> Bool {
+  key.filter(c => c.is_letter()).equals_no_case_ascii("RisingShed")
+    and not key.equals_no_case_ascii("Rising Shed")
 }
 
 // Reads a section that has to have a line for each end, or for each pick.

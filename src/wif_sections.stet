@@ -89,7 +89,7 @@ fn content_of(line: [u8]) -> [u8] {
 
 fn heading_name(content: [u8]) -> [u8]? {
   name = (try (try content.strip_prefix("[")).strip_suffix("]")).trim_chars(spaces)
-  if name.is_empty() { none } else { name }
+  if name.is_empty() or name.has('[') or name.has(']') { none } else { name }
 }
 
 pub fn Sections.find(self, name: Str) -> Section? fails BadLoomFile {
