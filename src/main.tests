@@ -296,6 +296,23 @@ test "a slip at Rising Shed is refused" with scenarios {
   })
 }
 
+test "keys with accents are skipped, like other keys and notes" with scenarios {
+  file = "[NOTES]\n[x]=[y]\nRisingShed=true\n"
+    + "[WEAVING]\nShafts=2\nRising Shed Note=see above\n RISING SHED = off\n"
+    + three_ends.replace("2=2", "Étiquette=1\n2=2")
+    + "色=赤\n"
+  with_tool(() => {
+    write_file("draft.wif", file)
+    result = run_command("pack draft.wif -o cloth.weave")
+    expect result.stderr.contains("shafts: 2\n") and result.exit_code == 0 and result.stdout == ""
+    expect run_command("unpack cloth.weave --text -o -") == CommandResult { stdout: ".##\n###\n" }
+
+    write_file("draft.wif", "[WEAVING]\nShafts=2\n" + three_ends.replace("2=2", "\u{a0}2=2"))
+    expect run_command("pack draft.wif -o cloth.weave")
+      == refused(1, "draft.wif: end 2 is missing from [THREADING], or line 9 is malformed")
+  })
+}
+
 // Saves a file in place, a second later, as `cp` would.
 fn overwrite(path: Path, contents: [u8]) {
   scenarios.wait(1s)
