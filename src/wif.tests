@@ -33,6 +33,23 @@ test "a word is skipped as a key among the lists" {
   expect is_plain_weave(start + "Color=x\n" + plan)
 }
 
+test "among the lists, just the keys that start with a letter or outside ASCII are skipped" {
+  heading = each("[THREADING]\n", "[LIFTPLAN]\n", "[TREADLING]\n", "[TIEUP]\n")
+  (above, some(below)) = whole.cut_text(heading) else panic("it has every section")
+  for first in 0..256 {
+    is_skipped = first >= 128 or u8(first) is 'A'..='Z' | 'a'..='z' | ';' | ' ' | '\t' | '\n'
+    file = concat([above, heading, [u8(first)], "x=1\n", below])
+    expect (refusal(file) is none) == is_skipped
+    if is_skipped { expect is_plain_weave(file) }
+
+    // A needed line that's skipped that way is missed.
+    if first >= 128 {
+      message = refusal(concat([above, heading, [u8(first)], below]))
+      expect message is some(text) and text.contains(" 1 is missing")
+    }
+  }
+}
+
 test "huge counts take no memory" {
   huge = "{1 << 56}"
   expect is_plain_weave(whole.replace("3", huge))
