@@ -38,8 +38,8 @@
   `Shafts` and `Treadles` may be 0. A list can't have an empty item, or a 0 beside another item.
 - A loom file's section is empty if it has only blank lines and comments. Such a one doesn't count
   as coming twice.
-- In a loom file's section of lists, a key is skipped if it starts with a letter, as in `Color=1`.
-  Any other has to be a number.
+- In a loom file's section of lists, a key is skipped if it starts with a letter or with any byte
+  outside ASCII, as in `Color=1` or `Étiquette=1`. Any other has to be a number.
 - A line such as `[see below` or `[x]=[y]` is skipped in a section that's skipped.
 - A treadling that uses no treadle needs no `[TIEUP]`.
 - A tie-up's line for a treadle that no pick uses is checked like any other.

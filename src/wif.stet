@@ -126,7 +126,7 @@ type Listing { lines: List<NumberedLine>, skipped_line: Int? }
 fn Listing.of(section: Section, count: Count) -> Listing fails BadLoomFile {
   var lines = List<NumberedLine>(), skipped_line: Int? = none
   for entry in section.entries() {
-    if entry.key[0].is_letter() {
+    if entry.key[0].is_letter() or not entry.key[..1].is_ascii() {
       skipped_line = skipped_line else entry.line
     } else {
       number = count.read_one(entry.key, entry.line)
