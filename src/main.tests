@@ -545,6 +545,14 @@ test "a range that doesn't fit is refused, and nothing is written" with scenario
   })
 }
 
+test "a sample doesn't replace its named design" with scenarios {
+  with_packed_cloth(() => {
+    expect run_command("unpack cloth.weave --picks 1 --text -o cloth.weave")
+      == refused(2, "cloth.weave is both the input and the output")
+    expect run_command("unpack cloth.weave --text -o -") == CommandResult { stdout: cloth }
+  })
+}
+
 test "only a sample's own size can be too large" with scenarios {
   size = Size.largest()
   threads = repeat([listed([0, 1, 1])], size)  // The last thread starts a new repeat.
