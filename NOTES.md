@@ -21,6 +21,7 @@
 12. A sample has exactly the crossings that my design has at those ends and picks.
 13. A range that doesn't fit my design is refused, and is never trimmed or filled out.
 14. A design whose file changes size or time while it's read is never packed as a mixture.
+15. A sample never replaces the file that it's taken from, whether that's named or is standard input.
 
 ## Other rules
 - A design is a PBM picture, a text grid or a loom file (WIF), and its columns are the ends.
@@ -53,8 +54,9 @@
 - A packed file that becomes shorter while it's being read is refused, as one that can't be read.
 - A design counts as being read until its threads have been grouped, so a save just after its last
   byte was read may be refused too.
-- An existing output file is replaced, but an output that's the named input is refused. It may
-  replace a file that's given as standard input.
+- An existing output file is replaced, but an output that's the named input is refused. A run with
+  neither `--ends` nor `--picks` may replace a file that's given as standard input.
+- An output of `-` is never compared with the input, wherever the shell sends it.
 - A run that's stopped prints no message. What it has already sent to standard output, a pipe, a
   device or an open descriptor such as /dev/fd/3 stays sent, even if that leads to a file.
 - A signal that was ignored when the run started stays ignored, as SIGINT is after a script's `&`.

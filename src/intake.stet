@@ -6,7 +6,7 @@
 // lifts get the same numbers as from one reader.
 import cores
 import io
-import system { FileTime }
+import system { FileTime, Stdin }
 import ./factors { Batch, Factorizer }
 import ./matrix
 import ./packed
@@ -60,11 +60,15 @@ pub fn read_unchanged<T: Owned, E>(
   parsed
 }
 
-// A pipe has none, since its time changes with each write. Standard input may be a plain file even
-// if it has to be read in order, as when it's open for writing too.
+// A pipe has none, since its time changes with each write.
 fn version_of(file: io.File?) -> (Int, FileTime)? {
-  stat = if file is some(opened) { opened.stat() } else { try io.stat("/dev/stdin") }
+  stat = if file is some(opened) { opened.stat() } else { try stat_stdin() }
   if stat.kind is :file { (stat.size, stat.modified) } else { none }
+}
+
+// `Stdin` doesn't describe a file that's open for writing too, or has been partly read.
+pub fn stat_stdin() -> io.Stat? {
+  if Stdin.stat_file() is :ok(stat) { stat } else { io.stat("/dev/stdin") }
 }
 
 // Returns the file if it can be read at any offset, and is large enough to be worth the cores.

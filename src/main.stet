@@ -127,7 +127,15 @@ fn pack(input: Path?, out: Path?) fails Failure {
 fn unpack(input: Path?, out: Path?, format: Format, ends: Range?, picks: Range?) fails Failure {
   claim before output.save(to, _, _) { refuse_to_overwrite(input, to) returned _ }
 
+  // Only a whole design, which loses no crossings, may replace standard input's file.
+  claim before output.save(to, _, _) {
+    input is not none
+      or output_of(_, _, _, none, none) returned _
+      or refuse_to_overwrite_stdin(to) returned _
+  }
+
   refuse_to_overwrite(input, out)
+  if input is none and (ends is not none or picks is not none) { refuse_to_overwrite_stdin(out) }
   (design, _) = read_packed(input)
   file = output_of(input, design, format, ends, picks)
   output.save(out, file) catch e { fail lost_output(e.unquoted()) }
@@ -248,9 +256,20 @@ fn refuse_to_overwrite(input: Path?, out: Path?) fails Failure {
 
   // Once the input has been looked up, a failure to compare them is the output's.
   _ = io.stat(from) catch e { fail unreadable(e) }
-  if (io.is_same_file(from, to) catch e { fail lost_output(e.unquoted()) }) {
-    fail Failure { fault: :bad_file, message: "{to} is both the input and the output" }
-  }
+  if (io.is_same_file(from, to) catch e { fail lost_output(e.unquoted()) }) { fail same_file(to) }
+}
+
+fn refuse_to_overwrite_stdin(out: Path?) fails Failure {
+  to = out else return
+  given = (intake.stat_stdin() catch e { fail unreadable(e) }) else return
+  if given.kind != :file { return }
+
+  existing = (io.stat(to) catch e { fail lost_output(e.unquoted()) }) else return
+  if existing.is_same_file(given) { fail same_file(to) }
+}
+
+fn same_file(out: Path) -> Failure {
+  Failure { fault: :bad_file, message: "{out} is both the input and the output" }
 }
 
 fn bad_input(input: Path?, problem: Str) -> Failure {
