@@ -131,8 +131,10 @@ test "Ctrl-C during a large save leaves no hidden file" with scenarios {
   })
 }
 
+const requests_to_stop: List<SignalKind> = [:int, :term, :hup, :quit, :xcpu]
+
 test "a save that's stopped at any time leaves just the old file or the new one" with scenarios {
-  signal = each(SignalKind.int, SignalKind.term, SignalKind.hup)
+  signal = each(requests_to_stop)
   (name, target) =
     each(("new", "new"), ("old", "old"), ("link", "folder/file"), ("link", "folder/new"))
 
@@ -254,7 +256,7 @@ test "two saves of a loom file at once act as if one ran after the other" with s
 }
 
 test "a loom file waits for a slow disk, and leaves nothing if it's stopped" with scenarios {
-  signal = each(SignalKind.int, SignalKind.term, SignalKind.hup)
+  signal = each(requests_to_stop)
   with_loom_tool(() => {
     before = all_files()
     set_disk_fault(:slow(200ms))

@@ -11,7 +11,7 @@ import time
 from pathlib import Path
 from subprocess import DEVNULL, PIPE
 
-SIGNALS = (signal.SIGINT, signal.SIGTERM, signal.SIGHUP)
+SIGNALS = (signal.SIGINT, signal.SIGTERM, signal.SIGHUP, signal.SIGQUIT, signal.SIGXCPU)
 
 # Other scripts keep the disk busy meanwhile. src/output.tests allows one second, in simulated time.
 MAX_SECONDS = 5
@@ -60,7 +60,9 @@ def check_large_output(number, name, target, command, old):
         wait_for_hidden_file(run)
         time.sleep(rng.choice((0, 0.02)))
         stop(run, number)
-        assert run.stderr.read() == b""
+        # At SIGQUIT, Stet's runtime may say what the run was waiting for.
+        message = run.stderr.read()
+        assert message == b"" or number == signal.SIGQUIT and message.startswith(b"waits:"), message
     assert names() == before, names() ^ before
     if old:
         assert target.read_bytes() == old
