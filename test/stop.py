@@ -13,6 +13,9 @@ from subprocess import DEVNULL, PIPE
 
 SIGNALS = (signal.SIGINT, signal.SIGTERM, signal.SIGHUP, signal.SIGQUIT, signal.SIGXCPU)
 
+# README.md lists these as leaving the hidden file, along with the real-time signals.
+UNTIDY = "KILL USR1 USR2 ALRM VTALRM PROF IO PWR STKFLT ABRT BUS FPE ILL SEGV SYS TRAP".split()
+
 # Other scripts keep the disk busy meanwhile. src/output.tests allows one second, in simulated time.
 MAX_SECONDS = 5
 
@@ -141,6 +144,29 @@ def check_closed_pipes():
             assert run.wait(MAX_SECONDS) == -signal.SIGPIPE and run.stderr.read() == b"", run
 
 
+def check_every_signal():
+    """Any signal that isn't listed either ends a run tidily, or lets it finish."""
+    before = names()
+    for number in map(signal.Signals, range(1, 32)):
+        if number.name.removeprefix("SIG") in UNTIDY:
+            continue
+
+        # How a run ends depends on a race between its threads, so this is tried many times.
+        for _ in range(20 if number in SIGNALS else 1):
+            options = "--text" if number in SIGNALS else ""
+            with running(f"unpack cloth.weave {options} -o out") as run:
+                wait_for_hidden_file(run)
+                time.sleep(0.005)
+                if number in SIGNALS:
+                    stop(run, number)
+                else:
+                    run.send_signal(number)
+                    run.send_signal(signal.SIGCONT)
+                    assert run.wait() == 0 and filecmp.cmp("cloth", "out", shallow=False), number
+                    os.remove("out")
+            assert names() == before, (number, names() ^ before)
+
+
 def check_nohup():
     with running("unpack cloth.weave -o out", ignored=[signal.SIGHUP]) as run:
         while run.poll() is None:
@@ -161,6 +187,7 @@ os.mkfifo("fifo")
 
 check_closed_pipes()
 check_nohup()
+check_every_signal()
 for number in SIGNALS:
     check_before_writing(number)
     check_unread_pipes(number)
