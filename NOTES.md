@@ -57,8 +57,9 @@
 - An existing output file is replaced, but an output that's the named input is refused. A run with
   neither `--ends` nor `--picks` may replace a file that's given as standard input.
 - An output of `-` is never compared with the input, wherever the shell sends it.
-- A run that's stopped prints no message. What it has already sent to standard output, a pipe, a
-  device or an open descriptor such as /dev/fd/3 stays sent, even if that leads to a file.
+- A run that's stopped prints no message, except that at SIGQUIT Stet's runtime may say what it was
+  waiting for. What it has already sent to standard output, a pipe, a device or an open descriptor
+  such as /dev/fd/3 stays sent, even if that leads to a file.
 - A signal that was ignored when the run started stays ignored, as SIGINT is after a script's `&`.
 - `show` and `unpack --wif` refuse a packed file with a shaft or lift that's unused or just like
   another. `pack` never writes one, and any other `unpack` accepts it, so it can be packed again.

@@ -3,6 +3,7 @@ import cli
 import io
 import sockets
 import system
+import unix { Process, ProcessControl }
 import ./contents { Contents }
 import ./factors { Factors }
 import ./intake { Input }
@@ -25,6 +26,9 @@ claim never uses files except [files.read, output.save]
 // A plain file is only saved while signals are caught, so a run that's stopped can clean up.
 claim before output.save_file(_, _, _, _) inside sockets.until_signal { true }
 claim before output.save_large(_, _, _) inside sockets.until_signal { true }
+
+// A run signals no process but its own.
+claim before ProcessControl.signal(pid, _) { Process.pid returned pid }
 
 // A design is only read while its file is watched for a change.
 claim before read_any_format(_) inside intake.read_unchanged { true }
