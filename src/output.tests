@@ -5,6 +5,7 @@ import server/scenarios {
   CommandResult, check_all_or_nothing, check_concurrent, read_file_bytes, run_command,
   set_disk_fault, start_command,
 }
+import sim
 import sockets { FakeSignals }
 import system { FakeDisk }
 import unix { SignalKind }
@@ -267,4 +268,24 @@ test "a loom file waits for a slow disk, and leaves nothing if it's stopped" wit
     expect run.wait_for_exit(1s) == Int(signal.exit_code()) and run.stderr() == ""
     expect all_files() == before
   })
+}
+
+// Saves a file as "cloth" within this many bytes of memory, and returns false if they run out.
+fn save_within(memory: Int, file: Output, piece_size: Size) -> Bool {
+  tasks.isolated(
+    limits: tasks.Limits { memory },
+    f: () => save("cloth", file, piece_size),
+  ) catch tasks.StopReport { reason: :memory, .. } {
+    return false
+  }
+
+  true
+}
+
+test "a save that runs out of memory leaves the folder as it was"
+    with Fs, Disk, FileInfo, FileControl = FakeDisk.new(), Signals = FakeSignals.new() {
+  sim.allow_panics(2)
+  io.save("cloth", "old")
+  expect not save_within(200_000, :loom(noisy_loom_file(100_000)), contents.piece_size)
+  expect io.read("cloth") == "old" and io.list_names(".") == ["cloth"]
 }
