@@ -289,3 +289,27 @@ test "a save that runs out of memory leaves the folder as it was"
   expect not save_within(200_000, :loom(noisy_loom_file(100_000)), contents.piece_size)
   expect io.read("cloth") == "old" and io.list_names(".") == ["cloth"]
 }
+
+// Far smaller steps can run out in the task that waits for the writers, a gap that README.md gives.
+test "as its memory is raised, each kind of save leaves the old file until it gives the new one"
+    with Fs, Disk, FileInfo, FileControl = FakeDisk.new(), Signals = FakeSignals.new() {
+  sim.allow_panics(1000)
+  piece_size = 100_000
+  file = each(
+    Output.rows(Contents { rows: rows_of(noise(300, 600, 1)), form: :text }),
+    Output.rows(Contents { rows: rows_of(noise(300, 700, 1)), form: :text }),
+    Output.loom(noisy_loom_file(12_000)),
+  )
+
+  var whole = List<u8>()
+  file.write(piece => whole.extend(piece), piece_size)
+  io.save("cloth", "old")
+
+  var memory = 20_000
+  while not save_within(memory, file, piece_size) {
+    expect io.read("cloth") == "old" and io.list_names(".") == ["cloth"]
+    memory += 20_000
+  }
+
+  expect memory > 20_000 and io.read("cloth") == whole and io.list_names(".") == ["cloth"]
+}
