@@ -60,6 +60,7 @@
 - A run that's stopped prints no message, except that at SIGQUIT Stet's runtime may say what it was
   waiting for. What it has already sent to standard output, a pipe, a device or an open descriptor
   such as /dev/fd/3 stays sent, even if that leads to a file.
+- A run that runs out of memory as it writes prints the report of Stet's runtime, in several lines.
 - A signal that was ignored when the run started stays ignored, as SIGINT is after a script's `&`.
 - `show` and `unpack --wif` refuse a packed file with a shaft or lift that's unused or just like
   another. `pack` never writes one, and any other `unpack` accepts it, so it can be packed again.

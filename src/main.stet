@@ -121,11 +121,11 @@ fn pack(input: Path?, out: Path?) fails Failure {
   outline = packed.outline_of(design)
   prove outline.is_of(design)  // `encode` relies on the two belonging together.
   file = packed.encode(outline, design)
-  file_size = file.size()  // Using `file` after the save would copy all its rows.
+  summary = report.summary(outline, file.size())  // After the save, memory mustn't run out.
   output.save(out, :rows(file)) catch e { fail lost_output(e.unquoted()) }
 
   // This goes to standard error, since the packed file may be on standard output.
-  io.print_error(report.summary(outline, file_size))
+  io.print_error(summary)
 }
 
 fn unpack(input: Path?, out: Path?, format: Format, ends: Range?, picks: Range?) fails Failure {

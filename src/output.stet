@@ -4,11 +4,14 @@
 // reserved first, and then two threads write its pieces while a third syncs those that are written.
 // A loom file's size isn't known beforehand, so one thread writes it in order, and syncs as it
 // goes.
+//
+// Running out of memory ends a run at once, unless that's in an isolated task. So whatever takes
+// memory is either isolated, or done before there's a hidden file to remove.
 import cores
 import file_details
 import io
 import system { Disk, FsError, OpenFile }
-import tasks
+import tasks { StopReport }
 import ./backlog { Backlog, Unsynced }
 import ./checksum
 import ./columns { Band }
@@ -75,7 +78,13 @@ fn plain_target(path: Path) -> Path? {
 }
 
 fn save_file(path: Path, target: Path, file: Output, piece_size: Size) fails io.Error {
-  if file.may_be_large(piece_size) and save_large(target, file, piece_size) { return }
+  if not file.may_be_large(piece_size) {
+    var bytes = List<u8>()
+    file.write(piece => bytes.extend(piece), piece_size)
+    return io.save(target, bytes)
+  }
+
+  if save_large(target, file, piece_size) { return }
 
   io.save_or_print(path, add => {
     file.write(piece => {
@@ -93,18 +102,38 @@ fn save_large(path: Path, file: Output, piece_size: Size) -> Bool {
 
   name = path.name() else return false
   if path.display().ends_with("/") { return false }
+
+  // Starting a writer can't be isolated, but what that takes will be used again.
+  if file is :rows(_) {
+    cores.each(thread_count, _ => tasks.isolated(() => {})) catch stop {
+      fail io.error(path, reason_for(stop))
+    }
+  }
+
   :ok(folder) = Disk.open_to_change(:path(path)) else return false
   :ok(draft) = Disk.draft(folder, name.bytes, :writable, none) else return false
-  write_and_publish(draft, file, piece_size) catch reason {
+  write_and_publish(draft, file, piece_size) catch e {
     _ = Disk.unlink(draft)
-    fail io.error(path, reason)
+    match e {
+      FsError(reason) => fail io.error(path, reason)
+      StopReport(stop) => fail io.error(path, reason_for(stop))
+    }
   }
 
   io.sync_parent(path)
   true
 }
 
-fn write_and_publish(draft: OpenFile, file: Output, piece_size: Size) fails FsError {
+// Unless a writer was only canceled, this ends the run as it would have without the isolation.
+fn reason_for(stop: StopReport) -> FsError {
+  match stop.reason {
+    :canceled | :shutdown => :canceled
+    :memory => out_of_memory()
+    :panic | :cpu => panic("a writer of the output was stopped")
+  }
+}
+
+fn write_and_publish(draft: OpenFile, file: Output, piece_size: Size) fails FsError | StopReport {
   // It's only published once its writers have reported all of its body, and it has been synced.
   claim before Disk.publish(_, _, _) {
     last OpenFile.sync returned _ and match file {
@@ -119,7 +148,7 @@ fn write_and_publish(draft: OpenFile, file: Output, piece_size: Size) fails FsEr
 
   match file {
     :rows(rows) => write_on_threads(draft, rows, piece_size)
-    :loom(loom) => write_in_order(draft, loom, piece_size)
+    :loom(loom) => tasks.isolated(() => write_in_order(draft, loom, piece_size))
   }
 
   draft.sync()
@@ -131,10 +160,10 @@ fn write_and_publish(draft: OpenFile, file: Output, piece_size: Size) fails FsEr
   }
 }
 
-fn write_on_threads(draft: OpenFile, file: Contents, piece_size: Size) fails FsError {
+fn write_on_threads(draft: OpenFile, file: Contents, piece_size: Size) fails FsError | StopReport {
   reserve(draft, file.size())
   with Jobs = JobQueue {}, Unsynced = Backlog.new() {
-    cores.each(thread_count, _ => work(draft, file, piece_size))
+    cores.each(thread_count, _ => tasks.isolated(() => work(draft, file, piece_size)))
 
     // Reserved space reads as zeros, so a piece that was skipped wouldn't show in the file's size.
     if Jobs.written_size() != file.body_size() { panic("part of the output wasn't written") }
