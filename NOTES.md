@@ -1,8 +1,7 @@
 # Notes
 
 ## Open questions about the spec
-- Should `unpack --wif` give a sample of a packed file that has shafts or lifts to spare? The sample
-  itself would have none. For now it's refused, as the whole design is.
+None.
 
 ## Rules that must always hold
 1. I get back every crossing of my design exactly as it was.
@@ -63,7 +62,8 @@
 - A run that runs out of memory as it writes prints the report of Stet's runtime, in several lines.
 - A signal that was ignored when the run started stays ignored, as SIGINT is after a script's `&`.
 - `show` and `unpack --wif` refuse a packed file with a shaft or lift that's unused or just like
-  another. `pack` never writes one, and any other `unpack` accepts it, so it can be packed again.
+  another, even for a sample that would have none. `pack` never writes one, and any other `unpack`
+  accepts it, so it can be packed again.
 - Files don't come from hostile people, so a design's size has no limit, except that `unpack`
   refuses more than 2^56 crossings, as an output that can't be written. For a sample, only its own
   crossings count.

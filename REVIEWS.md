@@ -1,4 +1,6 @@
 # Reviews
+Since these were written, each bug has been fixed but the last, on a late figure's memory. Questions
+1, 2, 6 and 7 led to the rules and limits that README.md now gives, and the others need no change.
 
 ## 2027-01-08, at 2742567
 ### Bug: a design that's overwritten while it's read packs as a third cloth, with no warning
