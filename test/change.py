@@ -1,5 +1,6 @@
 #!/usr/bin/env python3
 """Changes a large design while the built program, $PROGRAM, is paused partway through it."""
+import math
 import os
 import signal
 import subprocess
@@ -40,7 +41,10 @@ def replace_by_renaming(contents):
 
 
 def bytes_read(run):
-    return int(Path(f"/proc/{run.pid}/io").read_text().split()[1])
+    try:
+        return int(Path(f"/proc/{run.pid}/io").read_text().split()[1])
+    except PermissionError:  # Only root may ask once the run has ended.
+        return math.inf
 
 
 def pack_during(change, way, old, new):
