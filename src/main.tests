@@ -156,6 +156,15 @@ test "a picture may have comments, and pixels that look like spaces or comments"
   })
 }
 
+test "a plain picture's rows and comments may go on from one read to the next" with scenarios {
+  gap = each("", " ", "\t\r\n", "#1\n", " # 0 # x\r")
+  design = noise(301, 50, 1)
+  with_tool(() => {
+    expect round_trip("P1 301 50\n" + plain_text(design, "1{gap}", "0{gap}"))
+      == plain_text(design, "#", ".")
+  })
+}
+
 test "a picture's header is only read if spaces or comments end its three fields" with scenarios {
   var gaps: List<Text> = [" ", " ", " "]
   gap = each(" ", "\t", "\r\n", "#\n", " # 1\r ", "", "x", ",", "x ")
@@ -188,6 +197,7 @@ test "a bad picture is refused" with scenarios {
     ("P4 8", "the picture is cut short"),
     ("P4 9 2 abc", "the picture is cut short"),
     ("P1 2 2 101", "the picture is cut short"),
+    ("P1 2 1 1#0", "the picture is cut short"),
     ("P4 9999999999999999 9999999999999999 x", "the picture is cut short"),
     ("P4 8 1\r\nx", "there's more after the picture's last row"),
     ("P4 8 1 x\n", "there's more after the picture's last row"),

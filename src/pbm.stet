@@ -78,12 +78,30 @@ fn read_raw_row(edit input: io.Reader, ends: Size, edit row: List<u8>) {
   matrix.clear_padding(edit row, ends)
 }
 
+// This loops over the reader's buffer itself, since moving the reader for each byte is slow.
 fn read_plain_row(edit input: io.Reader, ends: Size, edit row: List<u8>) {
-  for x in 0..ends {
-    c = next_visible(edit input) else fail BadPicture.cut_short
-    if c is not '0' | '1' { fail BadPicture.not_a_crossing }
-    if x % 8 == 0 { row.push(0) }
-    row[x / 8] |= matrix.column_bit(x) * (c - '0')
+  var x = 0, is_in_comment = false
+  while x < ends {
+    if input.fill(1) == 0 { fail BadPicture.cut_short }
+
+    var used = 0
+    for c in input.buffered() {
+      used += 1
+      if is_in_comment {
+        is_in_comment = not ends_comment(c)
+      } else if c is '0' | '1' {
+        if x % 8 == 0 { row.push(0) }
+        row[x / 8] |= matrix.column_bit(x) * (c - '0')
+        x += 1
+        if x == ends { break }
+      } else if c == '#' {
+        is_in_comment = true
+      } else if not c.is_space() {
+        fail BadPicture.not_a_crossing
+      }
+    }
+
+    input.skip(used)
   }
 }
 
@@ -114,9 +132,11 @@ inline fn next_char(edit input: io.Reader) -> u8? {
     c = try peek(edit input)
     input.skip(1)
     if c == '#' { is_in_comment = true }
-    if not is_in_comment or c is '\n' | '\r' { return c }
+    if not is_in_comment or ends_comment(c) { return c }
   }
 }
+
+fn ends_comment(c: u8) -> Bool { c is '\n' | '\r' }
 
 inline fn peek(edit input: io.Reader) -> u8? {
   _ = input.fill(1)
