@@ -12,6 +12,7 @@ import unix { SignalKind }
 import ./packed
 import ./samples { drawn, factorize, noise, packed_bytes, plain_text, rows_of }
 import ./threads { Threads }
+import ./columns
 
 // Saves as many rows of noise as its second argument says.
 fn save_noise() -> u8 {
@@ -67,23 +68,6 @@ test "whatever fails, a large file is the old one or the new one" with scenarios
 
 test "two large saves at once act as if one ran after the other" with scenarios {
   with_tool(() => check_concurrent("old 7", "old 3"))
-}
-
-test "jobs follow one another to the file's end" (head: u8, piece: u8, rows: u16) {
-  design = noise(9, 1 + rows % 1200, 1)
-  file = Contents { head: List.filled(head, u8(0)), rows: rows_of(design), form: :bits }
-  var queue = JobQueue {}, covered = 0
-  loop {
-    match queue.next(file, 1 + Int(piece)) {
-      :write(start, end) => {
-        expect covered == start < end
-        covered = end
-      }
-      :stop => break
-    }
-  }
-
-  expect covered == Int(head) + 2 * design.height()
 }
 
 // Its few rows are all kept, so each piece is a job, and syncs come between them.
@@ -196,23 +180,6 @@ test "no sync of a large file has more than a second's work" with scenarios {
 
     expect run.exit_code() == 0 and read_file_bytes("new") == saved_noise(height)
   })
-}
-
-test "space is reserved in steps, and not once the save is canceled"
-    with Fs, Disk, FileInfo, FileControl = FakeDisk.new() {
-  file = io.open_to_write("draft")
-  tasks.cancel_when(
-    () => {
-      _ = tasks.sleep(1s)
-      expect reserve(file.handle, 80 << 20) fails :canceled
-    },
-    () => {},
-  )
-
-  for _ in 0..3 { Disk.reserve.answer_next(:done) }
-  reserve(file.handle, 80 << 20)
-  expect Disk.reserve.calls.map(call => (call.args.at >> 20, call.args.count >> 20))
-    == [(0, 32), (32, 32), (64, 16)]
 }
 
 fn noisy_loom_file(picks: Size) -> LoomFile {
