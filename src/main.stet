@@ -23,9 +23,9 @@ import ./wif_writer { Layout, LoomFile }
 // Every file is written by `output.save`, which is all or nothing.
 claim never uses files except [files.read, output.save]
 
-// A plain file is only saved while signals are caught, so a run that's stopped can clean up.
-claim before output.save_file(_, _, _, _) inside sockets.until_signal { true }
-claim before output.save_large(_, _, _) inside sockets.until_signal { true }
+// A regular file is only saved while signals are caught, so a run that's stopped can clean up.
+claim before output.save_file(_, _, _) inside sockets.until_signal { true }
+claim before output.save_in_pieces(_, _, _) inside sockets.until_signal { true }
 
 // A run signals no process but its own.
 claim before ProcessControl.signal(pid, _) { Process.pid returned pid }

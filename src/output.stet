@@ -1,8 +1,10 @@
 // Saves a file, all or nothing, or prints it.
 //
+// A file is first written under a hidden name beside the output. It only gets the output's name
+// once it's whole and synced, and otherwise it's removed.
+//
 // Running out of memory ends a run at once, unless that's in an isolated task. So whatever takes
 // memory is either isolated, or done before there's a hidden file to remove.
-import cores
 import file_details
 import io
 import system { Disk, FsError, OpenFile }
@@ -38,10 +40,16 @@ fn Output.write<E>(self, add: fn([u8]) fails E, piece_size: Size) {
   }
 }
 
-fn Output.may_be_large(self, piece_size: Size) -> Bool {
+pub fn Output.to_bytes(self, piece_size: Size = contents.piece_size) -> List<u8> {
+  var bytes = List<u8>()
+  @write(piece => bytes.extend(piece), piece_size)
+  bytes
+}
+
+fn Output.is_known_to_be_small(self, piece_size: Size) -> Bool {
   match self {
-    :rows(file) => file.size() > 2 * piece_size
-    :loom(_) => true
+    :rows(file) => file.size() <= 2 * piece_size
+    :loom(_) => false  // Its size isn't known until it has been written.
   }
 }
 
@@ -49,66 +57,40 @@ fn Output.may_be_large(self, piece_size: Size) -> Bool {
 pub fn save(out: Path?, file: Output, piece_size: Size = contents.piece_size) fails io.Error {
   require piece_size > 0
 
-  if out is some(path) and plain_target(path) is some(target) {
-    stopping.cancel_at_signal(() => save_file(path, target, file, piece_size))
+  if out is some(path) and Destination.of(path) is some(to) {
+    stopping.cancel_at_signal(() => save_file(to, file, piece_size))
   } else {
     io.save_or_print(out, add => file.write(add, piece_size))
   }
 }
 
-// Returns the plain file that a save would replace or create, behind any links. Anything else gets
-// no hidden file: it's either a stream, which may block for ever, or a name that the save refuses.
-fn plain_target(path: Path) -> Path? {
-  target = file_details.resolve_link(path) catch _ { return none }
-  existing = io.stat_no_follow(target) catch _ { return none }
-  if existing is some(stat) and stat.kind != :file { none } else { target }
+// A regular file that a save replaces or creates.
+type Destination {
+  given: Path,     // as the user named it, which may be a link
+  resolved: Path,  // the file itself, behind any links
 }
 
-fn save_file(path: Path, target: Path, file: Output, piece_size: Size) fails io.Error {
-  if not file.may_be_large(piece_size) {
-    var bytes = List<u8>()
-    file.write(piece => bytes.extend(piece), piece_size)
-    return io.save(target, bytes)
-  }
-
-  if save_large(target, file, piece_size) { return }
-
-  io.save_or_print(path, add => {
-    file.write(piece => {
-      stopping.check() catch reason { fail io.error(path, reason) }
-      add(piece)
-    }, piece_size)
-  })
+// Anything else gets no hidden file: it's either a stream, which may block for ever, or a name that
+// the save refuses.
+fn Destination.of(given: Path) -> Destination? {
+  resolved = file_details.resolve_link(given) catch _ { return none }
+  existing = io.stat_no_follow(resolved) catch _ { return none }
+  if existing is some(stat) and stat.kind != :file { return none }
+  Destination { given, resolved }
 }
 
-// Takes the same steps as `io.save`. It returns false, having done nothing, if it can't start a
-// hidden file there, since `io.save_or_print` knows how to word the refusal.
-fn save_large(path: Path, file: Output, piece_size: Size) -> Bool {
-  // However it ends, the hidden file has become the output, or else it's removed.
-  claim after Disk.draft returned :ok(_) { Disk.publish returned :done or Disk.unlink called }
-
-  name = path.name() else return false
-  if path.display().ends_with("/") { return false }
-
-  // Starting a writer can't be isolated, but what that takes will be used again.
-  if file is :rows(_) {
-    cores.each(writers.thread_count, _ => tasks.isolated(() => {})) catch stop {
-      fail io.error(path, reason_for(stop))
-    }
+fn save_file(to: Destination, file: Output, piece_size: Size) fails io.Error {
+  if file.is_known_to_be_small(piece_size) {
+    return io.save(to.resolved, file.to_bytes(piece_size))
   }
 
-  :ok(folder) = Disk.open_to_change(:path(path)) else return false
-  :ok(draft) = Disk.draft(folder, name.bytes, :writable, none) else return false
-  write_and_publish(draft, file, piece_size) catch e {
-    _ = Disk.unlink(draft)
-    match e {
-      FsError(reason) => fail io.error(path, reason)
-      StopReport(stop) => fail io.error(path, reason_for(stop))
+  save_in_pieces(to, file, piece_size) catch e {
+    fail match e {
+      io.Error(error) => error
+      FsError(reason) => io.error(to.resolved, reason)
+      StopReport(stop) => io.error(to.resolved, reason_for(stop))
     }
   }
-
-  io.sync_parent(path)
-  true
 }
 
 // Unless a writer was only canceled, this ends the run as it would have without the isolation.
@@ -120,7 +102,46 @@ fn reason_for(stop: StopReport) -> FsError {
   }
 }
 
-fn write_and_publish(draft: OpenFile, file: Output, piece_size: Size) fails FsError | StopReport {
+// Takes the same steps as `io.save`, but with our own writers, and never holds all of the bytes.
+fn save_in_pieces(to: Destination, file: Output, piece_size: Size) {
+  // However it ends, the hidden file has become the output, or else it's removed.
+  claim after Disk.draft returned :ok(_) { Disk.publish returned :done or Disk.unlink called }
+
+  if file is :rows(_) { writers.prepare_threads() }
+  hidden = HiddenFile.beside(to.resolved) else return leave_to_io(to.given, file, piece_size)
+  write_and_publish(hidden.file, file, piece_size) catch e {
+    _ = Disk.unlink(hidden.file)
+    fail e
+  }
+
+  io.sync_parent(to.resolved)
+}
+
+// The folder has to stay open for as long as the file is.
+type HiddenFile { file: OpenFile, folder: OpenFile }
+
+// Creates an empty file that `Disk.publish` will rename to `path`, or does nothing if it can't.
+fn HiddenFile.beside(path: Path) -> HiddenFile? {
+  name = try path.name()
+  if path.display().ends_with("/") { return none }  // That's a folder's path, but has a name too.
+
+  :ok(folder) = Disk.open_to_change(:path(path)) else return none
+  :ok(file) = Disk.draft(folder, name.bytes, :writable, none) else return none
+  HiddenFile { file, folder }
+}
+
+// This is for a path at which no hidden file could be created. The io library nearly always refuses
+// it too, and says why in the same words as for a small file.
+fn leave_to_io(path: Path, file: Output, piece_size: Size) fails io.Error {
+  io.save_or_print(path, add => {
+    file.write(piece => {
+      stopping.check() catch reason { fail io.error(path, reason) }
+      add(piece)
+    }, piece_size)
+  })
+}
+
+fn write_and_publish(hidden: OpenFile, file: Output, piece_size: Size) fails FsError | StopReport {
   // It's only published once its writers have reported all of its body, and it has been synced.
   claim before Disk.publish(_, _, _) {
     last OpenFile.sync returned _ and match file {
@@ -134,12 +155,12 @@ fn write_and_publish(draft: OpenFile, file: Output, piece_size: Size) fails FsEr
   claim if succeeds { Disk.publish returned :done }
 
   match file {
-    :rows(rows) => writers.write_on_threads(draft, rows, piece_size)
-    :loom(loom) => tasks.isolated(() => writers.write_in_order(draft, loom, piece_size))
+    :rows(rows) => writers.write_on_threads(hidden, rows, piece_size)
+    :loom(loom) => tasks.isolated(() => writers.write_in_order(hidden, loom, piece_size))
   }
 
-  draft.sync()
-  match Disk.publish(draft, even_if_canceled: false, stays_open: false) {
+  hidden.sync()
+  match Disk.publish(hidden, even_if_canceled: false, stays_open: false) {
     :done => {}
     :failed(reason) => fail reason
     :canceled => fail FsError.canceled

@@ -1,4 +1,4 @@
-// Writes an output's bytes into an open file, at the pace of the disk.
+// Writes an output's bytes into its hidden file, at the pace of the disk.
 //
 // A large file takes as long to reach the disk as to be copied to the system. So its space is
 // reserved first, and then two threads write its pieces while a third syncs those that are written.
@@ -17,44 +17,53 @@ import ./wif_writer { LoomFile }
 
 // The system takes one write of a file at a time, so a second writer makes its piece meanwhile, and
 // a third thread syncs. More of either is no faster.
-pub const thread_count = 3
+const thread_count = 3
 
 // Some disks take as long to reserve space as to write it, and can't be stopped meanwhile.
 const reserve_size = 32 << 20
 
-pub fn write_on_threads(draft: OpenFile, file: Contents, piece_size: Size)
+// Call this before the hidden file exists. Starting a thread takes memory outside any isolated
+// task, so running out there would end the run and leave that file. This starts each thread once,
+// with nothing to do, and the runtime then reuses that memory for `write_on_threads`.
+pub fn prepare_threads() fails StopReport {
+  cores.each(thread_count, _ => tasks.isolated(() => {}))
+}
+
+pub fn write_on_threads(hidden: OpenFile, file: Contents, piece_size: Size)
     fails FsError | StopReport {
-  reserve(draft, file.size())
+  reserve(hidden, file.size())
   with Jobs = JobQueue.new(), Unsynced = Backlog.new() {
-    cores.each(thread_count, _ => tasks.isolated(() => work(draft, file, piece_size)))
+    cores.each(thread_count, _ => tasks.isolated(() => work(hidden, file, piece_size)))
 
     // Reserved space reads as zeros, so a piece that was skipped wouldn't show in the file's size.
     if Jobs.written_size() != file.body_size() { panic("part of the output wasn't written") }
-    if file.has_checksum { draft.write_at(file.body_size(), Jobs.checksum().le_bytes()) }
+    if file.has_checksum {
+      hidden.write_at(file.body_size(), Jobs.checksum().le_bytes())
+    }
   }
 }
 
-pub fn write_in_order(draft: OpenFile, file: LoomFile, piece_size: Size) fails FsError {
+pub fn write_in_order(hidden: OpenFile, file: LoomFile, piece_size: Size) fails FsError {
   var done = 0
   with Unsynced = Backlog.new() {
     file.write(piece => {
-      draft.write_at(done, piece)
+      hidden.write_at(done, piece)
       done += piece.size
       Unsynced.add_piece()
-      keep_pace(draft)
+      keep_pace(hidden)
     }, piece_size)
   }
 }
 
 // This is only for speed. If there's really no room, a write will say so.
-fn reserve(draft: OpenFile, size: Int) fails FsError {
+fn reserve(hidden: OpenFile, size: Int) fails FsError {
   for at in 0..size by reserve_size {
     stopping.check()
-    if Disk.reserve(draft, at, min(reserve_size, size - at)) is :failed(_) { return }
+    if Disk.reserve(hidden, at, min(reserve_size, size - at)) is :failed(_) { return }
   }
 }
 
-fn work(draft: OpenFile, file: Contents, piece_size: Size) fails FsError {
+fn work(hidden: OpenFile, file: Contents, piece_size: Size) fails FsError {
   require piece_size > 0
 
   // It writes all that it's given, and nothing else, and only stops when nothing is left.
@@ -76,7 +85,7 @@ fn work(draft: OpenFile, file: Contents, piece_size: Size) fails FsError {
 
     match Jobs.next(file, piece_size) {
       :write(start, end) => {
-        share = write_stretch(draft, file, start, end, edit buffer, edit band)
+        share = write_stretch(hidden, file, start, end, edit buffer, edit band)
         Jobs.end_write(end - start, share)
       }
       :stop => return
@@ -91,7 +100,7 @@ spec fn has_done_its_jobs() -> Bool {
 
 // Writes the body's bytes from `start` up to `end`, and returns their share of the checksum.
 fn write_stretch(
-  draft: OpenFile,
+  hidden: OpenFile,
   file: Contents,
   start: Int,
   end: Int,
@@ -114,10 +123,10 @@ fn write_stretch(
   while done < end {
     edit bytes = buffer.first_items(end - done)
     share ^= file.fill(done, edit bytes, edit band)
-    draft.write_at(done, bytes)
+    hidden.write_at(done, bytes)
     done += bytes.size
     Unsynced.add_piece()
-    keep_pace(draft)
+    keep_pace(hidden)
   }
 
   share
@@ -129,13 +138,13 @@ spec fn has_written(start: Int, end: Int) -> Bool {
 }
 
 // Syncs or waits until this thread may write another piece, and fails if the run is to stop.
-fn keep_pace(draft: OpenFile) fails FsError {
+fn keep_pace(hidden: OpenFile) fails FsError {
   loop {
     stopping.check()
     match Unsynced.next() {
       :write => return
       :sync => {
-        if Disk.sync(draft, whole: false) is :failed(reason) { fail reason }
+        if Disk.sync(hidden, whole: false) is :failed(reason) { fail reason }
         Unsynced.end_sync()
       }
       :wait => { _ = tasks.sleep(1ms) }

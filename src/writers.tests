@@ -3,7 +3,7 @@ import system { FakeDisk }
 
 test "space is reserved in steps, and not once the save is canceled"
     with Fs, Disk, FileInfo, FileControl = FakeDisk.new() {
-  file = io.open_to_write("draft")
+  file = io.open_to_write("hidden")
   tasks.cancel_when(
     () => {
       _ = tasks.sleep(1s)
