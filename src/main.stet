@@ -4,21 +4,20 @@ import io
 import sockets
 import system
 import unix { Process, ProcessControl }
-import ./contents { Contents }
 import ./factors { Factors }
 import ./intake { Input }
 import ./output { Output }
 import ./packed { Packed }
 import ./pbm
-import ./ranges { Range, Span }
-import ./regrouping
+import ./ranges { Range }
 import ./report
 import ./sequence
 import ./spares
 import ./text_grid
+import ./unpacking { Format, Selection }
 import ./wif
 import ./wif_sections
-import ./wif_writer { Layout, LoomFile }
+import ./wif_writer { LoomFile }
 
 // Every file is written by `output.save`, which is all or nothing.
 claim never uses files except [files.read, output.save]
@@ -64,7 +63,7 @@ data UnpackOptions {
   where not (wif and text), "--wif can't be used with --text",
     wif or not tieup, "--tieup needs --wif"
 
-type Format = picture | text | loom(Layout)
+fn UnpackOptions.selection(self) -> Selection { Selection { ends: @ends, picks: @picks } }
 
 fn UnpackOptions.format(self) -> Format {
   if @wif {
@@ -108,7 +107,7 @@ fn run(command: Command) fails Failure {
   match command {
     :pack(design, options) => pack(design.path(), options.out.path())
     :unpack(file, options) =>
-      unpack(file.path(), options.out.path(), options.format(), options.ends, options.picks)
+      unpack(file.path(), options.out.path(), options.selection(), options.format())
     :show(file, options) => show(file.path(), options.draft)
   }
 }
@@ -128,87 +127,34 @@ fn pack(input: Path?, out: Path?) fails Failure {
   io.print_error(summary)
 }
 
-fn unpack(input: Path?, out: Path?, format: Format, ends: Range?, picks: Range?) fails Failure {
+fn unpack(input: Path?, out: Path?, selection: Selection, format: Format) fails Failure {
   claim before output.save(to, _, _) { refuse_to_overwrite(input, to) returned _ }
 
   // Only a whole design, which loses no crossings, may replace standard input's file.
   claim before output.save(to, _, _) {
     input is not none
-      or output_of(_, _, _, none, none) returned _
+      or (unpacking.output_of(_, selection, _) returned _ and not selection.is_sample())
       or refuse_to_overwrite_stdin(to) returned _
   }
 
   refuse_to_overwrite(input, out)
-  if input is none and (ends is not none or picks is not none) { refuse_to_overwrite_stdin(out) }
+  if input is none and selection.is_sample() { refuse_to_overwrite_stdin(out) }
   (design, _) = read_packed(input)
-  file = output_of(input, design, format, ends, picks)
+  file = unpacking.output_of(design, selection, format) catch refusal {
+    fail match refusal {
+      :ends_past_edge(count) => past_edge("end", count)
+      :picks_past_edge(count) => past_edge("pick", count)
+      :too_large => lost_output("the design is too large for any file")
+      :has_spares => has_spares(input)
+    }
+  }
+
   output.save(out, file) catch e { fail lost_output(e.unquoted()) }
-}
-
-fn output_of(
-  input: Path?,
-  take design: Packed,
-  format: Format,
-  ends: Range?,
-  picks: Range?,
-) -> Output fails Failure {
-  spec whole = old design
-  spec left = (ends?.first else 1) - 1
-  spec right = ends?.last else whole.warp().size
-  spec top = (picks?.first else 1) - 1
-  spec bottom = picks?.last else whole.weft().size
-
-  // A range is refused if it goes past the edge, and is never trimmed or filled out.
-  claim if right > whole.warp().size or bottom > whole.weft().size { fails }
-  claim if succeeds { result.size() == (right - left, bottom - top) }
-
-  // It has exactly the design's crossings at those ends and picks.
-  claim if succeeds {
-    every x in 0..right - left {
-      every y in 0..bottom - top { result.at(x, y) == whole.at(left + x, top + y) }
-    }
-  }
-
-  // Nothing else is refused, unless it's too large or is a loom file of a design with spares.
-  claim if fails {
-    right > whole.warp().size
-      or bottom > whole.weft().size
-      or (right - left) * (bottom - top) > Size.largest()
-      or (format is :loom(_) and spares.are_in returned true)
-  }
-
-  across = fit(ends, design.outline.ends(), "end")
-  down = fit(picks, design.outline.picks(), "pick")
-  if i128(across.size()) * down.size() > Size.largest() {
-    fail lost_output("the design is too large for any file")
-  }
-
-  match format {
-    :picture => :rows(pbm.contents_of(design.cut(across, down).unpack()))
-    :text => :rows(Contents { rows: design.cut(across, down).unpack(), form: :text })
-    :loom(layout) => {
-      refuse_spares(input, design)
-      if ends is none and picks is none { return :loom(LoomFile.new(design, layout)) }
-
-      sample = regrouping.regroup(design.cut(across, down))
-      if spares.are_in(sample) { panic("a regrouped sample has shafts or lifts to spare") }
-      :loom(LoomFile.new(sample, layout))
-    }
-  }
-}
-
-fn fit(range: Range?, count: Size, noun: Str) -> Span fails Failure {
-  if ranges.span_of(range, count) is some(span) { return span }
-
-  // The count has no commas, since a range can't have any.
-  threads = if count == 1 { "1 {noun}" } else { "{count} {noun}s" }
-  message = "--{noun}s goes past the design's edge: it has {threads}"
-  fail Failure { fault: :bad_range, message }
 }
 
 fn show(input: Path?, with_draft: Bool) fails Failure {
   (design, file_size) = read_packed(input)
-  refuse_spares(input, design)
+  if spares.are_in(design) { fail has_spares(input) }
   io.with_stdout(add => {
     add("{report.summary(design.outline, file_size)}\n")
     if with_draft { report.write_draft(design, add) }
@@ -249,12 +195,6 @@ fn read_packed(input: Path?) -> (Packed, Size) fails Failure {
   (design, file_size)
 }
 
-fn refuse_spares(input: Path?, design: Packed) fails Failure {
-  if spares.are_in(design) {
-    fail bad_input(input, "it has shafts or lifts to spare, so unpack it and pack it again")
-  }
-}
-
 fn refuse_to_overwrite(input: Path?, out: Path?) fails Failure {
   (some(from), some(to)) = (input, out) else return
 
@@ -278,6 +218,16 @@ fn same_file(out: Path) -> Failure {
 
 fn bad_input(input: Path?, problem: Str) -> Failure {
   Failure { fault: :bad_input, message: "{name_of(input)}: {problem}" }
+}
+
+fn has_spares(input: Path?) -> Failure {
+  bad_input(input, "it has shafts or lifts to spare, so unpack it and pack it again")
+}
+
+fn past_edge(noun: Str, count: Size) -> Failure {
+  // The count has no commas, since a range can't have any.
+  threads = if count == 1 { "1 {noun}" } else { "{count} {noun}s" }
+  Failure { fault: :bad_range, message: "--{noun}s goes past the design's edge: it has {threads}" }
 }
 
 fn changed_input(input: Path?) -> Failure {
