@@ -66,8 +66,17 @@ fn version_of(file: io.File?) -> (Int, FileTime)? {
   if stat.kind is :file { (stat.size, stat.modified) } else { none }
 }
 
+// Describes what the path names, or else the file on standard input. That's none for a stream, such
+// as a terminal or a socket, which may well be the output too.
+pub fn stat_of(path: Path?) -> io.Stat? {
+  if path is some(named) { return io.stat(named) }
+
+  stat = try stat_stdin()
+  if stat.kind is :file { stat } else { none }
+}
+
 // `Stdin` doesn't describe a file that's open for writing too, or has been partly read.
-pub fn stat_stdin() -> io.Stat? {
+fn stat_stdin() -> io.Stat? {
   if Stdin.stat_file() is :ok(stat) { stat } else { io.stat("/dev/stdin") }
 }
 

@@ -113,9 +113,9 @@ fn run(command: Command) fails Failure {
 }
 
 fn pack(input: Path?, out: Path?) fails Failure {
-  claim before output.save(to, _, _) { refuse_to_overwrite(input, to) returned _ }
+  claim before output.save(to, _, _) { refuse_to_overwrite(input, to, _) returned _ }
 
-  refuse_to_overwrite(input, out)
+  refuse_to_overwrite(input, out, is_sample: false)
   design = read_design(input)
   outline = packed.outline_of(design)
   prove outline.is_of(design)  // `encode` relies on the two belonging together.
@@ -128,17 +128,12 @@ fn pack(input: Path?, out: Path?) fails Failure {
 }
 
 fn unpack(input: Path?, out: Path?, selection: Selection, format: Format) fails Failure {
-  claim before output.save(to, _, _) { refuse_to_overwrite(input, to) returned _ }
-
-  // Only a whole design, which loses no crossings, may replace standard input's file.
   claim before output.save(to, _, _) {
-    input is not none
-      or (unpacking.output_of(_, selection, _) returned _ and not selection.is_sample())
-      or refuse_to_overwrite_stdin(to) returned _
+    unpacking.output_of(_, selection, _) returned _
+      and refuse_to_overwrite(input, to, selection.is_sample()) returned _
   }
 
-  refuse_to_overwrite(input, out)
-  if input is none and selection.is_sample() { refuse_to_overwrite_stdin(out) }
+  refuse_to_overwrite(input, out, selection.is_sample())
   (design, _) = read_packed(input)
   file = unpacking.output_of(design, selection, format) catch refusal {
     fail match refusal {
@@ -195,25 +190,19 @@ fn read_packed(input: Path?) -> (Packed, Size) fails Failure {
   (design, file_size)
 }
 
-fn refuse_to_overwrite(input: Path?, out: Path?) fails Failure {
-  (some(from), some(to)) = (input, out) else return
+// Fails if the output is the input's own file. Only a whole design, which loses no crossings, may
+// replace the file on standard input.
+fn refuse_to_overwrite(input: Path?, out: Path?, is_sample: Bool) fails Failure {
+  claim if out is not none and (input is not none or is_sample) { intake.stat_of(input) called }
 
-  // Once the input has been looked up, a failure to compare them is the output's.
-  _ = io.stat(from) catch e { fail unreadable(e) }
-  if (io.is_same_file(from, to) catch e { fail lost_output(e.unquoted()) }) { fail same_file(to) }
-}
-
-fn refuse_to_overwrite_stdin(out: Path?) fails Failure {
   to = out else return
-  given = (intake.stat_stdin() catch e { fail unreadable(e) }) else return
-  if given.kind != :file { return }
+  if input is none and not is_sample { return }
 
+  given = (intake.stat_of(input) catch e { fail unreadable(e) }) else return
   existing = (io.stat(to) catch e { fail lost_output(e.unquoted()) }) else return
-  if existing.is_same_file(given) { fail same_file(to) }
-}
-
-fn same_file(out: Path) -> Failure {
-  Failure { fault: :bad_file, message: "{out} is both the input and the output" }
+  if existing.is_same_file(given) {
+    fail Failure { fault: :bad_file, message: "{to} is both the input and the output" }
+  }
 }
 
 fn bad_input(input: Path?, problem: Str) -> Failure {
