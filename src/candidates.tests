@@ -1,4 +1,4 @@
-import ./samples { patterned }
+import ./fixtures { patterned }
 
 fn has_its_shape(threads: [Size], candidate: Candidate) -> Bool {
   stretch = threads[candidate.start..candidate.end]

@@ -1,5 +1,5 @@
+import ./fixtures { patterned, striped }
 import ./plain_packer
-import ./samples { patterned, striped }
 
 fn check(threads: [Size], width: ThreadBits) {
   expect choose(Threads.of(threads), width) == plain_packer.choose(threads, width)

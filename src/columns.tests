@@ -1,5 +1,5 @@
 import random
-import ./samples { grid_of, matrix_of, noise }
+import ./fixtures { grid_of, matrix_of, noise }
 
 fn check(source: Matrix, order: [Size]) {
   columns = Columns.new(source, Threads.of(order))

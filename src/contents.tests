@@ -1,4 +1,4 @@
-import ./samples { noise, plain_text, rows_of }
+import ./fixtures { noise, rows_of, text_of }
 
 test "pieces of any size make up the file" (width: u8, height: u8, piece: u8, seed: u64) {
   design = noise(1 + Int(width), 1 + height % 9, seed)
@@ -13,7 +13,7 @@ test "pieces of any size make up the file" (width: u8, height: u8, piece: u8, se
     "head",
     match form {
       :bits => List.filled_by(design.height(), y => copy design.row(y)).flatten()
-      :text => plain_text(design, "#", ".").into_bytes()
+      :text => text_of(design, "#", ".").into_bytes()
     },
   ])
 }

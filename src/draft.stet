@@ -54,14 +54,14 @@ pub fn Draft.factors(take self) -> Factors {
   claim result.is_grouped_exactly()
 
   draft = (take self).without_idle_numbers()
-  sample = draft.weave_sample()
-  spec woven = sample
-  found = sample.finish()
+  cloth = draft.weave_distinct()
+  spec woven = cloth
+  found = cloth.finish()
   prove found.is_grouped_exactly() by { factors.finishing_groups_exactly(woven, found) }
   found.spread(draft.ends.order, draft.picks.order)
 }
 
-// A shaft that never moves or has no ends does nothing, but could make the sample far larger.
+// A shaft that never moves or has no ends does nothing, but could make far more lists distinct.
 fn Draft.without_idle_numbers(take self) -> Draft {
   claim result.ends.size() == old @ends.size() and result.picks.size() == old @picks.size()
   claim every x in 0..result.ends.size() {
@@ -86,19 +86,19 @@ fn tie_to_themselves(numbers: Set<Size>) -> Ties {
 }
 
 // Weaves one end and one pick for each of their distinct lists.
-fn Draft.weave_sample(self) -> Factorizer {
+fn Draft.weave_distinct(self) -> Factorizer {
   claim result.ends() == @ends.distinct.size and result.picks() == @picks.distinct.size
   claim every x in 0..result.ends() {
-    every y in 0..result.picks() { result.at(x, y) == @sample_at(x, y) }
+    every y in 0..result.picks() { result.at(x, y) == @distinct_at(x, y) }
   }
 
   width = @ends.distinct.size
   columns = @ends.positions()
-  var sample = Factorizer.new(width)
+  var cloth = Factorizer.new(width)
   for y in 0..@picks.distinct.size {
-    invariant sample.ends() == width and sample.picks() == y
+    invariant cloth.ends() == width and cloth.picks() == y
     invariant every done in 0..y {
-      every x in 0..width { matrix.is_set(sample.pick(done), x) == @sample_at(x, done) }
+      every x in 0..width { matrix.is_set(cloth.pick(done), x) == @distinct_at(x, done) }
     }
 
     var row = moved_columns(@picks.distinct.key_at(y), columns, width)
@@ -108,13 +108,13 @@ fn Draft.weave_sample(self) -> Factorizer {
 
     if not @is_rising { invert(edit row) }
     matrix.clear_padding(edit row, width)
-    sample.add_pick(row)
+    cloth.add_pick(row)
   }
 
-  sample
+  cloth
 }
 
-spec fn Draft.sample_at(self, x: Int, y: Int) -> Bool {
+spec fn Draft.distinct_at(self, x: Int, y: Int) -> Bool {
   0 <= x < @ends.distinct.size
     and 0 <= y < @picks.distinct.size
     and @is_rising == meet(@ends.distinct.key_at(x), @picks.distinct.key_at(y))

@@ -1,5 +1,5 @@
 import random
-import ./samples { drawn, factorize, grid_of, packed_bytes, random_lists }
+import ./fixtures { drawn, factorize, grid_of, packed_bytes, random_lists }
 
 fn lists_of(each_list: [List<Size>]) -> Lists {
   var made = Lists.new()

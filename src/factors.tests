@@ -1,4 +1,4 @@
-import ./samples { drawn, factorize, grid_of, noise, rebuild, table_of }
+import ./fixtures { drawn, factorize, grid_of, noise, rebuild, table_of }
 
 // Checks the spec's rules one crossing at a time.
 fn check_rules(design: Matrix) {

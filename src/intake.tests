@@ -2,9 +2,9 @@
 import random
 import system { FakeDisk }
 import ./factors { Factors }
+import ./fixtures { factorize, grid_of, noise, patterned, raw_picture, text_of }
 import ./matrix { Matrix }
 import ./pbm
-import ./samples { factorize, grid_of, noise, patterned, plain_picture, plain_text }
 
 with Fs, Disk, FileInfo, FileControl = FakeDisk.new()
 
@@ -32,8 +32,8 @@ fn woven(ends: Size, picks: Size, seed: u64) -> Matrix {
 
 test "a design is read in batches as it is in order" (ends: u8, picks: u8, size: u8, seed: u64) {
   design = woven(1 + Int(ends), 1 + picks % 100, seed)
-  text = plain_text(design, "#", "0")
-  var padded = plain_picture(design)
+  text = text_of(design, "#", "0")
+  var padded = raw_picture(design)
   if design.width % 8 > 0 { padded[padded.size - 1] |= 1 }
 
   plain: Outcome = :factors(factorize(design))
@@ -49,13 +49,13 @@ test "lifts keep their numbers when there come to be more than a byte can hold" 
   lifts = noise(40, 700, 1)
   weft = List.filled_by(1000, y => if y % 9 == 0 { rng.below(1 + y / 2) } else { y * 7 / 10 })
   design = grid_of(40, weft.size, (x, y) => lifts.bit(x, weft[y]))
-  expect outcome(plain_picture(design), size) == :factors(factorize(design))
+  expect outcome(raw_picture(design), size) == :factors(factorize(design))
 }
 
 test "an irregular file ends the same way in batches" (at: u16, size: u8, is_text: Bool) {
   set_time_limit(120s)
   design = woven(10, 30, 1)
-  file = if is_text { plain_text(design, "1", ".").into_bytes() } else { plain_picture(design) }
+  file = if is_text { text_of(design, "1", ".").into_bytes() } else { raw_picture(design) }
   cut = Int(at) % file.size
   for added in ["", "x", "#", "\n", "\r", "\n\n", "\u{feff}"] {
     for rest in [file[cut..], file[cut + 1..], []] {
@@ -66,7 +66,7 @@ test "an irregular file ends the same way in batches" (at: u16, size: u8, is_tex
 }
 
 test "a file that shrinks while it's read is refused" {
-  picture = plain_picture(woven(16, 100, 1))
+  picture = raw_picture(woven(16, 100, 1))
   io.save("design", picture)
   opened = open("design")
   var input = Input.of(opened)
@@ -86,7 +86,7 @@ test "a packed file that shrinks while it's read is unreadable, and not damaged"
 
 test "a row that's wider than a piece of the picture is read whole" {
   design = noise(8 * 32 * 1024 + 9, 2, 1)
-  expect outcome(plain_picture(design), batch_size) == :factors(factorize(design))
+  expect outcome(raw_picture(design), batch_size) == :factors(factorize(design))
 }
 
 test "a byte-order mark is only dropped at the start of a file" {

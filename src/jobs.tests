@@ -1,4 +1,4 @@
-import ./samples { noise, rows_of }
+import ./fixtures { noise, rows_of }
 
 test "jobs follow one another to the file's end" (head: u8, piece: u8, rows: u16) {
   design = noise(9, 1 + rows % 1200, 1)

@@ -5,9 +5,9 @@ import server/scenarios {
   write_file,
 }
 import sim
-import ./samples {
-  cropped, drawn, forged, grid_of, listed, noise, patterned, plain_picture, plain_text, random_span,
-  repeat, reversal,
+import ./fixtures {
+  cropped, drawn, forged, grid_of, listed, noise, patterned, random_span, raw_picture, repeat,
+  reversal, text_of,
 }
 import ./sequence { Part }
 
@@ -63,7 +63,7 @@ test "pack and show report the size and the shafts" with scenarios {
     """
 
   with_tool(() => {
-    expect run_command("pack - -o packed", input: plain_picture(design))
+    expect run_command("pack - -o packed", input: raw_picture(design))
       == CommandResult { stderr: summary }
     expect read_file_bytes("packed")?.size == 27
     expect run_command("show packed") == CommandResult { stdout: summary }
@@ -81,8 +81,8 @@ test "no saving is reported where there's none" with scenarios {
 test "any text grid comes back" (ends: u8, picks: u8, seed: u64) with scenarios {
   design = noise(1 + Int(ends), 1 + picks % 9, seed)
   with_tool(() => {
-    expect round_trip(plain_text(design, "#", ".")) == plain_text(design, "#", ".")
-    expect round_trip(plain_text(design, "1", "0")) == plain_text(design, "#", ".")
+    expect round_trip(text_of(design, "#", ".")) == text_of(design, "#", ".")
+    expect round_trip(text_of(design, "1", "0")) == text_of(design, "#", ".")
   })
 }
 
@@ -139,13 +139,12 @@ test "a bad text grid is refused, and says where" with scenarios {
 
 test "any picture comes back" (ends: u8, picks: u8, seed: u64) with scenarios {
   design = noise(1 + Int(ends), 1 + picks % 9, seed)
-  digits = plain_text(design, "1 ", "0")
+  digits = text_of(design, "1 ", "0")
   with_tool(() => {
-    expect round_trip("P1 {design.width} {design.height()}\n{digits}")
-      == plain_text(design, "#", ".")
-    expect round_trip(plain_picture(design)) == plain_text(design, "#", ".")
+    expect round_trip("P1 {design.width} {design.height()}\n{digits}") == text_of(design, "#", ".")
+    expect round_trip(raw_picture(design)) == text_of(design, "#", ".")
     expect run_command("unpack packed -o again.pbm") == CommandResult {}
-    expect read_file_bytes("again.pbm") == plain_picture(design)
+    expect read_file_bytes("again.pbm") == raw_picture(design)
   })
 }
 
@@ -160,8 +159,8 @@ test "a plain picture's rows and comments may go on from one read to the next" w
   gap = each("", " ", "\t\r\n", "#1\n", " # 0 # x\r")
   design = noise(301, 50, 1)
   with_tool(() => {
-    expect round_trip("P1 301 50\n" + plain_text(design, "1{gap}", "0{gap}"))
-      == plain_text(design, "#", ".")
+    expect round_trip("P1 301 50\n" + text_of(design, "1{gap}", "0{gap}"))
+      == text_of(design, "#", ".")
   })
 }
 
@@ -521,8 +520,8 @@ test "any sample is written as if it had been cut out by hand" (seed: u64) with 
   (ends, picks) = (random_span(warp.size, edit rng), random_span(weft.size, edit rng))
   options = "--ends {ends.start + 1}-{ends.end} --picks {picks.start + 1}-{picks.end}"
   with_tool(() => {
-    _ = run_command("pack - -o whole", input: plain_picture(design))
-    _ = run_command("pack - -o by_hand", input: plain_picture(cropped(design, ends, picks)))
+    _ = run_command("pack - -o whole", input: raw_picture(design))
+    _ = run_command("pack - -o by_hand", input: raw_picture(cropped(design, ends, picks)))
     for command in ["unpack", "unpack --text", "unpack --wif", "unpack --wif --tieup"] {
       expect run_command("{command} whole {options} -o sample") == CommandResult {}
       expect run_command("{command} by_hand -o expected") == CommandResult {}

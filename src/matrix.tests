@@ -1,4 +1,4 @@
-import ./samples { grid_of, noise }
+import ./fixtures { grid_of, noise }
 
 test "the first column is the first byte's highest bit" {
   expect grid_of(10, 1, (x, _) => x == 0 or x == 9).row(0) == [0x80, 0x40]

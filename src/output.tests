@@ -9,10 +9,10 @@ import sim
 import sockets { FakeSignals }
 import system { FakeDisk }
 import unix { SignalKind }
-import ./packed
-import ./samples { drawn, factorize, noise, packed_bytes, plain_text, rows_of }
-import ./threads { Threads }
 import ./columns
+import ./fixtures { drawn, factorize, noise, packed_bytes, rows_of, text_of }
+import ./packed
+import ./threads { Threads }
 
 // Saves as many rows of noise as its second argument says.
 fn save_noise() -> u8 {
@@ -25,7 +25,7 @@ fn save_noise() -> u8 {
 }
 
 fn saved_noise(height: Size) -> List<u8> {
-  text = plain_text(noise(11, height, 1), "#", ".")
+  text = text_of(noise(11, height, 1), "#", ".")
   concat([text, crc.crc32c(0, text).le_bytes()])
 }
 

@@ -1,5 +1,5 @@
 import random
-import ./samples { cropped, factorize, grid_of, matrix_of, noise, patterned, random_span }
+import ./fixtures { cropped, factorize, grid_of, matrix_of, noise, patterned, random_span }
 
 fn file_of(design: Matrix) -> List<u8> {
   factors = factorize(design)

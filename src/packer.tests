@@ -1,7 +1,7 @@
 import random
 import ./bit_stream { Reader, Writer }
+import ./fixtures { each_sequence, patterned, striped }
 import ./plain_packer
-import ./samples { each_sequence, patterned, striped }
 
 // These number the groups from 1, as the notation does.
 fn up(first: Size, last: Size) -> List<Size> { List.filled_by(last - first + 1, i => first + i) }

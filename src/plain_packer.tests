@@ -1,6 +1,6 @@
 // The plain packer, whose parts the fast one has to match exactly.
 import ./candidates { Candidate }
-import ./samples { listed, repeat, reversal }
+import ./fixtures { listed, repeat, reversal }
 import ./sequence { Part }
 import ./sequence_code { ThreadBits }
 

@@ -1,12 +1,12 @@
 import random
-import ./ranges { Span }
-import ./samples {
+import ./fixtures {
   cropped, drawn, forged, matrix_of, nested_parts, noise, packed_bytes, random_span, reversal,
 }
+import ./ranges { Span }
 import ./spares
 
 test "threads that only differ outside a sample share a group in it" {
-  file = packed_bytes(samples.factorize(drawn(["#..#", ".#.#", "##.#", "..#."])))
+  file = packed_bytes(fixtures.factorize(drawn(["#..#", ".#.#", "##.#", "..#."])))
   sample = regroup(packed.decode([file]).cut(Span { start: 1, end: 4 }, Span { start: 1, end: 4 }))
   expect sequence.notation(sample.outline.warp) == "1 2 1"
   expect sequence.notation(sample.outline.weft) == "1 1 2"
@@ -23,7 +23,7 @@ test "any sample is grouped as its own grid would be" (seed: u64) {
   ends = random_span(design.outline.ends(), edit rng)
   picks = random_span(design.outline.picks(), edit rng)
   grid = cropped(matrix_of(design.unpack()), ends, picks)
-  expected = samples.factorize(grid)
+  expected = fixtures.factorize(grid)
 
   sample = regroup(design.cut(ends, picks))
   expect matrix_of(sample.unpack()) == grid and not spares.are_in(sample)

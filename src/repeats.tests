@@ -1,4 +1,4 @@
-import ./samples { each_sequence, patterned }
+import ./fixtures { each_sequence, patterned }
 
 fn plain_period(threads: [Size]) -> Size {
   for period in 1..threads.size {

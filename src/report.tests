@@ -1,4 +1,4 @@
-import ./samples { listed, repeat }
+import ./fixtures { listed, repeat }
 
 test "the largest fabric that a file can describe is reported without being rebuilt" {
   longest: List<sequence.Part> = [repeat([listed([0])], 1 << 56)]

@@ -1,4 +1,4 @@
-import ./samples { each_sequence, patterned }
+import ./fixtures { each_sequence, patterned }
 
 fn reversals_of(threads: [Size]) -> List<(Int, Int)> {
   var found = List<(Int, Int)>()

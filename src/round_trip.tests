@@ -1,5 +1,5 @@
 // The claims say nothing of a trip that panics, so these see that it doesn't.
-import ./samples { grid_of, matrix_of, noise, striped }
+import ./fixtures { grid_of, matrix_of, noise, striped }
 
 test "a design makes the whole trip" (ends: u16, picks: u16, piece: u8, seed: u64) {
   // One side may have more groups than a byte can number, or a band can hold.

@@ -18,8 +18,9 @@ const max_streak = 8
 // A shorter sequence could be one candidate with fewer matches than that.
 pub const min_length = 2 * max_streak + 1
 
-// Shorter periods are tried at every position, and longer ones only at samples.
-const min_sampled_period = 16
+// Shorter periods are tried at every position, and longer ones only at *probes*: short stretches of
+// threads at even intervals.
+const min_probed_period = 16
 
 pub data Effort {
   section_size: Size where it > 0 = 1 << 15,  // the fewest threads that are worth a core
@@ -132,7 +133,7 @@ simd fn Section.add_whole(edit self) {
 
 simd fn Section.add_short_runs(edit self) {
   threads = @threads
-  for period in 1..min_sampled_period {
+  for period in 1..min_probed_period {
     streak = max(min(period, max_streak), @streak_for(:repeat(period), count => period + count))
     each_streak(
       @start,
@@ -149,27 +150,27 @@ simd fn Section.add_short_runs(edit self) {
 }
 
 // A run has a period's worth of threads that come again one period later. So for periods from
-// `least` up, it's enough to look for copies of samples that lie less than `least` apart.
+// `least` up, it's enough to look for copies of probes that lie less than `least` apart.
 simd fn Section.add_long_runs(edit self) {
   simd512.enable()
   (threads, length) = (@threads, @threads.size())
   plane = threads.planes[0]
-  var least = min_sampled_period
+  var least = min_probed_period
   while 2 * least <= length {
-    sample_size = least / 4
-    spacing = least - sample_size
+    probe_size = least / 4
+    spacing = least - probe_size
     most = least + least.round_up(window)
 
     // Most hits are in a run that's been measured. These are such periods of the first window.
     var known = u64(0), known_until = 0
-    for sample in @start.round_up(spacing)..@end by spacing {
-      if sample > known_until { (known, known_until) = (0, length) }
-      for at in sample + least..min(sample + most, length - sample_size + 1) by window {
-        is_first = at == sample + least
-        hits = likely_copies(plane, sample, sample_size, at)
+    for probe in @start.round_up(spacing)..@end by spacing {
+      if probe > known_until { (known, known_until) = (0, length) }
+      for at in probe + least..min(probe + most, length - probe_size + 1) by window {
+        is_first = at == probe + least
+        hits = likely_copies(plane, probe, probe_size, at)
         each_bit(if is_first { hits & ~known } else { hits }, k => {
-          matched_until = sample + @measure_run(sample, at + k - sample, spacing)
-          if is_first and matched_until >= sample + spacing {
+          matched_until = probe + @measure_run(probe, at + k - probe, spacing)
+          if is_first and matched_until >= probe + spacing {
             (known, known_until) = (known | (u64(1) << k), min(known_until, matched_until))
           }
         })
@@ -180,24 +181,24 @@ simd fn Section.add_long_runs(edit self) {
   }
 }
 
-// Adds the run of this period that goes through a sample, unless it does so through the last one.
-// Returns how many threads it found to match from the sample on.
-inline fn Section.measure_run(edit self, sample: Size, period: Size, spacing: Size) -> Size {
-  before = match_before(@threads, sample, sample + period, spacing)
-  after = if before < spacing { match_after(@threads, sample, sample + period) } else { 0 }
+// Adds the run of this period that goes through a probe, unless it does so through the last one.
+// Returns how many threads it found to match from the probe on.
+inline fn Section.measure_run(edit self, probe: Size, period: Size, spacing: Size) -> Size {
+  before = match_before(@threads, probe, probe + period, spacing)
+  after = if before < spacing { match_after(@threads, probe, probe + period) } else { 0 }
   @spend(before + after)
   if before < spacing and before + after >= period {
-    @offer(sample - before, sample + period + after, :repeat(period))
+    @offer(probe - before, probe + period + after, :repeat(period))
   }
 
   after
 }
 
-// Returns a mask of where four bytes from across a sample come again.
-inline fn likely_copies(plane: [u8], sample: Size, sample_size: Size, at: Size) -> u64 {
-  last = sample_size - 1
+// Returns a mask of where four bytes from across a probe come again.
+inline fn likely_copies(plane: [u8], probe: Size, probe_size: Size, at: Size) -> u64 {
+  last = probe_size - 1
   (second, third) = (last / 3, last - last / 3)
-  (copied, copies) = (plane[sample..], plane[at..])
+  (copied, copies) = (plane[probe..], plane[at..])
   if last + window > copies.size {
     var mask = u64(0)
     for k in 0..copies.size - last {

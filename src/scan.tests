@@ -1,5 +1,5 @@
 import random
-import ./samples { each_sequence, patterned, striped }
+import ./fixtures { each_sequence, patterned, striped }
 
 fn check(threads: [Size], width: ThreadBits, section_size: Size) {
   planes = Threads.of(threads)

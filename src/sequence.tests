@@ -1,5 +1,5 @@
 import random
-import ./samples { listed, nested_parts, repeat, reversal }
+import ./fixtures { listed, nested_parts, repeat, reversal }
 
 fn check(part: Part, text: Str, threads: [Size]) {
   expect notation([part]) == text

@@ -1,4 +1,4 @@
-import ./samples { listed, repeat, reversal }
+import ./fixtures { listed, repeat, reversal }
 
 fn encoded(parts: [Part], group_count: Size) -> List<u8> {
   var out = Writer.new()

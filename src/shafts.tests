@@ -1,5 +1,5 @@
 import random
-import ./samples { drawn, grid_of, noise }
+import ./fixtures { drawn, grid_of, noise }
 
 fn plain_first_alike(rows: Matrix) -> List<Size> {
   columns = List.filled_by(rows.width, x => List.filled_by(rows.height(), y => rows.bit(x, y)))

@@ -1,4 +1,4 @@
-import ./samples { drawn, grid_of, noise }
+import ./fixtures { drawn, grid_of, noise }
 
 fn transposed(source: Matrix) -> Matrix {
   (width, height) = (source.height(), source.width)

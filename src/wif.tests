@@ -1,5 +1,5 @@
 import random
-import ./samples { drawn, each_sequence, factorize, grid_of, packed_bytes, random_lists, rebuild }
+import ./fixtures { drawn, each_sequence, factorize, grid_of, packed_bytes, random_lists, rebuild }
 
 // These are lines 1 to 10, and the others have three lines each.
 const start = "[WEAVING]\nShafts=3\nTreadles=3\n[WARP]\nThreads=2\n[WEFT]\nThreads=02\n"

@@ -1,5 +1,5 @@
+import ./fixtures { drawn, factorize, grid_of, noise, packed_bytes, patterned }
 import ./matrix { Matrix }
-import ./samples { drawn, factorize, grid_of, noise, packed_bytes, patterned }
 import ./wif
 
 fn written(design: Matrix, layout: Layout, piece_size: Size = 100) -> Text {

@@ -1,4 +1,4 @@
-// Grids for the other tests.
+// Designs, sequences and packed files that the other tests share.
 import crc
 import leb128
 import random
@@ -82,7 +82,7 @@ pub fn table_of(factors: Factors) -> Matrix {
   matrix_of(Columns.new(factors.lifts, factors.first_ends))
 }
 
-pub fn plain_text(design: Matrix, on_top: Str, below: Str) -> Text {
+pub fn text_of(design: Matrix, on_top: Str, below: Str) -> Text {
   var text = ""
   for y in 0..design.height() {
     for x in 0..design.width {
@@ -95,7 +95,7 @@ pub fn plain_text(design: Matrix, on_top: Str, below: Str) -> Text {
   text
 }
 
-pub fn plain_picture(design: Matrix) -> List<u8> {
+pub fn raw_picture(design: Matrix) -> List<u8> {
   var bytes = copy "P4\n{design.width} {design.height()}\n".bytes
   for y in 0..design.height() {
     for x in 0..design.width {
