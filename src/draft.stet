@@ -54,11 +54,7 @@ pub fn Draft.factors(take self) -> Factors {
   claim result.is_grouped_exactly()
 
   draft = (take self).without_idle_numbers()
-  cloth = draft.weave_distinct()
-  spec woven = cloth
-  found = cloth.finish()
-  prove found.is_grouped_exactly() by { factors.finishing_groups_exactly(woven, found) }
-  found.spread(draft.ends.order, draft.picks.order)
+  draft.weave_distinct().finish().spread(draft.ends.order, draft.picks.order)
 }
 
 // A shaft that never moves or has no ends does nothing, but could make far more lists distinct.

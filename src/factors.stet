@@ -356,6 +356,9 @@ pub fn Factorizer.finish(take self) -> Factors {
     picks_are_grouped_exactly(design, a, b)
   }
 
+  // The same holds by the result's own crossings, for a caller that no longer has the design.
+  claim result.is_grouped_exactly() by { finishing_groups_exactly(design, result) }
+
   Factorizer { lifts, weft } = take self
   (first_ends, warp) = number_shafts(shafts.first_alike(lifts.distinct))
 

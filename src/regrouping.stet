@@ -71,8 +71,5 @@ fn factorize(take rows: Columns) -> Factors {
     design.add_pick(rows.row(y, band))
   }
 
-  spec woven = design
-  found = design.finish()
-  prove found.is_grouped_exactly() by { factors.finishing_groups_exactly(woven, found) }
-  found
+  design.finish()
 }

@@ -2,7 +2,7 @@
 part of factors
 
 // What `finish` claims by the design's crossings holds by the factors' own.
-pub proof fn finishing_groups_exactly(design: Factorizer, found: Factors) {
+proof fn finishing_groups_exactly(design: Factorizer, found: Factors) {
   (ends, picks) = (design.ends(), design.picks())
 
   require found.warp.size() == ends, found.weft.size() == picks
