@@ -75,6 +75,12 @@ pub fn Columns.new(take source: Matrix, take order: Threads) -> Columns {
   Columns { source, order, kept, starts, band_starts }
 }
 
+// Has a row for each of the columns, from left to right.
+pub fn Columns.in_order(take source: Matrix) -> Columns {
+  order = Threads.of(List.filled_by(source.width, column => column))
+  Columns.new(source, order)
+}
+
 pub fn Columns.width(self) -> Size { @source.height() }
 pub fn Columns.height(self) -> Size { @order.size() }
 

@@ -60,8 +60,7 @@ pub fn packed_bytes(factors: Factors) -> List<u8> {
 }
 
 pub fn rows_of(grid: Matrix) -> Columns {
-  columns = grid_of(grid.height(), grid.width, (x, y) => grid.bit(y, x))
-  Columns.new(columns, Threads.of(List.filled_by(grid.height(), y => y)))
+  Columns.in_order(grid_of(grid.height(), grid.width, (x, y) => grid.bit(y, x)))
 }
 
 pub fn matrix_of(rows: Columns) -> Matrix {

@@ -3,7 +3,6 @@ import ./columns { Columns }
 import ./contents { Contents }
 import ./packed { Outline, Packed }
 import ./sequence
-import ./threads { Threads }
 
 pub fn summary(design: Outline, file_size: Size) -> Text {
   require file_size > 0
@@ -26,8 +25,7 @@ pub fn write_draft<E>(design: Packed, add: fn([u8]) fails E) {
   add("warp:   {sequence.notation(design.outline.warp)}\n")
   add("weft:   {sequence.notation(design.outline.weft)}\n")
   add("crossings, with a column for each shaft and a row for each lift:\n")
-  each_lift = Threads.of(List.filled_by(design.outline.lifts, lift => lift))
-  Contents { rows: Columns.new(design.crossings, each_lift), form: :text }.write(add)
+  Contents { rows: Columns.in_order(design.crossings), form: :text }.write(add)
 }
 
 fn bytes_text(size: i128) -> Text {

@@ -51,12 +51,12 @@ pub fn LoomFile.new(take design: Packed, layout: Layout) -> LoomFile {
 
   (warp, weft) = (sequence.expand(design.outline.warp), sequence.expand(design.outline.weft))
   lift_count = design.outline.lifts
-  order = match layout {
-    :lift_plan => weft
-    :tieup => Threads.of(List.filled_by(lift_count, lift => lift))
+  raised = match layout {
+    :lift_plan => Columns.new(design.crossings, weft)
+    :tieup => Columns.in_order(design.crossings)
   }
 
-  LoomFile { layout, warp, weft, lift_count, raised: Columns.new(design.crossings, order) }
+  LoomFile { layout, warp, weft, lift_count, raised }
 }
 
 // Calls `add` with all the bytes, in order. A piece ends with the line that fills it.
