@@ -11,7 +11,6 @@ import ./packed { Packed }
 import ./pbm
 import ./ranges { Range }
 import ./report
-import ./sequence
 import ./spares
 import ./text_grid
 import ./unpacking { Format, Selection }
@@ -33,10 +32,7 @@ claim before ProcessControl.signal(pid, _) { Process.pid returned pid }
 claim before read_any_format(_) inside intake.read_unchanged { true }
 
 // No design is rebuilt unless its crossings can be counted, so its file's offsets can't overflow.
-claim before Packed.unpack(design) {
-  sequence.threads_of(design.outline.warp).size * sequence.threads_of(design.outline.weft).size
-    <= Size.largest()
-}
+claim before Packed.unpack(design) { design.warp().size * design.weft().size <= Size.largest() }
 
 // A loom file is only made of a design that was found to have no shaft or lift to spare.
 claim before LoomFile.new(design, _) { spares.are_in(design) returned false }

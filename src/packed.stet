@@ -99,8 +99,8 @@ pub fn Packed.of(take design: Factors) -> Packed {
 
 // Returns the design, with a row for each pick.
 pub fn Packed.unpack(take self) -> Columns {
-  spec warp = threads_of(old @outline.warp)
-  spec weft = threads_of(old @outline.weft)
+  spec warp = (old self).warp()
+  spec weft = (old self).weft()
 
   // Each crossing is the table's, for its end's shaft and its pick's lift.
   claim result.width() == warp.size and result.height() == weft.size

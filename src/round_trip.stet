@@ -7,7 +7,6 @@ import ./draft { Draft }
 import ./factors { Factorizer, Factors }
 import ./joining { joined, offset }
 import ./packed
-import ./sequence { threads_of }
 
 pub fn pack_and_unpack(design: Factorizer, piece_size: Size) -> Columns {
   require design.ends() > 0, design.picks() > 0
@@ -54,8 +53,7 @@ fn through_a_file(factors: Factors, piece_size: Size) -> Columns {
     every y in 0..picks { rows.at(x, y) == factors.at(x, y) }
   } by {
     (shaft, lift) = (factors.warp.at(x), factors.weft.at(y))
-    prove threads_of(decoded.outline.warp)[x] == shaft
-      and threads_of(decoded.outline.weft)[y] == lift
+    prove decoded.warp()[x] == shaft and decoded.weft()[y] == lift
     prove decoded.crossings.at(lift, shaft) == factors.crossing(shaft, lift)
   }
 

@@ -4,7 +4,7 @@
 import ./columns { Band, Columns }
 import ./matrix
 import ./packed { Packed }
-import ./sequence { threads_of }
+import ./sequence
 import ./threads { Threads }
 
 // Until this many bytes of them are kept, each lift's list of shafts is kept for its later picks.
@@ -32,8 +32,8 @@ pub spec fn LoomFile.at(self, x: Int, y: Int) -> Bool {
 
 pub fn LoomFile.new(take design: Packed, layout: Layout) -> LoomFile {
   // It has the design's two sequences, and each line's row is the table's for its lift.
-  claim result.warp.items() == threads_of(old design.outline.warp)
-  claim result.weft.items() == threads_of(old design.outline.weft)
+  claim result.warp.items() == (old design).warp()
+  claim result.weft.items() == (old design).weft()
   claim result.raised.width() == old design.outline.shafts
   claim result.raised.height()
     == if layout is :tieup { old design.outline.lifts } else { result.weft.size() }
