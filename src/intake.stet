@@ -28,6 +28,9 @@ const huge_page_threshold = 10 << 20
 const first_round_batches = 4
 const max_round_batches = 64
 
+// Some editors start a text file with this.
+pub const byte_order_mark = "\u{feff}"
+
 // The reader only works while its file is open.
 pub data Input { reader: io.Reader, file: read io.File?, batch_size: Size = batch_size }
 

@@ -3,7 +3,7 @@
 import io
 import system
 import ./factors { Factorizer, Factors }
-import ./intake { Input }
+import ./intake { Input, byte_order_mark }
 import ./matrix
 
 // Lines and columns are counted from 1.
@@ -58,7 +58,6 @@ pub fn read_design(take input: Input) -> Factors {
 
 // Lines are read whole, and another kind of file may be one huge line. So this checks its start.
 fn refuse_other_kinds(edit input: io.Reader) {
-  byte_order_mark = "\u{feff}"
   _ = input.fill(byte_order_mark.size + 1)
   start = input.buffered().strip_prefix(byte_order_mark) else input.buffered()
   column = start.find_where(c => not is_crossing(c)) else return

@@ -2,8 +2,8 @@
 //
 // A section or a key is only checked when it's asked for, so the others may hold anything.
 import io
+import ./intake { byte_order_mark }
 
-const byte_order_mark = "\u{feff}"
 pub const spaces = ascii_set(" \t")
 
 pub data BadLoomFile { message: Text }
