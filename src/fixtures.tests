@@ -4,8 +4,10 @@ import leb128
 import random
 import ./bit_stream { Writer }
 import ./columns { Band, Columns }
+import ./contents
 import ./factors { Factorizer, Factors }
 import ./matrix { Matrix }
+import ./output { Output }
 import ./packed
 import ./ranges { Span }
 import ./sequence { Part, Turn }
@@ -37,6 +39,17 @@ pub fn drawn(lines: [Str]) -> Matrix {
   grid_of(lines[0].size, lines.size, (x, y) => lines[y][x] == '#')
 }
 
+// The table has a column for each shaft of the warp, and a row for each lift of the weft.
+pub fn woven(warp: [Size], weft: [Size], crossings: Matrix) -> Matrix {
+  grid_of(warp.size, weft.size, (x, y) => crossings.bit(warp[x], weft[y]))
+}
+
+// Both of its sequences are patterned, and it needs at most this many shafts and lifts.
+pub fn dobby(ends: Size, picks: Size, shafts: Size, lifts: Size, seed: u64) -> Matrix {
+  (warp, weft) = (patterned(ends, shafts, seed), patterned(picks, lifts, seed +% 1))
+  woven(warp, weft, noise(shafts, lifts, seed))
+}
+
 pub fn cropped(design: Matrix, ends: Span, picks: Span) -> Matrix {
   grid_of(ends.size(), picks.size(), (x, y) => design.bit(ends.start + x, picks.start + y))
 }
@@ -53,10 +66,8 @@ pub fn factorize(design: Matrix) -> Factors {
   factorizer.finish()
 }
 
-pub fn packed_bytes(factors: Factors) -> List<u8> {
-  var file = List<u8>()
-  packed.encode(packed.outline_of(factors), factors).write(piece => file.extend(piece))
-  file
+pub fn packed_bytes(factors: Factors, piece_size: Size = contents.piece_size) -> List<u8> {
+  Output.rows(packed.encode(packed.outline_of(factors), factors)).to_bytes(piece_size)
 }
 
 pub fn rows_of(grid: Matrix) -> Columns {

@@ -2,7 +2,9 @@
 import random
 import system { FakeDisk }
 import ./factors { Factors }
-import ./fixtures { factorize, grid_of, noise, patterned, raw_picture, text_of }
+import ./fixtures {
+  factorize, grid_of, noise, packed_bytes, patterned, raw_picture, text_of, woven,
+}
 import ./matrix { Matrix }
 import ./pbm
 
@@ -25,13 +27,13 @@ fn outcome(bytes: [u8], size: Size) -> Outcome {
   }
 }
 
-fn woven(ends: Size, picks: Size, seed: u64) -> Matrix {
-  (weft, lifts) = (patterned(picks, 20, seed), noise(ends, 20, seed))
-  grid_of(ends, picks, (x, y) => lifts.bit(x, weft[y]))
+// Each end is lifted by itself.
+fn jacquard(ends: Size, picks: Size, seed: u64) -> Matrix {
+  woven(List.filled_by(ends, x => x), patterned(picks, 20, seed), noise(ends, 20, seed))
 }
 
 test "a design is read in batches as it is in order" (ends: u8, picks: u8, size: u8, seed: u64) {
-  design = woven(1 + Int(ends), 1 + picks % 100, seed)
+  design = jacquard(1 + Int(ends), 1 + picks % 100, seed)
   text = text_of(design, "#", "0")
   var padded = raw_picture(design)
   if design.width % 8 > 0 { padded[padded.size - 1] |= 1 }
@@ -54,7 +56,7 @@ test "lifts keep their numbers when there come to be more than a byte can hold" 
 
 test "an irregular file ends the same way in batches" (at: u16, size: u8, is_text: Bool) {
   set_time_limit(120s)
-  design = woven(10, 30, 1)
+  design = jacquard(10, 30, 1)
   file = if is_text { text_of(design, "1", ".").into_bytes() } else { raw_picture(design) }
   cut = Int(at) % file.size
   for added in ["", "x", "#", "\n", "\r", "\n\n", "\u{feff}"] {
@@ -66,7 +68,7 @@ test "an irregular file ends the same way in batches" (at: u16, size: u8, is_tex
 }
 
 test "a file that shrinks while it's read is refused" {
-  picture = raw_picture(woven(16, 100, 1))
+  picture = raw_picture(jacquard(16, 100, 1))
   io.save("design", picture)
   opened = open("design")
   var input = Input.of(opened)
@@ -98,9 +100,7 @@ test "a byte-order mark is only dropped at the start of a file" {
 
 test "a large packed file is read in pieces that make up all of it" (size: u8) {
   set_time_limit(120s)
-  factors = factorize(noise(90, 100, 1))
-  var file = List<u8>()
-  packed.encode(packed.outline_of(factors), factors).write(piece => file.extend(piece))
+  file = packed_bytes(factorize(noise(90, 100, 1)))
   io.save("packed", file)
   opened = open("packed")
   var input = Input.of(opened)

@@ -6,8 +6,8 @@ import server/scenarios {
 }
 import sim
 import ./fixtures {
-  cropped, drawn, forged, grid_of, listed, noise, patterned, random_span, raw_picture, repeat,
-  reversal, text_of,
+  cropped, dobby, drawn, forged, grid_of, listed, noise, random_span, raw_picture, repeat, reversal,
+  text_of,
 }
 import ./sequence { Part }
 
@@ -514,10 +514,8 @@ test "a sample is unpacked in each form" with scenarios {
 
 test "any sample is written as if it had been cut out by hand" (seed: u64) with scenarios {
   var rng = random.new(seed)
-  (warp, weft) = (patterned(1 + rng.below(70), 9, seed), patterned(1 + rng.below(70), 6, ~seed))
-  crossings = noise(9, 6, seed)
-  design = grid_of(warp.size, weft.size, (x, y) => crossings.bit(warp[x], weft[y]))
-  (ends, picks) = (random_span(warp.size, edit rng), random_span(weft.size, edit rng))
+  design = dobby(1 + rng.below(70), 1 + rng.below(70), 9, 6, seed)
+  (ends, picks) = (random_span(design.width, edit rng), random_span(design.height(), edit rng))
   options = "--ends {ends.start + 1}-{ends.end} --picks {picks.start + 1}-{picks.end}"
   with_tool(() => {
     _ = run_command("pack - -o whole", input: raw_picture(design))

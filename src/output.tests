@@ -207,8 +207,7 @@ fn with_loom_tool(scene: fn()) {
 }
 
 test "a loom file that's saved in many pieces has all its bytes" with scenarios {
-  var whole = List<u8>()
-  noisy_loom_file(40).write(piece => whole.extend(piece), contents.piece_size)
+  whole = Output.loom(noisy_loom_file(40)).to_bytes()
   with_loom_tool(() => {
     expect run_command("old 40") == CommandResult {}
     expect read_file_bytes("old") == whole
@@ -268,8 +267,7 @@ test "as its memory is raised, each kind of save leaves the old file until it gi
     Output.loom(noisy_loom_file(12_000)),
   )
 
-  var whole = List<u8>()
-  file.write(piece => whole.extend(piece), piece_size)
+  whole = file.to_bytes(piece_size)
   io.save("cloth", "old")
 
   var memory = 20_000

@@ -1,12 +1,9 @@
 import random
-import ./fixtures { cropped, factorize, grid_of, matrix_of, noise, patterned, random_span }
-
-fn file_of(design: Matrix) -> List<u8> {
-  factors = factorize(design)
-  var file = List<u8>()
-  encode(outline_of(factors), factors).write(piece => file.extend(piece), 50)
-  file
+import ./fixtures {
+  cropped, dobby, factorize, grid_of, matrix_of, noise, packed_bytes, random_span,
 }
+
+fn file_of(design: Matrix) -> List<u8> { packed_bytes(factorize(design), piece_size: 50) }
 
 // Decodes a file as one piece, and checks that smaller pieces would make no difference.
 fn decoded(file: [u8]) -> Packed {
@@ -30,13 +27,6 @@ fn with_checksum(contents: [u8]) -> List<u8> {
   concat([contents, crc.crc32c(0, contents).le_bytes()])
 }
 
-fn woven(ends: Size, picks: Size, seed: u64) -> Matrix {
-  warp = patterned(ends, 9, seed)
-  weft = patterned(picks, 11, seed +% 1)
-  crossings = noise(9, 11, seed)
-  grid_of(ends, picks, (x, y) => crossings.bit(warp[x], weft[y]))
-}
-
 // A 2/2 twill of 10 ends and 4 picks. The warp is (1-4)x2+2 and the weft is 1-4.
 fn twill() -> List<u8> {
   sequences: [u8; 3] = [0b1_10_00010, 0b10_1_01_00_1, 0b1_1_01_00_11]
@@ -52,13 +42,13 @@ test "the file, worked by hand" {
 
 test "a design comes back from its file" (ends: u8, picks: u8, seed: u64, is_noise: Bool) {
   (width, height) = (1 + Int(ends), 1 + Int(picks))
-  design = if is_noise { noise(width, height, seed) } else { woven(width, height, seed) }
+  design = if is_noise { noise(width, height, seed) } else { dobby(width, height, 9, 11, seed) }
   expect matrix_of(decoded(file_of(design)).unpack()) == design
 }
 
 test "a sample has the design's crossings" (ends: u8, picks: u8, seed: u64, is_noise: Bool) {
   (width, height) = (1 + Int(ends), 1 + 5 * Int(picks))
-  design = if is_noise { noise(width, height, seed) } else { woven(width, height, seed) }
+  design = if is_noise { noise(width, height, seed) } else { dobby(width, height, 9, 11, seed) }
   var rng = random.new(seed)
   (across, down) = (random_span(width, edit rng), random_span(height, edit rng))
   sample = decoded(file_of(design)).cut(across, down)
@@ -66,7 +56,7 @@ test "a sample has the design's crossings" (ends: u8, picks: u8, seed: u64, is_n
 }
 
 test "a file that's cut short, has more added or has any bit flipped is refused" {
-  file = file_of(woven(100, 90, 1))
+  file = file_of(dobby(100, 90, 9, 11, 1))
   for size in 0..file.size { expect decoded(file[..size]) fails _ }
   expect decoded(concat([file, [0]])) fails :damaged
   for bit in 0..8 * file.size {
@@ -104,7 +94,7 @@ test "a table of the wrong size is refused, even with a good checksum" {
 }
 
 test "a forged file is refused or makes a whole design" (changes: List<(u8, u8)>, seed: u8) {
-  var contents = file_of(woven(60, 50, seed))
+  var contents = file_of(dobby(60, 50, 9, 11, seed))
   contents.truncate(contents.size - checksum.size)
   for (at, byte) in changes.first_items(2) { contents[Int(at) % contents.size] = byte }
 

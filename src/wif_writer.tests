@@ -1,12 +1,11 @@
-import ./fixtures { drawn, factorize, grid_of, noise, packed_bytes, patterned }
+import ./fixtures { dobby, drawn, factorize, grid_of, noise, packed_bytes }
 import ./matrix { Matrix }
+import ./output { Output }
 import ./wif
 
 fn written(design: Matrix, layout: Layout, piece_size: Size = 100) -> Text {
-  var bytes = List<u8>()
   file = LoomFile.new(packed.decode([packed_bytes(factorize(design))]), layout)
-  file.write(piece => bytes.extend(piece), piece_size)
-  bytes.utf8_lossy()
+  Output.loom(file).to_bytes(piece_size).utf8_lossy()
 }
 
 test "each end has one shaft, lists ascend, and an empty one is 0" {
@@ -31,10 +30,7 @@ test "any design's loom file weaves it, with no shaft to spare" (
   layout: Layout,
   seed: u64,
 ) {
-  (warp, weft) = (patterned(1 + Int(ends), 20, seed), patterned(1 + Int(picks), 20, seed +% 1))
-  crossings = noise(20, 20, seed)
-  design = grid_of(warp.size, weft.size, (x, y) => crossings.bit(warp[x], weft[y]))
-  check_weaves(design, layout, 1 + Int(piece))
+  check_weaves(dobby(1 + Int(ends), 1 + Int(picks), 20, 20, seed), layout, 1 + Int(piece))
 }
 
 test "so does one with several bands of lifts, some of which come back" {
