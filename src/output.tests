@@ -14,12 +14,32 @@ import ./fixtures { drawn, factorize, noise, packed_bytes, rows_of, text_of }
 import ./packed
 import ./threads { Threads }
 
-// Saves as many rows of noise as its second argument says.
+fn noisy_grid(picks: Size) -> Output {
+  :rows(Contents { rows: rows_of(noise(11, picks, 1)), form: :text, has_checksum: true })
+}
+
+fn noisy_loom_file(picks: Size) -> Output {
+  design = packed.decode([packed_bytes(factorize(noise(5, picks, 1)))]) catch _ {
+    panic("it's sound")
+  }
+
+  :loom(LoomFile.new(design, :lift_plan))
+}
+
+// Its command line is `NAME PICKS`, and then `--wif` for a loom file.
 fn save_noise() -> u8 {
-  [name, height] = Env.args() else return 2
-  design = noise(11, height.to_int() else return 2, 1)
-  file = Contents { rows: rows_of(design), form: :text, has_checksum: true }
-  save("{name}", :rows(file), piece_size: 8) catch e { return io.report(3, "{e}") }
+  arguments = Env.args()
+  [name, count, ..] = arguments else return 2
+  picks = count.to_int() else return 2
+  if picks < 1 { return 2 }
+
+  (file, piece_size) = if arguments is [_, _, "--wif"] {
+    (noisy_loom_file(picks), 1)
+  } else {
+    (noisy_grid(picks), 8)
+  }
+
+  save("{name}", file, piece_size) catch e { return io.report(3, "{e}") }
 
   0
 }
@@ -182,52 +202,27 @@ test "no sync of a large file has more than a second's work" with scenarios {
   })
 }
 
-fn noisy_loom_file(picks: Size) -> LoomFile {
-  design = packed.decode([packed_bytes(factorize(noise(5, picks, 1)))]) catch _ {
-    panic("it's sound")
-  }
-
-  LoomFile.new(design, :lift_plan)
-}
-
-// Saves a loom file with as many picks as its second argument says.
-fn save_loom_file() -> u8 {
-  [name, picks] = Env.args() else return 2
-  count = picks.to_int() else return 2
-  if count < 1 { return 2 }
-
-  file = noisy_loom_file(count)
-  save("{name}", :loom(file), piece_size: 1) catch e { return io.report(3, "{e}") }
-
-  0
-}
-
-fn with_loom_tool(scene: fn()) {
-  scenarios.run(save_loom_file, autostart: false, files: [("old", "old")], scene)
-}
-
 test "a loom file that's saved in many pieces has all its bytes" with scenarios {
-  whole = Output.loom(noisy_loom_file(40)).to_bytes()
-  with_loom_tool(() => {
-    expect run_command("old 40") == CommandResult {}
-    expect read_file_bytes("old") == whole
+  with_tool(() => {
+    expect run_command("old 40 --wif") == CommandResult {}
+    expect read_file_bytes("old") == noisy_loom_file(40).to_bytes()
   })
 }
 
 test "whatever fails, a loom file is the old one or the new one" with scenarios {
-  with_loom_tool(() => check_all_or_nothing("old 4"))
+  with_tool(() => check_all_or_nothing("old 4 --wif"))
 }
 
 test "two saves of a loom file at once act as if one ran after the other" with scenarios {
-  with_loom_tool(() => check_concurrent("old 4", "old 2"))
+  with_tool(() => check_concurrent("old 4 --wif", "old 2 --wif"))
 }
 
 test "a loom file waits for a slow disk, and leaves nothing if it's stopped" with scenarios {
   signal = each(requests_to_stop)
-  with_loom_tool(() => {
+  with_tool(() => {
     before = all_files()
     set_disk_fault(:slow(200ms))
-    run = start_command("old 600")
+    run = start_command("old 600 --wif")
     scenarios.wait(100ms)
     expect 0 < pieces_in_hidden_file() <= pieces_per_second
     run.signal(signal)
@@ -252,7 +247,7 @@ test "a save that runs out of memory leaves the folder as it was"
     with Fs, Disk, FileInfo, FileControl = FakeDisk.new(), Signals = FakeSignals.new() {
   sim.allow_panics(2)
   io.save("cloth", "old")
-  expect not save_within(200_000, :loom(noisy_loom_file(100_000)), contents.piece_size)
+  expect not save_within(200_000, noisy_loom_file(100_000), contents.piece_size)
   expect io.read("cloth") == "old" and io.list_names(".") == ["cloth"]
 }
 
@@ -264,7 +259,7 @@ test "as its memory is raised, each kind of save leaves the old file until it gi
   file = each(
     Output.rows(Contents { rows: rows_of(noise(300, 600, 1)), form: :text }),
     Output.rows(Contents { rows: rows_of(noise(300, 700, 1)), form: :text }),
-    Output.loom(noisy_loom_file(12_000)),
+    noisy_loom_file(12_000),
   )
 
   whole = file.to_bytes(piece_size)
