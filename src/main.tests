@@ -348,21 +348,6 @@ fn pack_with_pause(operation: Int, meanwhile: concurrent fn()) -> (CommandResult
   (result, pause is not none)
 }
 
-test "a white picture that's overwritten with a black one isn't packed with both" with scenarios {
-  operation = each(1..=20)
-  with_tool(() => {
-    write_file("design", "P1 200 200\n" + "0".repeat(40_000))
-    (result, _) =
-      pack_with_pause(operation, () => overwrite("design", "P1 200 200\n" + "1".repeat(40_000)))
-    if result.exit_code == 0 {
-      expect result.stderr.contains("shafts: 1\nlifts:  1\n")
-    } else {
-      expect result == refused(2, "design: it changed while it was being read")
-      expect read_file_bytes("out") is none
-    }
-  })
-}
-
 type DesignFormat = raw_picture | plain_picture | text | loom
 
 // A design with this digit for every crossing. With 100 picks or more, it takes several reads.
@@ -377,18 +362,24 @@ fn solid(format: DesignFormat, digit: Str, picks: Size) -> Text {
   }
 }
 
+// Each is a design, and what it's overwritten with.
+fn changes() -> List<(Text, Text)> {
+  (white, black) = ("P1 200 200\n" + "0".repeat(40_000), "P1 200 200\n" + "1".repeat(40_000))
+  var pairs: List<(Text, Text)> = [(white, black)]
+  for format in DesignFormat.all {
+    before = solid(format, "0", 200)
+    pairs.push((before, ""))
+    for (digit, picks) in [("1", 200), ("1", 300), ("1", 100), ("x", 200)] {
+      pairs.push((before, solid(format, digit, picks)))
+    }
+  }
+
+  pairs
+}
+
 test "whenever a design is saved, it packs as the old one or the new one, or is refused"
     with scenarios {
-  format = each(DesignFormat.all)
-  before = solid(format, "0", 200)
-  after = each(
-    solid(format, "1", 200),
-    solid(format, "1", 300),
-    solid(format, "1", 100),
-    solid(format, "x", 200),
-    "",
-  )
-
+  (before, after) = each(changes())
   with_tool(() => {
     undisturbed = [after, before].map(design => {
       write_file("design", design)

@@ -53,6 +53,25 @@ fn with_tool(scene: fn()) {
   scenarios.run(save_noise, autostart: false, files: [("old", "old"), ("folder/file", "")], scene)
 }
 
+// The contents of every file, hidden or not. Folders and links have none.
+fn all_files() -> Map<Text, List<u8>?> {
+  entries = scenarios.main_host().run_function(() => {
+    io.walk(".", _ => true) catch e { panic("{e}") }
+  })
+
+  Map.of(entries, entry => {
+    (entry.name, if entry.stat.kind is :file { read_file_bytes(entry.name) } else { none })
+  })
+}
+
+fn make_link(target: Str) {
+  scenarios.main_host().run_function(() => {
+    file_details.make_symlink(system.any_path(target), "link") catch e { panic("{e}") }
+  })
+}
+
+const requests_to_stop: List<SignalKind> = [:int, :term, :hup, :quit, :xcpu]
+
 test "a file that's written by several threads has all its bytes" with scenarios {
   (name, height) = (each("new", "old"), each(1, 2, 20, 600))
   with_tool(() => {
@@ -107,37 +126,6 @@ test "a sync that fails partway fails the save, though the last one would pass"
   expect io.read("cloth") == "#.\n.#\n".repeat(50)
 }
 
-// The contents of every file, hidden or not. Folders and links have none.
-fn all_files() -> Map<Text, List<u8>?> {
-  entries = scenarios.main_host().run_function(() => {
-    io.walk(".", _ => true) catch e { panic("{e}") }
-  })
-
-  Map.of(entries, entry => {
-    (entry.name, if entry.stat.kind is :file { read_file_bytes(entry.name) } else { none })
-  })
-}
-
-fn make_link(target: Str) {
-  scenarios.main_host().run_function(() => {
-    file_details.make_symlink(system.any_path(target), "link") catch e { panic("{e}") }
-  })
-}
-
-test "Ctrl-C during a large save leaves no hidden file" with scenarios {
-  with_tool(() => {
-    before = all_files()
-    set_disk_fault(:slow(200ms))
-    run = start_command("new 600")
-    scenarios.wait(100ms)
-    run.signal(:int)
-    expect run.wait_for_exit(1s) == 130
-    expect all_files().keys() == before.keys()
-  })
-}
-
-const requests_to_stop: List<SignalKind> = [:int, :term, :hup, :quit, :xcpu]
-
 test "a save that's stopped at any time leaves just the old file or the new one" with scenarios {
   signal = each(requests_to_stop)
   (name, target) =
@@ -158,7 +146,10 @@ test "a save that's stopped at any time leaves just the old file or the new one"
 
     run.signal(signal)
     expect run.wait_for_exit(1s) == Int(signal.exit_code()) and run.stderr() == ""
-    expect all_files() == before or all_files() == after
+
+    // A large file is far from whole at its first sync.
+    may_be_whole = height == 1 or syncs_done > 0
+    expect all_files() == before or (may_be_whole and all_files() == after)
   })
 }
 
@@ -243,33 +234,25 @@ fn save_within(memory: Int, file: Output, piece_size: Size) -> Bool {
   true
 }
 
-test "a save that runs out of memory leaves the folder as it was"
-    with Fs, Disk, FileInfo, FileControl = FakeDisk.new(), Signals = FakeSignals.new() {
-  sim.allow_panics(2)
-  io.save("cloth", "old")
-  expect not save_within(200_000, noisy_loom_file(100_000), contents.piece_size)
-  expect io.read("cloth") == "old" and io.list_names(".") == ["cloth"]
-}
-
 // Far smaller steps can run out in the task that waits for the writers, a gap that README.md gives.
 test "as its memory is raised, each kind of save leaves the old file until it gives the new one"
     with Fs, Disk, FileInfo, FileControl = FakeDisk.new(), Signals = FakeSignals.new() {
   sim.allow_panics(1000)
-  piece_size = 100_000
-  file = each(
-    Output.rows(Contents { rows: rows_of(noise(300, 600, 1)), form: :text }),
-    Output.rows(Contents { rows: rows_of(noise(300, 700, 1)), form: :text }),
-    noisy_loom_file(12_000),
+  (file, piece_size, step) = each(
+    (Output.rows(Contents { rows: rows_of(noise(300, 600, 1)), form: :text }), 100_000, 20_000),
+    (Output.rows(Contents { rows: rows_of(noise(300, 700, 1)), form: :text }), 100_000, 20_000),
+    (noisy_loom_file(12_000), 100_000, 20_000),
+    (noisy_loom_file(100_000), contents.piece_size, 200_000),
   )
 
   whole = file.to_bytes(piece_size)
   io.save("cloth", "old")
 
-  var memory = 20_000
+  var memory = step
   while not save_within(memory, file, piece_size) {
     expect io.read("cloth") == "old" and io.list_names(".") == ["cloth"]
-    memory += 20_000
+    memory += step
   }
 
-  expect memory > 20_000 and io.read("cloth") == whole and io.list_names(".") == ["cloth"]
+  expect memory > step and io.read("cloth") == whole and io.list_names(".") == ["cloth"]
 }
