@@ -13,6 +13,7 @@ import ./ranges { Span }
 import ./sequence { Part, Turn }
 import ./sequence_code
 import ./threads { Threads }
+import ./wif_writer { Layout }
 
 // Builds a matrix one bit at a time.
 pub fn grid_of(width: Size, height: Size, is_set: fn(Size, Size) -> Bool) -> Matrix {
@@ -202,4 +203,17 @@ pub fn forged(warp: Part, weft: Part, crossings: Matrix) -> List<u8> {
   file.extend(sequences.finish())
   for shaft in 0..shafts { file.extend(crossings.row(shaft)) }
   concat([file, crc.crc32c(0, file).le_bytes()])
+}
+
+// What `unpack --wif` should write before the threading, for a design with as many lifts as shafts.
+pub fn loom_file_header(layout: Layout, shafts: Size, ends: Size, picks: Size) -> Text {
+  lists = match layout {
+    :lift_plan => "LIFTPLAN=true"
+    :tieup => "TIEUP=true\nTREADLING=true"
+  }
+
+  "[WIF]\nVersion=1.1\nDate=April 20, 1997\nDevelopers=weave\nSource Program=weave\n"
+    + "[CONTENTS]\nWEAVING=true\nWARP=true\nWEFT=true\nTHREADING=true\n{lists}\n"
+    + "[WEAVING]\nShafts={shafts}\nTreadles={shafts}\nRising Shed=true\n"
+    + "[WARP]\nThreads={ends}\n[WEFT]\nThreads={picks}\n"
 }
