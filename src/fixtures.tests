@@ -205,8 +205,14 @@ pub fn forged(warp: Part, weft: Part, crossings: Matrix) -> List<u8> {
   concat([file, crc.crc32c(0, file).le_bytes()])
 }
 
-// What `unpack --wif` should write before the threading, for a design with as many lifts as shafts.
-pub fn loom_file_header(layout: Layout, shafts: Size, ends: Size, picks: Size) -> Text {
+// What `unpack --wif` should write before the threading.
+pub fn loom_file_header(
+  layout: Layout,
+  shafts: Size,
+  treadles: Size,
+  ends: Size,
+  picks: Size,
+) -> Text {
   lists = match layout {
     :lift_plan => "LIFTPLAN=true"
     :tieup => "TIEUP=true\nTREADLING=true"
@@ -214,6 +220,6 @@ pub fn loom_file_header(layout: Layout, shafts: Size, ends: Size, picks: Size) -
 
   "[WIF]\nVersion=1.1\nDate=April 20, 1997\nDevelopers=weave\nSource Program=weave\n"
     + "[CONTENTS]\nWEAVING=true\nWARP=true\nWEFT=true\nTHREADING=true\n{lists}\n"
-    + "[WEAVING]\nShafts={shafts}\nTreadles={shafts}\nRising Shed=true\n"
+    + "[WEAVING]\nShafts={shafts}\nTreadles={treadles}\nRising Shed=true\n"
     + "[WARP]\nThreads={ends}\n[WEFT]\nThreads={picks}\n"
 }

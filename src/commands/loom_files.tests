@@ -24,8 +24,8 @@ test "a loom file is packed and reported as its grid is" with scenarios {
 
 test "a design is written as a loom file, in either layout" with scenarios {
   threading = "[THREADING]\n1=1\n2=2\n3=3\n4=4\n5=1\n6=2\n7=5\n"
-  plan_start = loom_file_header(:lift_plan, shafts: 5, ends: 7, picks: 6) + threading
-  tieup_start = loom_file_header(:tieup, shafts: 5, ends: 7, picks: 6) + threading
+  plan_start = loom_file_header(:lift_plan, shafts: 5, treadles: 5, ends: 7, picks: 6) + threading
+  tieup_start = loom_file_header(:tieup, shafts: 5, treadles: 5, ends: 7, picks: 6) + threading
   lifts = "1=1,2\n2=2,3\n3=3,4\n4=0\n5=1,4\n"
   treadling = "[TREADLING]\n1=1\n2=2\n3=3\n4=4\n5=5\n6=1\n"
   (options, file) = each(

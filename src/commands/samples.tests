@@ -19,8 +19,8 @@ fn with_packed_cloth(scene: fn()) {
 
 test "a sample is unpacked in each form" with scenarios {
   threading = "[THREADING]\n1=1\n2=2\n3=3\n4=4\n5=3\n6=2\n"
-  plan_start = loom_file_header(:lift_plan, shafts: 4, ends: 6, picks: 5) + threading
-  tieup_start = loom_file_header(:tieup, shafts: 4, ends: 6, picks: 5) + threading
+  plan_start = loom_file_header(:lift_plan, shafts: 4, treadles: 4, ends: 6, picks: 5) + threading
+  tieup_start = loom_file_header(:tieup, shafts: 4, treadles: 4, ends: 6, picks: 5) + threading
   lifts = "1=1,2\n2=2,3\n3=3,4\n4=1,4\n"
   treadling = "[TREADLING]\n1=1\n2=2\n3=3\n4=4\n5=3\n"
   (options, file) = each(
