@@ -3,15 +3,17 @@
 import math
 import os
 import signal
-import subprocess
 import sys
 from pathlib import Path
+from subprocess import PIPE
+
+import helpers
 
 ENDS, PICKS = 4_000, 6_000
 SKIPPED = b"not part of the design\n"
 
 FORMATS = {
-    "P4": lambda digit: b"P4 %d %d\n" % (8 * ENDS, PICKS) + digit * ENDS * PICKS,
+    "P4": lambda digit: helpers.picture_header(8 * ENDS, PICKS) + digit * ENDS * PICKS,
     "P1": lambda digit: b"P1 %d %d\n" % (ENDS, PICKS) + digit * ENDS * PICKS,
     "text": lambda digit: (digit * ENDS + b"\n") * PICKS,
     "WIF": lambda digit: (
@@ -57,9 +59,8 @@ def pack_during(change, way, old, new):
         os.utime("design", (0, 0))
         with open("design", mode, buffering=0) as file:
             file.seek(len(start))
-            run = subprocess.Popen([os.environ["PROGRAM"], "pack", operand, "-o", "out"],
-                                   stdin=file, stderr=subprocess.PIPE, text=True,
-                                   preexec_fn=lambda: os.nice(5))
+            run = helpers.start(f"pack {operand} -o out", stdin=file, stderr=PIPE, text=True,
+                                preexec_fn=lambda: os.nice(5))
         while run.poll() is None and bytes_read(run) < 100_000:
             pass
         is_partway = False
@@ -82,8 +83,7 @@ if not os.path.exists("/proc/self/io"):
 
 for name, design_of in FORMATS.items():
     old, new = design_of(b"0"), design_of(b"1")
-    packed = subprocess.run([os.environ["PROGRAM"], "pack", "-", "-o", "-"], input=old,
-                            capture_output=True, check=True).stdout
+    packed = helpers.run("pack - -o -", input=old).stdout
     for way in WAYS:
         for change in (overwrite, lengthen_and_keep_time):
             code, message = pack_during(change, way, old, new)

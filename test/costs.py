@@ -6,25 +6,14 @@ busy machine doesn't matter.
 """
 import os
 import random
-import subprocess
+
+from helpers import measure, save_picture
 
 rng = random.Random(1)
 
 
-def measure(arguments, exit_code=0, stdin=None):
-    """Returns the seconds and the megabytes that a run takes."""
-    child = subprocess.Popen([os.environ["PROGRAM"], *arguments.split()], stdin=stdin,
-                             stdout=subprocess.DEVNULL, stderr=subprocess.PIPE, text=True)
-    report = child.stderr.read()
-    _, status, usage = os.wait4(child.pid, 0)
-    assert os.waitstatus_to_exitcode(status) == exit_code, report
-    return usage.ru_utime + usage.ru_stime, usage.ru_maxrss / 1024
-
-
 def pack(ends, picks, rows):
-    with open("design", "wb") as file:
-        file.write(b"P4\n%d %d\n" % (ends, picks))
-        file.writelines(rows)
+    save_picture("design", ends, picks, rows)
     return measure("pack design -o -")
 
 
@@ -42,7 +31,7 @@ def check_flaws():
     picks = 3_000_000
 
     def seconds_for(weft):
-        return pack(8, len(weft), [weft])[0]
+        return pack(8, len(weft), [weft]).seconds
 
     before, after = b"ab" * (picks // 5), b"ab" * (3 * picks // 10)
     easy = seconds_for(before + b"z" + after)
@@ -71,7 +60,7 @@ def check_memory():
         figure, picks = 12_000_000 // size, 250_000_000 // size
         ground = rng.randbytes(size)
         rows = (rng.randbytes(size) if y < figure or y % gap == 0 else ground for y in range(picks))
-        megabytes = pack(ends, picks, rows)[1]
+        megabytes = pack(ends, picks, rows).megabytes
         distinct = (figure + (picks - figure) / gap) * size / 2**20
         name = f"{ends:,} ends with a new pick in every {gap:,}"
         print(f"{name}: {megabytes:.0f} MB, for {distinct:.0f} MB of distinct picks")
@@ -90,7 +79,7 @@ def check_wrong_files():
             file.write(start)
             file.truncate(400_000_000)
         with open("wrong", "rb") as file:
-            megabytes = measure(command, exit_code=1, stdin=file)[1]
+            megabytes = measure(command, exit_code=1, stdin=file).megabytes
         os.remove("wrong")
         assert megabytes < 100, f"{command} takes {megabytes:.0f} MB to refuse {start}"
 

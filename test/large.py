@@ -7,25 +7,26 @@ with. An argument multiplies the length of each side.
 import filecmp
 import os
 import random
-import subprocess
 import sys
 import time
+
+from helpers import run, save_picture, try_run
 
 SCALE = int(sys.argv[1]) if len(sys.argv) > 1 else 1
 PACKED, AGAIN = "design.weave", "again"
 rng = random.Random(1)
 
 
-def run(*arguments):
+def timed(command):
+    """Returns the report, and the seconds by the clock."""
     start = time.monotonic()
-    done = subprocess.run([os.environ["PROGRAM"], *arguments], capture_output=True, text=True)
-    assert done.returncode == 0, done.stderr
-    return done.stderr, time.monotonic() - start
+    report = run(command, text=True).stderr
+    return report, time.monotonic() - start
 
 
-def check(name, shafts, lifts, max_size, *unpack_options):
-    report, pack_time = run("pack", name, "-o", PACKED)
-    _, unpack_time = run("unpack", PACKED, "-o", AGAIN, *unpack_options)
+def check(name, shafts, lifts, max_size, unpack_options=""):
+    report, pack_time = timed(f"pack {name} -o {PACKED}")
+    _, unpack_time = timed(f"unpack {PACKED} -o {AGAIN} {unpack_options}")
     size = os.path.getsize(PACKED)
     print(f"{name}: {os.path.getsize(name):,} bytes to {size:,}"
           f" in {pack_time:.2f} s, and back in {unpack_time:.2f} s")
@@ -43,15 +44,9 @@ def check_damage(size):
         for at in (size // 3, 2 * size // 3, size - 5):
             byte = os.pread(file.fileno(), 1, at)
             os.pwrite(file.fileno(), bytes([byte[0] ^ 128]), at)
-            done = subprocess.run([os.environ["PROGRAM"], "show", PACKED], capture_output=True)
+            done = try_run(f"show {PACKED}")
             assert (done.returncode, done.stdout) == (1, b""), f"damage at byte {at} was accepted"
             os.pwrite(file.fileno(), byte, at)
-
-
-def save_picture(name, ends, picks, rows):
-    with open(name, "wb") as file:
-        file.write(b"P4\n%d %d\n" % (ends, picks))
-        file.writelines(rows)
 
 
 def check_twill(name, warp, weft, max_size):

@@ -6,23 +6,16 @@ Most of these cloths would take 25 GB as a grid. Times are the processor's and n
 import filecmp
 import os
 import random
-import subprocess
+
+from helpers import run_within, save_picture
 
 ENDS, PICKS, SHAFTS, LIFTS = 100_000, 2_000_000, 24, 200
 MAX_SECONDS, MAX_MEGABYTES = 5, 500
 rng = random.Random(1)
 
 
-def run(arguments):
-    child = subprocess.Popen([os.environ["PROGRAM"], *arguments.split()],
-                             stderr=subprocess.PIPE, text=True)
-    report = child.stderr.read()
-    _, status, usage = os.wait4(child.pid, 0)
-    seconds, megabytes = usage.ru_utime + usage.ru_stime, usage.ru_maxrss / 1024
-    print(f"{arguments}: {seconds:.2f} s, {megabytes:.0f} MB")
-    assert status == 0, report
-    assert seconds < MAX_SECONDS and megabytes < MAX_MEGABYTES, "it costs too much"
-    return report
+def run_cheaply(command):
+    return run_within(MAX_SECONDS, MAX_MEGABYTES, command)
 
 
 def listed(numbers):
@@ -57,7 +50,7 @@ lift_texts = [listed(lift) for lift in lifts]
 
 
 def check_same_cloth(name):
-    run(f"pack {name} -o again.weave")
+    run_cheaply(f"pack {name} -o again.weave")
     assert filecmp.cmp("cloth.weave", "again.weave", shallow=False), f"{name} packs differently"
     os.remove(name)
 
@@ -68,9 +61,9 @@ def check_both_layouts():
          LIFTPLAN=(lift_texts[lift] for lift in weft))
     save("tieup.wif", SHAFTS, LIFTS, ENDS, PICKS, THREADING=threading, TIEUP=lift_texts,
          TREADLING=(lift + 1 for lift in weft))
-    assert f"shafts: {SHAFTS}\nlifts:  {LIFTS}\n" in run("pack plan.wif -o cloth.weave")
+    assert f"shafts: {SHAFTS}\nlifts:  {LIFTS}\n" in run_cheaply("pack plan.wif -o cloth.weave")
     for name, options in (("plan.wif", "--wif"), ("tieup.wif", "--wif --tieup")):
-        run(f"unpack cloth.weave {options} -o again.wif")
+        run_cheaply(f"unpack cloth.weave {options} -o again.wif")
         assert filecmp.cmp(name, "again.wif", shallow=False), f"{name} came back changed"
     check_same_cloth("tieup.wif")
 
@@ -96,11 +89,10 @@ def check_wasteful_drafts():
 
 def check_against_picture():
     """Its lifts all come twice, and their lists are more than the writer keeps."""
-    with open("figure.pbm", "wb") as file:
-        file.write(b"P4\n4000 8000\n" + rng.randbytes(500 * 4000) * 2)
-    run("pack figure.pbm -o cloth.weave")
+    save_picture("figure.pbm", 4000, 8000, [rng.randbytes(500 * 4000)] * 2)
+    run_cheaply("pack figure.pbm -o cloth.weave")
     for options in ("--wif", "--wif --tieup"):
-        run(f"unpack cloth.weave {options} -o figure.wif")
+        run_cheaply(f"unpack cloth.weave {options} -o figure.wif")
         check_same_cloth("figure.wif")
 
 

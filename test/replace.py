@@ -6,6 +6,8 @@ import socket
 import subprocess
 from pathlib import Path
 
+from helpers import run, start
+
 GRID = b"##.\n.##\n"
 NAMED = ("design", "link", "/dev/stdin < design")
 STANDARD = ("- < design", "- < link", "- < twin", "- <> design")
@@ -14,19 +16,19 @@ SAMPLES = ("--ends 1", "--picks 1", "--ends 1-3 --picks 1-2")
 FORMATS = ("", "--text", "--wif")
 
 
-def run(script):
+def run_in_shell(script):
     return subprocess.run(script.replace("weave", '"$PROGRAM"'), shell=True, capture_output=True)
 
 
 def check_refused(script):
     before = Path("design").read_bytes()
-    result = run(script)
+    result = run_in_shell(script)
     assert Path("design").read_bytes() == Path("twin").read_bytes() == before, result
     assert result.returncode == 2 and b"both the input and the output" in result.stderr, result
 
 
 Path("grid").write_bytes(GRID)
-packed = run("weave pack grid -o -").stdout
+packed = run("pack grid -o -").stdout
 Path("design").write_bytes(packed)
 os.symlink("design", "link")
 os.link("design", "twin")
@@ -43,13 +45,12 @@ for given in ("- < design", "- <> design"):
     for sample, out, text in (("--picks 1", "copy", b"##.\n"), ("", "design", GRID)):
         for name in ("design", "copy"):
             Path(name).write_bytes(packed)
-        result = run(f"weave unpack {sample} --text -o {out} {given}")
+        result = run_in_shell(f"weave unpack {sample} --text -o {out} {given}")
         assert result.returncode == 0 and Path(out).read_bytes() == text, result
 
 # One socket may be both standard streams.
 ours, theirs = socket.socketpair()
 ours.sendall(packed)
 ours.shutdown(socket.SHUT_WR)
-subprocess.run([os.environ["PROGRAM"], *"unpack - --picks 1 --text -o /dev/stdout".split()],
-               stdin=theirs, stdout=theirs, check=True)
+assert start("unpack - --picks 1 --text -o /dev/stdout", stdin=theirs, stdout=theirs).wait() == 0
 assert ours.recv(100) == b"##.\n"

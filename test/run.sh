@@ -27,12 +27,6 @@ cp twill.txt both
 "$PROGRAM" pack - -o both < both
 cmp twill.weave both
 
-# But a sample may not.
-code=0
-"$PROGRAM" unpack - --picks 1 --text -o both < both || code=$?
-cmp twill.weave both
-test "$code" = 2
-
 # A large output goes through a link, keeps a file's mode, and leaves nothing behind if it fails.
 yes '##..##..##.' | head -n 400000 > long.txt
 "$PROGRAM" pack long.txt -o long.weave

@@ -6,7 +6,8 @@ The cloths would take 25 GB as a grid. Times are the processor's and not the clo
 import filecmp
 import os
 import random
-import subprocess
+
+from helpers import run, run_within, save_picture
 
 ENDS, PICKS, SHAFTS, LIFTS = 100_000, 2_000_000, 24, 200
 MAX_SECONDS, MAX_MEGABYTES = 1, 150
@@ -14,20 +15,8 @@ FORMS = ("", "--text", "--wif", "--wif --tieup")
 rng = random.Random(1)
 
 
-def run(arguments):
-    """Returns the seconds and the megabytes that it takes."""
-    child = subprocess.Popen([os.environ["PROGRAM"], *arguments.split()],
-                             stderr=subprocess.PIPE, text=True)
-    report = child.stderr.read()
-    _, status, usage = os.wait4(child.pid, 0)
-    assert status == 0, report
-    return usage.ru_utime + usage.ru_stime, usage.ru_maxrss / 1024
-
-
 def unpack_sample(options):
-    seconds, megabytes = run(f"unpack cloth.weave {options} -o sample")
-    print(f"{options}: {seconds:.2f} s, {megabytes:.0f} MB")
-    assert seconds < MAX_SECONDS and megabytes < MAX_MEGABYTES, "it costs too much"
+    run_within(MAX_SECONDS, MAX_MEGABYTES, f"unpack cloth.weave {options} -o sample")
 
 
 def check_sample(ends, picks, lines):
@@ -84,8 +73,7 @@ def check_tapestry():
     """Every thread is different, and its packed file is read in several pieces."""
     size = 1000
     rows = rng.randbytes(size * 10_000)
-    with open("cloth.pbm", "wb") as file:
-        file.writelines((b"P4\n8000 10000\n", rows))
+    save_picture("cloth.pbm", 8000, 10_000, [rows])
     run("pack cloth.pbm -o cloth.weave")
 
     def line(y):

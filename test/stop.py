@@ -6,10 +6,11 @@ import os
 import random
 import select
 import signal
-import subprocess
 import time
 from pathlib import Path
 from subprocess import DEVNULL, PIPE
+
+from helpers import picture_header, save_picture, start
 
 SIGNALS = (signal.SIGINT, signal.SIGTERM, signal.SIGHUP, signal.SIGQUIT, signal.SIGXCPU)
 
@@ -26,8 +27,8 @@ def running(command, ignored=(), stdin=DEVNULL, stdout=DEVNULL, stderr=PIPE):
         for number in SIGNALS:
             signal.signal(number, signal.SIG_IGN if number in ignored else signal.SIG_DFL)
 
-    with subprocess.Popen([os.environ["PROGRAM"], *command.split()], preexec_fn=set_signals,
-                          stdin=stdin, stdout=stdout, stderr=stderr, bufsize=0) as run:
+    with start(command, preexec_fn=set_signals, stdin=stdin, stdout=stdout, stderr=stderr,
+               bufsize=0) as run:
         try:
             yield run
         finally:
@@ -35,7 +36,7 @@ def running(command, ignored=(), stdin=DEVNULL, stdout=DEVNULL, stderr=PIPE):
 
 
 def pack(name, ends, rows):
-    Path(name).write_bytes(b"P4\n%d %d\n" % (ends, 8 * len(rows) // ends) + rows)
+    save_picture(name, ends, 8 * len(rows) // ends, [rows])
     with running(f"pack {name} -o {name}.weave") as run:
         assert run.wait() == 0
 
@@ -97,7 +98,7 @@ def check_before_writing(number):
             stop(run, number)
 
     # It's still reading after half of this design, and searching for repeats after all of it.
-    design = b"P4\n8 10000001\n" + b"ab" * 2_000_000 + b"z" + b"ab" * 3_000_000
+    design = picture_header(8, 10_000_001) + b"ab" * 2_000_000 + b"z" + b"ab" * 3_000_000
     for size in (len(design) // 2, len(design)):
         with running("pack - -o out", stdin=PIPE) as run:
             run.stdin.write(design[:size])
