@@ -37,6 +37,7 @@ fn usage_of(parts: [Part], group_count: Size) -> Usage {
   var groups = List<Size>(), order = List<Size>()
   var positions: List<Size?> = List.filled(group_count, none)
   for i in 0..threads.size() {
+    // Each thread so far has its own group's position.
     invariant every k, known in order { groups[known] == threads.at(k) }
     invariant every seen, place in positions {
       if place is some(known) { groups.get(known) == seen }
