@@ -84,13 +84,25 @@ fn save_file(to: Destination, file: Output, piece_size: Size) fails io.Error {
     return io.save(to.resolved, file.to_bytes(piece_size))
   }
 
-  save_in_pieces(to, file, piece_size) catch e {
-    fail match e {
-      io.Error(error) => error
-      FsError(reason) => io.error(to.resolved, reason)
-      StopReport(stop) => io.error(to.resolved, reason_for(stop))
+  save_in_pieces(to.resolved, file, piece_size) catch e {
+    match e {
+      NoHiddenFile(_) => leave_to_io(to.given, file, piece_size)
+      io.Error(error) => fail error
+      FsError(reason) => fail io.error(to.resolved, reason)
+      StopReport(stop) => fail io.error(to.resolved, reason_for(stop))
     }
   }
+}
+
+// This is for a path at which no hidden file could be created. The io library nearly always refuses
+// it too, and says why in the same words as for a small file.
+fn leave_to_io(path: Path, file: Output, piece_size: Size) fails io.Error {
+  io.save_or_print(path, add => {
+    file.write(piece => {
+      stopping.check() catch reason { fail io.error(path, reason) }
+      add(piece)
+    }, piece_size)
+  })
 }
 
 // Unless a writer was only canceled, this ends the run as it would have without the isolation.
@@ -103,22 +115,24 @@ fn reason_for(stop: StopReport) -> FsError {
 }
 
 // Takes the same steps as `io.save`, but with our own writers, and never holds all of the bytes.
-fn save_in_pieces(to: Destination, file: Output, piece_size: Size) {
+fn save_in_pieces(path: Path, file: Output, piece_size: Size) {
   // However it ends, the hidden file has become the output, or else it's removed.
   claim after Disk.draft returned :ok(_) { Disk.publish returned :done or Disk.unlink called }
 
   if file is :rows(_) { writers.prepare_threads() }
-  hidden = HiddenFile.beside(to.resolved) else return leave_to_io(to.given, file, piece_size)
+  hidden = HiddenFile.beside(path) else fail NoHiddenFile {}
   write_and_publish(hidden.file, file, piece_size) catch e {
     _ = Disk.unlink(hidden.file)
     fail e
   }
 
-  io.sync_parent(to.resolved)
+  io.sync_parent(path)
 }
 
 // The folder has to stay open for as long as the file is.
 type HiddenFile { file: OpenFile, folder: OpenFile }
+
+type NoHiddenFile {}
 
 // Creates an empty file that `Disk.publish` will rename to `path`, or does nothing if it can't.
 fn HiddenFile.beside(path: Path) -> HiddenFile? {
@@ -128,17 +142,6 @@ fn HiddenFile.beside(path: Path) -> HiddenFile? {
   :ok(folder) = Disk.open_to_change(:path(path)) else return none
   :ok(file) = Disk.draft(folder, name.bytes, :writable, none) else return none
   HiddenFile { file, folder }
-}
-
-// This is for a path at which no hidden file could be created. The io library nearly always refuses
-// it too, and says why in the same words as for a small file.
-fn leave_to_io(path: Path, file: Output, piece_size: Size) fails io.Error {
-  io.save_or_print(path, add => {
-    file.write(piece => {
-      stopping.check() catch reason { fail io.error(path, reason) }
-      add(piece)
-    }, piece_size)
-  })
 }
 
 fn write_and_publish(hidden: OpenFile, file: Output, piece_size: Size) fails FsError | StopReport {
